@@ -1,0 +1,18 @@
+# Notes
+
+## Open questions
+- **Should the corrected flows leave out a suspect scale?** SPEC.md doesn't say. They use every
+  weighing, and the report warns of that, unless the user passes `--drop-suspects`.
+- **What about a scale that could explain a fault, but is itself just under the threshold?** It
+  isn't named. "Only when its disagreement exceeds the threshold" wins over "both are named".
+- **What is a scale?** Each weighing is tested by itself, and its error is taken to be independent
+  of the others, even where several weighings name the same scale.
+
+## Rules that must always hold
+1. Every material balances at every machine, including around loops.
+2. The corrected flows are the smallest overall adjustment that balances the plant, so the readings
+   I trust most move least.
+3. A flow that my weighings can't determine never gets a number, and one that they can always does.
+4. The uncertainty beside a flow is what my scales' uncertainties really imply.
+5. No scale is called faulty unless its disagreement exceeds my threshold.
+6. If the data can't tell two suspects apart, both are named.
