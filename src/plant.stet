@@ -1,0 +1,50 @@
+// A plant's layout and its weighings. Machines, streams and materials refer to each other by their
+// positions in the plant's lists.
+import graph
+
+// These ranges keep every square and quotient in the arithmetic within the range of a float.
+pub type Reading = F64 where -1e50 <= it <= 1e50
+pub type Uncertainty = F64 where 1e-50 <= it <= 1e50
+
+// Where a stream begins or ends. Nothing has to balance outside the plant.
+pub type Place = outside | machine(Size)
+
+pub data Stream { name: Text, source: Place, target: Place }
+
+// The part of a stream that's weighed or reported. The total is the sum of all the materials.
+pub type Part = total | material(Size)
+
+pub data Weighing {
+  stream: Size,
+  part: Part,
+  reading: Reading,
+  uncertainty: Uncertainty,  // one standard deviation
+  scale: Text? = none,
+  line_number: Int = 0,
+}
+
+pub data Plant {
+  unit: Text? = none,
+  materials: List<Text> = [],
+  machines: List<Text> = [],
+  streams: List<Stream> = [],
+  weighings: List<Weighing> = [],
+}
+
+// Returns a stream that no steady flow can use, because what enters it could never leave the plant
+// or come back around, or because nothing can get to it. Balancing would force such a stream to
+// zero and then blame its scale, when the mistake is in the layout.
+pub fn Plant.find_stranded_stream(self) -> Size? {
+  edges = @streams.map(stream => (node(stream.source), node(stream.target)))
+  layout = graph.Graph.from_edges(@machines.size + 1, edges)
+    else panic("every stream ends at one of the plant's machines, or outside")
+  loops = layout.strongly_connected_components().labels
+  edges.find_where(((source, target)) => loops[source] != loops[target])
+}
+
+fn node(place: Place) -> Int {
+  match place {
+    :outside => 0
+    :machine(machine) => machine + 1
+  }
+}

@@ -1,0 +1,128 @@
+// Reads the text that describes a plant. README.md gives the format.
+import ./plant { Part, Place, Plant, Reading, Stream, Uncertainty, Weighing }
+
+pub data Mistake { line_number: Int?, message: Text }
+
+// A mistake in one line, whose number the caller adds.
+type BadLine { message: Text }
+
+// A float holds about 16 digits. With a finer uncertainty than this fraction of the reading,
+// rounding the reading could pass for a disagreement between scales.
+const finest_relative_uncertainty = 1e-12
+
+const weigh_usage = "weigh STREAM MATERIAL|total READING +- UNCERTAINTY [scale NAME]"
+
+pub fn parse(text: Str) -> Plant fails Mistake {
+  var plant = Plant {}, stream_lines = List<Int>()
+  for index, line in text.lines() {
+    line_number = index + 1
+    read_line(edit plant, line.cut('#').0, line_number) catch bad {
+      fail Mistake { line_number, message: bad.message }
+    }
+
+    stream_lines.grow_to(plant.streams.size, line_number)
+  }
+
+  if plant.streams.is_empty() {
+    fail Mistake { line_number: none, message: "the plant has no streams" }
+  }
+
+  if plant.find_stranded_stream() is some(stream) {
+    fail Mistake {
+      line_number: stream_lines[stream],
+      message: "nothing can flow through '{plant.streams[stream].name}', since it's neither "
+        + "on a way through the plant nor on a loop. Is a stream missing or reversed?",
+    }
+  }
+
+  plant
+}
+
+fn reject(message: Str) -> never fails BadLine { fail BadLine { message } }
+
+fn read_line(edit plant: Plant, line: Str, line_number: Int) {
+  words = line.words().list()
+  if words.any(word => word.chars.any(char => char.is_unsafe_to_print())) {
+    reject("the line has a control character")
+  }
+
+  match words {
+    [] => {}
+    ["unit", _, ..] => {
+      if plant.unit is not none { reject("the unit is given twice") }
+      plant.unit = words[1..].join(" ")
+    }
+    ["materials", _, ..] => declare(edit plant.materials, words[1..], "material", reserved: "total")
+    ["machines", _, ..] => declare(edit plant.machines, words[1..], "machine", reserved: "outside")
+    ["stream", name, source, "->", target] => {
+      if plant.streams.any(stream => stream.name == name) {
+        reject("there's already a stream named '{name}'")
+      }
+
+      plant.streams.push(Stream {
+        name,
+        source: find_place(plant, source),
+        target: find_place(plant, target),
+      })
+    }
+    ["weigh", ..] => plant.weighings.push(read_weighing(plant, words[1..], line_number))
+    ["unit"] => reject("expected: unit NAME")
+    ["materials" | "machines"] => reject("expected: {words[0]} NAME...")
+    ["stream", ..] => reject("expected: stream NAME FROM -> TO")
+    [other, ..] => reject("expected unit, materials, machines, stream or weigh, and not '{other}'")
+  }
+}
+
+fn declare(edit declared: List<Text>, names: [Str], kind: Str, reserved: Str) {
+  for name in names {
+    if name == reserved { reject("a {kind} can't be named '{name}'") }
+    if declared.has(name) { reject("there's already a {kind} named '{name}'") }
+    declared.push(name)
+  }
+}
+
+fn find_place(plant: Plant, name: Str) -> Place {
+  if name == "outside" { return :outside }
+  :machine(plant.machines.find(name) else reject("no machine named '{name}' is declared above"))
+}
+
+fn find_part(plant: Plant, name: Str) -> Part {
+  if name == "total" { return :total }
+  :material(plant.materials.find(name) else reject("no material named '{name}' is declared above"))
+}
+
+fn read_weighing(plant: Plant, words: [Str], line_number: Int) -> Weighing {
+  [stream_name, part_name, reading_word, "+-" | "+/-" | "±", uncertainty_word, ..] =
+    words else reject("expected: {weigh_usage}")
+  scale: Text? = match words[5..] {
+    [] => none
+    ["scale", name] => name
+    else => reject("expected: {weigh_usage}")
+  }
+
+  stream = plant.streams.find_where(each => each.name == stream_name)
+    else reject("no stream named '{stream_name}' is declared above")
+  part = find_part(plant, part_name)
+  reading =
+    Reading.of(read_number(reading_word)) else reject("a reading has to be between -1e50 and 1e50")
+  uncertainty = read_uncertainty(uncertainty_word, reading)
+  Weighing { stream, part, reading, uncertainty, scale, line_number }
+}
+
+// Reads an amount, or a percentage of the reading.
+fn read_uncertainty(word: Str, reading: Reading) -> Uncertainty {
+  amount = match word.strip_suffix("%") {
+    some(_) if reading == 0.0 => reject("a reading of 0 needs an amount, not a percentage")
+    some(percent) => read_number(percent) * reading.abs() / 100.0
+    none => read_number(word)
+  }
+
+  if amount <= 0.0 { reject("an uncertainty has to be above 0") }
+  if amount < reading.abs() * finest_relative_uncertainty {
+    reject("an uncertainty below 1e-12 of its reading would be lost in rounding")
+  }
+
+  Uncertainty.of(amount) else reject("an uncertainty has to be between 1e-50 and 1e50")
+}
+
+fn read_number(word: Str) -> F64 { word.to_float() else reject("'{word}' isn't a number") }

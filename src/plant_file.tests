@@ -1,0 +1,84 @@
+const layout = """
+  unit t / h  # Comments and blank lines are skipped.
+
+  materials paper pet
+  machines screen
+  stream feed outside -> screen
+  stream overs screen -> outside
+
+  """
+
+test "a plant is read with its weighings" {
+  weighings = "weigh feed total 200 +- 2% scale belt\r\n\tweigh overs pet -0.5 ± 1e-1"
+  expect parse(layout + weighings) == Plant {
+    unit: "t / h",
+    materials: ["paper", "pet"],
+    machines: ["screen"],
+    streams: [
+      Stream { name: "feed", source: :outside, target: :machine(0) },
+      Stream { name: "overs", source: :machine(0), target: :outside },
+    ],
+    weighings: [
+      Weighing {
+        stream: 0,
+        part: :total,
+        reading: 200.0,
+        uncertainty: 4.0,
+        scale: "belt",
+        line_number: 7,
+      },
+      Weighing { stream: 1, part: :material(1), reading: -0.5, uncertainty: 0.1, line_number: 8 },
+    ],
+  }
+}
+
+test "a percentage of a negative reading is a positive uncertainty" {
+  expect parse(layout + "weigh feed pet -50 +/- 10%").weighings[0].uncertainty == 5.0
+}
+
+// Returns the complaint about a line that's added to the layout.
+fn complaint(line: Str) -> Text {
+  _ = parse(layout + line) catch mistake {
+    expect mistake.line_number == 7
+    return mistake.message
+  }
+
+  "none"
+}
+
+test "a mistake in the layout is refused with its line" {
+  expect complaint("belt a").ends_with("and not 'belt'")
+  expect complaint("unit") == "expected: unit NAME"
+  expect complaint("unit kg") == "the unit is given twice"
+  expect complaint("machines") == "expected: machines NAME..."
+  expect complaint("machines outside") == "a machine can't be named 'outside'"
+  expect complaint("machines a\u{1b}[2J") == "the line has a control character"
+  expect complaint("materials total") == "a material can't be named 'total'"
+  expect complaint("materials glass pet") == "there's already a material named 'pet'"
+  expect complaint("stream a screen outside") == "expected: stream NAME FROM -> TO"
+  expect complaint("stream feed screen -> outside") == "there's already a stream named 'feed'"
+  expect complaint("stream a screen -> baler") == "no machine named 'baler' is declared above"
+  expect parse("") fails Mistake { line_number: none, .. }
+}
+
+test "a mistake in a weighing is refused with its line" {
+  expect complaint("weigh feed total 1") == "expected: {weigh_usage}"
+  expect complaint("weigh feed total 1 +- 1 belt") == "expected: {weigh_usage}"
+  expect complaint("weigh fed total 1 +- 1") == "no stream named 'fed' is declared above"
+  expect complaint("weigh feed tin 1 +- 1") == "no material named 'tin' is declared above"
+  expect complaint("weigh feed pet 1,5 +- 1") == "'1,5' isn't a number"
+  expect complaint("weigh feed pet nan +- 1") == "'nan' isn't a number"
+  expect complaint("weigh feed pet 1e51 +- 1%") == "a reading has to be between -1e50 and 1e50"
+  expect complaint("weigh feed pet 1 +- {each("0", "-1", "0%")}")
+    == "an uncertainty has to be above 0"
+  expect complaint("weigh feed pet 0 +- 5%") == "a reading of 0 needs an amount, not a percentage"
+  expect complaint("weigh feed pet 100 +- 1e-11").ends_with("would be lost in rounding")
+  expect complaint("weigh feed pet 0 +- {each("1e-51", "1e51")}").ends_with("1e-50 and 1e50")
+}
+
+test "a stream into a loop that has no way out is refused, and a closed loop isn't" {
+  closed = layout + "machines a b\nstream there a -> b\nstream back b -> a\n"
+  expect parse(closed).streams.size == 4
+  expect parse(closed + "stream trap screen -> a") fails Mistake { line_number: 10, .. }
+  expect parse(closed + "stream spring a -> screen") fails Mistake { line_number: 10, .. }
+}
