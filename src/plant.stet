@@ -31,6 +31,23 @@ pub data Plant {
   weighings: List<Weighing> = [],
 }
 
+// A plant that declares no materials carries one, which is only weighed and reported as the total.
+pub fn Plant.material_count(self) -> Size { max(@materials.size, 1) }
+
+pub fn Plant.materials_in(self, part: Part) -> List<Size> {
+  match part {
+    :total => List.filled_by(@material_count(), material => material)
+    :material(material) => [material]
+  }
+}
+
+// The parts that are reported for each stream.
+pub fn Plant.parts(self) -> List<Part> {
+  var parts: List<Part> = [:total]
+  for material in 0..@materials.size { parts.push(:material(material)) }
+  parts
+}
+
 // Returns a stream that no steady flow can use, because what enters it could never leave the plant
 // or come back around, or because nothing can get to it. Balancing would force such a stream to
 // zero and then blame its scale, when the mistake is in the layout.

@@ -1,0 +1,73 @@
+// Plants for the other tests.
+import random
+import ./plant { Part, Place, Plant, Stream, Weighing }
+import ./plant_file
+
+// The screen's unders leave. The sorter picks a product from its overs, and sends the rest back.
+const loop_layout = """
+  machines screen sorter
+  stream feed outside -> screen
+  stream unders screen -> outside
+  stream overs screen -> sorter
+  stream product sorter -> outside
+  stream return sorter -> screen
+
+  """
+
+pub const feed = 0
+pub const unders = 1
+pub const overs = 2
+pub const product = 3
+pub const returned = 4
+
+pub fn loop_plant(lines: [Str]) -> Plant { plant_file.parse(loop_layout + lines.join("\n")) }
+
+// A plant, and the true amount of each material in each of its streams.
+pub data Sample { plant: Plant, truth: List<List<F64>> }
+
+pub fn Sample.true_flow(self, stream: Size, part: Part) -> F64 {
+  match part {
+    :total => @truth[stream].sum()
+    :material(material) => @truth[stream][material]
+  }
+}
+
+// Makes a plant from a few round trips, which share streams. Its readings have honest noise.
+pub fn random_sample(seed: Int) -> Sample {
+  var rng = random.new(seed)
+  var sample = Sample { plant: Plant {}, truth: [] }
+  sample.plant.materials = List.filled_by(rng.below(4), index => "material{index}")
+  sample.plant.machines = List.filled_by(rng.between(1, 4), index => "machine{index}")
+  for _ in 0..rng.between(1, 4) { sample.add_round_trip(edit rng) }
+
+  parts = sample.plant.parts()
+  for _ in 0..rng.below(2 * sample.truth.size * parts.size) {
+    stream = rng.below(sample.truth.size)
+    part = parts[rng.below(parts.size)]
+    uncertainty = F64(rng.between(1, 12)) / 4.0
+    reading = sample.true_flow(stream, part) + uncertainty * rng.normal()
+    sample.plant.weighings.push(Weighing { stream, part, reading, uncertainty })
+  }
+
+  sample
+}
+
+fn Sample.add_round_trip(edit self, edit rng: random.Rng) {
+  amounts = List.filled_by(@plant.material_count(), _ => 100.0 * rng.float())
+  stops = List.filled_by(rng.between(1, 4), _ => {
+    machine = rng.below(@plant.machines.size + 1)
+    if machine == @plant.machines.size { Place.outside } else { Place.machine(machine) }
+  })
+
+  for index, source in stops {
+    target = stops[(index + 1) % stops.size]
+    shared =
+      @plant.streams.find_where(stream => stream.source == source and stream.target == target)
+    if shared is some(stream) and rng.chance(0.8) {
+      for material, amount in amounts { @truth[stream][material] += amount }
+    } else {
+      @plant.streams.push(Stream { name: "stream{@truth.size}", source, target })
+      @truth.push(amounts)
+    }
+  }
+}
