@@ -1,0 +1,82 @@
+// Finds the smallest weighted adjustment of the readings that passes every check.
+//
+// Everything is counted in standard deviations, so the readings' errors all have variance 1. Let A
+// have a row for each check, and let d be how far the readings miss the checks. Then the shortest
+// adjustment is -Aᵀ (A Aᵀ)⁻¹ d. Each row is scaled by the uncertainty of its redundant weighing,
+// which is the largest in that row. So A Aᵀ is the identity plus a term whose size depends on the
+// layout alone, and a very trusted reading can't swamp the others.
+import math
+import ./equation { Share }
+import ./matrix { Cholesky, Entry, Symmetric }
+import ./plant { Weighing }
+import ./structure { Check }
+
+// Floats can't give a trustworthy answer for this plant.
+pub data RoundingTrouble {}
+
+// No eigenvalue of A Aᵀ is below 1, so its trace bounds its condition number. Up to this, about 6
+// of a float's 16 digits survive.
+const max_trace = 1e10
+
+// A weighing, and its column of A.
+type Column { uncertainty: F64, entries: List<Entry> = [] }
+
+pub type Fit {
+  pub readonly check_count: Size,
+  columns: List<Column>,
+  factor: Cholesky,
+
+  // Each weighing's adjustment, in its own standard deviations.
+  steps: List<F64>,
+}
+
+pub fn Fit.new(weighings: [Weighing], checks: [Check]) -> Fit fails RoundingTrouble {
+  var columns = weighings.map(weighing => Column { uncertainty: weighing.uncertainty })
+  var misses = List<F64>()
+  for index, check in checks {
+    checked = weighings[check.weighing]
+    columns[check.weighing].entries.push(Entry { index, value: 1.0 })
+    var miss = math.ExactSum.new()
+    miss.add(checked.reading)
+    for share in check.equation.solve_for(check.weighing) {
+      basic = weighings[share.unknown]
+      value = -share.factor * basic.uncertainty / checked.uncertainty
+      columns[share.unknown].entries.push(Entry { index, value })
+      miss.add_product(-share.factor, basic.reading)
+    }
+
+    misses.push(miss.value() / checked.uncertainty)
+  }
+
+  var covariance = Symmetric.zero(checks.size)
+  for column in columns { covariance.add_outer_product(column.entries) }
+  if not (covariance.trace() <= max_trace) { fail RoundingTrouble {} }
+  factor = covariance.factor() else fail RoundingTrouble {}
+
+  multipliers = factor.solve(misses)
+  steps =
+    columns.map(column => -column.entries.sum(entry => entry.value * multipliers[entry.index]))
+  Fit { check_count: checks.size, columns, factor, steps }
+}
+
+// Returns what's added to a weighing's reading.
+pub fn Fit.adjustment(self, weighing: Size) -> F64 {
+  @steps[weighing] * @columns[weighing].uncertainty
+}
+
+// The sum that the fit makes least. If every scale is sound, it averages `check_count`.
+pub fn Fit.chi_square(self) -> F64 { math.dot(@steps, @steps) }
+
+// Returns the standard deviation of a sum of adjusted readings. Its variance is that of the same
+// sum of raw readings, less the part that the checks reveal.
+pub fn Fit.uncertainty_of(self, shares: [Share]) -> F64 {
+  var raw_variance = 0.0, overlap = List.filled(@check_count, 0.0)
+  for share in shares {
+    column = @columns[share.unknown]
+    spread = share.factor * column.uncertainty
+    raw_variance += spread * spread
+    for entry in column.entries { overlap[entry.index] += spread * entry.value }
+  }
+
+  (raw_variance - @factor.inverse_form(overlap)).sqrt()
+}

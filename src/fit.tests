@@ -1,0 +1,56 @@
+import ./equation { Equation }
+import ./plant { Plant }
+import ./samples { loop_plant, random_sample }
+import ./structure { Structure }
+
+fn fit_of(plant: Plant) -> Fit { Fit(plant.weighings, Structure(plant).checks) }
+
+test "a gap is shared out in proportion to the variances" {
+  fit = fit_of(loop_plant([
+    "weigh feed total 109 +- 1",
+    "weigh unders total 40 +- 2",
+    "weigh product total 60 +- 2",
+    "weigh return total 30 +- 1",
+  ]))
+  for weighing, expected in [-1.0, 4.0, 4.0, 0.0] {
+    expect fit.adjustment(weighing).is_near(expected, 1e-12)
+  }
+
+  expect fit.chi_square().is_near(9.0, 1e-12)
+}
+
+test "uncertainties that are far apart lose no digits" {
+  fit = fit_of(loop_plant([
+    "weigh feed total 1000 +- 1e30",
+    "weigh unders total 0 +- 3e-30",
+    "weigh unders total 25e-30 +- 4e-30",
+    "weigh product total 60 +- 1",
+  ]))
+  expect fit.adjustment(0).is_near(-940.0, 1e-10)
+  expect fit.adjustment(1).is_near(9e-30, 1e-44)
+  expect fit.uncertainty_of([Share { unknown: 1, factor: 1.0 }]).is_near(2.4e-30, 1e-44)
+}
+
+test "a check that floats can't handle is refused" {
+  weighings = loop_plant(["weigh feed total 1 +- 1", "weigh unders total 1 +- 1"]).weighings
+  check = Check { weighing: 1, equation: Equation([(0, 1_000_000), (1, -1)]) }
+  expect Fit(weighings, [check]) fails RoundingTrouble {}
+}
+
+// The true flows balance, so they're one of the candidates. The least-squares answer is the one
+// whose adjustment is at right angles to the way from it to any other.
+test "no balanced flows are closer to the readings" (seed: Int) {
+  sample = random_sample(seed)
+  fit = fit_of(sample.plant)
+  var slope = 0.0, truth_chi_square = 0.0
+  for index, weighing in sample.plant.weighings {
+    error =
+      (sample.true_flow(weighing.stream, weighing.part) - weighing.reading) / weighing.uncertainty
+    step = fit.adjustment(index) / weighing.uncertainty
+    slope += step * (error - step)
+    truth_chi_square += error * error
+  }
+
+  expect slope.is_near(0.0, 1e-9)
+  expect fit.chi_square() <= truth_chi_square + 1e-9
+}
