@@ -16,3 +16,8 @@
 4. The uncertainty beside a flow is what my scales' uncertainties really imply.
 5. No scale is called faulty unless its disagreement exceeds my threshold.
 6. If the data can't tell two suspects apart, both are named.
+
+## Other rules
+- A negative flow is printed as it is, and marked. Within three standard deviations of 0 the mark
+  says that it could be 0, whatever the threshold. It doesn't change the exit code.
+- An uncertainty that would round to 0 is printed as, for example, `<0.01`.

@@ -1,21 +1,27 @@
-// reconcile [FILE]
+// The command: it reads a plant, prints the report and chooses the exit code.
 import cli
 import io
 import system
+import ./figures
+import ./fit
 import ./plant { Plant }
 import ./plant_file
+import ./reconciliation { Reconciliation }
+import ./report
 
 // Reconciles the weighings of a sorting plant by weighted least squares.
 data Options {
   file: cli.FileOrDash?,  // the plant's layout and weighings, or standard input if there's none
+  decimals: figures.Decimals?,  // how many to print, or else enough for the finest uncertainty
 }
 
 Options is cli.Cli { file as "FILE" }
 
-table Exit    | code: u8 {
-  clean       | 0
-  bad_input   | 2
-  output_lost | 3
+table Exit         | code: u8 {
+  clean            | 0
+  bad_input        | 2
+  output_lost      | 3
+  rounding_trouble | 4
 }
 
 type Failure { exit: Exit, message: Text }
@@ -34,7 +40,15 @@ fn read_plant(file: cli.FileOrDash?) -> Plant fails Failure {
 
 fn run(options: Options) -> Exit fails Failure {
   plant = read_plant(options.file)
-  output = "{plant.streams.size} streams, {plant.weighings.size} weighings\n"
+  outcome = Reconciliation(plant) catch fit.RoundingTrouble {} {
+    fail Failure {
+      exit: :rounding_trouble,
+      message: "rounding would spoil the answer for this plant, so there's no report",
+    }
+  }
+
+  decimals = options.decimals else figures.decimals_for(plant.weighings)
+  output = report.write(plant, outcome, decimals)
   io.with_stdout(print => print(output)) catch e {
     fail Failure { exit: :output_lost, message: "the report is incomplete: {e}" }
   }

@@ -18,6 +18,27 @@ fn refusal(message: Str) -> CommandResult {
   CommandResult { exit_code: 2, stderr: "reconcile: {message}\n" }
 }
 
+test "the report has the flows and the weighings" with scenarios {
+  expected = """
+    Corrected flows, with one standard deviation
+    stream  material  flow   +-
+    feed    total     98.2  2.4
+    overs   total     98.2  2.4
+
+    Weighings
+    line  scale  stream  material  reading   +-  adjustment
+       4  -      feed    total       100.0  3.0        -1.8
+       5  -      overs   total        95.0  4.0         3.2
+    Chi-square is 1.00, from 1 independent check.
+
+    """
+  with_tool(() => {
+    expect run_command("belt") == CommandResult { stdout: expected }
+    expect run_command("belt --decimals 3").stdout.contains(" 98.200  2.400\n")
+    expect run_command("belt --decimals -1").exit_code == 2
+  })
+}
+
 test "the plant comes from a file or from standard input" with scenarios {
   with_tool(() => {
     expect run_command("belt").exit_code == 0
