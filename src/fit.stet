@@ -80,3 +80,21 @@ pub fn Fit.uncertainty_of(self, shares: [Share]) -> F64 {
 
   (raw_variance - @factor.inverse_form(overlap)).sqrt()
 }
+
+// Returns how many standard deviations a reading is from what all the other weighings say that it
+// should be, or none if they say nothing about it. For a sound scale, it's the size of a standard
+// normal variable.
+pub fn Fit.disagreement(self, weighing: Size) -> F64? fails RoundingTrouble {
+  entries = @columns[weighing].entries
+  if entries.is_empty() { return none }
+
+  var column = List.filled(@check_count, 0.0)
+  for entry in entries { column[entry.index] = entry.value }
+  disagreement = @steps[weighing].abs() / @factor.inverse_form(column).sqrt()
+  if not disagreement.is_finite() { fail RoundingTrouble {} }
+  disagreement
+}
+
+pub fn Fit.disagreements(self) -> List<F64?> fails RoundingTrouble {
+  List.filled_by(@columns.size, weighing => @disagreement(weighing))
+}

@@ -54,3 +54,35 @@ test "no balanced flows are closer to the readings" (seed: Int) {
   expect slope.is_near(0.0, 1e-9)
   expect fit.chi_square() <= truth_chi_square + 1e-9
 }
+
+test "a disagreement is the gap over its standard deviation" {
+  fit = fit_of(loop_plant([
+    "weigh feed total 100 +- 3",
+    "weigh feed total 110 +- 4",
+    "weigh return total 30 +- 1",
+  ]))
+  expect fit.disagreement(each(0, 1)) is some(found) and found.is_near(2.0, 1e-12)
+  expect fit.disagreement(2) is none
+}
+
+test "leaving a weighing out lowers chi-square by its disagreement squared" (seed: Int, pick: u16) {
+  var plant = random_sample(seed).plant
+  if plant.weighings.is_empty() { return }
+  index = Int(pick) % plant.weighings.size
+  fit = fit_of(plant)
+  var checks = copy Structure(plant).checks
+  structure.set_aside(edit checks, index)
+  set_aside = Fit(plant.weighings, checks)
+
+  _ = plant.weighings.remove(index)
+  removed = fit_of(plant)
+  expect set_aside.chi_square().is_near(removed.chi_square(), 1e-9)
+  expect set_aside.disagreement(index) is none
+  match fit.disagreement(index) {
+    none => expect removed.check_count == fit.check_count
+    some(found) => {
+      expect removed.check_count == fit.check_count - 1
+      expect (found * found).is_near(fit.chi_square() - removed.chi_square(), 1e-9)
+    }
+  }
+}

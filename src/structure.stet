@@ -55,6 +55,14 @@ pub fn Structure.formula(self, plant: Plant, stream: Size, part: Part) -> Formul
   }
 }
 
+// Changes the checks to those that there would be without a weighing. If it was basic, the most
+// precise weighing that was checked against it becomes basic in its place.
+pub fn set_aside(edit checks: List<Check>, weighing: Size) {
+  first = checks.find_where(check => check.equation.has(weighing)) else return
+  spent = checks.remove(first)
+  for edit check in checks { check.equation.eliminate(weighing, using: spent.equation) }
+}
+
 // Solves an equation for a flow that was free. If it has none, returns what it says of weighings.
 fn Structure.learn(edit self, plant: Plant, equation: Equation) -> Equation? {
   reduced = @reduce(equation)
