@@ -19,7 +19,7 @@ pub data RoundingTrouble {}
 const max_trace = 1e10
 
 // A weighing, and its column of A.
-type Column { uncertainty: F64, entries: List<Entry> = [] }
+type Column { reading: F64, uncertainty: F64, entries: List<Entry> = [] }
 
 pub type Fit {
   pub readonly check_count: Size,
@@ -31,7 +31,8 @@ pub type Fit {
 }
 
 pub fn Fit.new(weighings: [Weighing], checks: [Check]) -> Fit fails RoundingTrouble {
-  var columns = weighings.map(weighing => Column { uncertainty: weighing.uncertainty })
+  var columns =
+    weighings.map(each => Column { reading: each.reading, uncertainty: each.uncertainty })
   var misses = List<F64>()
   for index, check in checks {
     checked = weighings[check.weighing]
@@ -67,6 +68,17 @@ pub fn Fit.adjustment(self, weighing: Size) -> F64 {
 // The sum that the fit makes least. If every scale is sound, it averages `check_count`.
 pub fn Fit.chi_square(self) -> F64 { math.dot(@steps, @steps) }
 
+// Returns a sum of adjusted readings.
+pub fn Fit.value_of(self, shares: [Share]) -> F64 {
+  var sum = math.ExactSum.new()
+  for share in shares {
+    sum.add_product(share.factor, @columns[share.unknown].reading)
+    sum.add_product(share.factor, @adjustment(share.unknown))
+  }
+
+  sum.value()
+}
+
 // Returns the standard deviation of a sum of adjusted readings. Its variance is that of the same
 // sum of raw readings, less the part that the checks reveal.
 pub fn Fit.uncertainty_of(self, shares: [Share]) -> F64 {
@@ -95,6 +107,13 @@ pub fn Fit.disagreement(self, weighing: Size) -> F64? fails RoundingTrouble {
   disagreement
 }
 
-pub fn Fit.disagreements(self) -> List<F64?> fails RoundingTrouble {
-  List.filled_by(@columns.size, weighing => @disagreement(weighing))
+// Returns the disagreement of a weighing that's been set aside, from the equation that ties it to
+// the rest. It's what `disagreement` would be if the weighing were put back.
+pub fn Fit.disagreement_of_outsider(self, outsider: Check) -> F64 fails RoundingTrouble {
+  column = @columns[outsider.weighing]
+  shares = outsider.equation.solve_for(outsider.weighing)
+  gap = column.reading - @value_of(shares)
+  disagreement = gap.abs() / column.uncertainty.hypot(@uncertainty_of(shares))
+  if not disagreement.is_finite() { fail RoundingTrouble {} }
+  disagreement
 }

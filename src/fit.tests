@@ -71,7 +71,7 @@ test "leaving a weighing out lowers chi-square by its disagreement squared" (see
   index = Int(pick) % plant.weighings.size
   fit = fit_of(plant)
   var checks = copy Structure(plant).checks
-  structure.set_aside(edit checks, index)
+  _ = structure.set_aside(edit checks, index)
   set_aside = Fit(plant.weighings, checks)
 
   _ = plant.weighings.remove(index)

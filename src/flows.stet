@@ -2,7 +2,7 @@
 import math
 import ./fit { Fit, RoundingTrouble }
 import ./plant { Part, Place, Plant }
-import ./structure { Formula, Structure }
+import ./structure { Structure }
 
 // An undetermined flow holds no number, so there's none to print by mistake.
 pub type Flow = undetermined | known(amount: F64, uncertainty: F64)
@@ -23,7 +23,7 @@ pub fn Flows.new(plant: Plant, structure: Structure, fit: Fit) -> Flows fails Ro
     var flows = List<Flow>(), row = List<F64>()
     for part in plant.parts() {
       formula = structure.formula(plant, stream, part)
-      amount = evaluate(formula, plant, fit)
+      amount = fit.value_of(formula.shares)
       flows.push(flow_of(formula.is_determined, amount, fit.uncertainty_of(formula.shares)))
       row.push(amount)
     }
@@ -41,16 +41,6 @@ pub fn Flows.get(self, stream: Size, part: Part) -> Flow {
     :total => @by_stream[stream][0]
     :material(material) => @by_stream[stream][material + 1]
   }
-}
-
-fn evaluate(formula: Formula, plant: Plant, fit: Fit) -> F64 {
-  var sum = math.ExactSum.new()
-  for share in formula.shares {
-    sum.add_product(share.factor, plant.weighings[share.unknown].reading)
-    sum.add_product(share.factor, fit.adjustment(share.unknown))
-  }
-
-  sum.value()
 }
 
 fn flow_of(is_determined: Bool, amount: F64, uncertainty: F64) -> Flow fails RoundingTrouble {

@@ -71,3 +71,17 @@ fn Sample.add_round_trip(edit self, edit rng: random.Rng) {
     }
   }
 }
+
+// Weighs the feed several times, and nothing else.
+pub fn repeated(readings: [Str]) -> Plant {
+  plant_file.parse(loop_layout + readings.map(each => "weigh feed total {each}").join("\n"))
+}
+
+pub fn plant_with_faults(seed: Int) -> Plant {
+  var plant = random_sample(seed).plant, rng = random.stream(seed, 1)
+  for edit weighing in plant.weighings {
+    if rng.chance(0.2) { weighing.reading += 20.0 * rng.normal() }
+  }
+
+  plant
+}

@@ -56,11 +56,12 @@ pub fn Structure.formula(self, plant: Plant, stream: Size, part: Part) -> Formul
 }
 
 // Changes the checks to those that there would be without a weighing. If it was basic, the most
-// precise weighing that was checked against it becomes basic in its place.
-pub fn set_aside(edit checks: List<Check>, weighing: Size) {
-  first = checks.find_where(check => check.equation.has(weighing)) else return
-  spent = checks.remove(first)
+// precise weighing that was checked against it becomes basic in its place. Returns the equation
+// that ties it to the basic weighings, or none if nothing checked it.
+pub fn set_aside(edit checks: List<Check>, weighing: Size) -> Equation? {
+  spent = checks.remove(try checks.find_where(check => check.equation.has(weighing)))
   for edit check in checks { check.equation.eliminate(weighing, using: spent.equation) }
+  spent.equation
 }
 
 // Solves an equation for a flow that was free. If it has none, returns what it says of weighings.

@@ -1,0 +1,105 @@
+// A fit with some weighings set aside as faults, and the search for a set of them that explains the
+// data.
+import ./fit { Fit }
+import ./plant { Weighing }
+import ./structure { Check }
+
+// A number of standard deviations.
+pub type Threshold = F64 where it > 0.0, "must be above 0"
+
+// Rounding mustn't accuse a scale whose disagreement equals the threshold.
+pub fn exceeds(disagreement: F64, threshold: Threshold) -> Bool {
+  disagreement > threshold and not disagreement.is_near(threshold, 1e-9 * threshold)
+}
+
+pub data Score { weighing: Size, disagreement: F64 }
+
+pub type Trial {
+  weighings: [Weighing],
+  all_checks: [Check],
+
+  // The checks among the weighings that are kept, and one that ties each fault to those.
+  checks: List<Check>,
+  ties: List<Check> = [],
+
+  // The kept weighings that something still checks, and the faults. Each is scored against the
+  // weighings that are kept.
+  pub readonly kept: List<Score> = [],
+  pub readonly faults: List<Score> = [],
+}
+
+pub fn Trial.new(weighings: [Weighing], checks: [Check]) -> Trial {
+  var trial = Trial { weighings, all_checks: checks, checks }
+  trial.score()
+  trial
+}
+
+// Sets aside one of the weighings in `kept`.
+pub fn Trial.set_aside(edit self, weighing: Size) {
+  @detach(weighing)
+  @score()
+}
+
+pub fn Trial.put_back(edit self, fault: Size) {
+  @checks = copy @all_checks
+  for tie in replace(edit @ties, []) {
+    if tie.weighing != fault { @detach(tie.weighing) }
+  }
+
+  @score()
+}
+
+pub fn Trial.is_fault(self, weighing: Size) -> Bool {
+  @faults.any(fault => fault.weighing == weighing)
+}
+
+// Returns a kept weighing's disagreement, or none if nothing checks it any more.
+pub fn Trial.disagreement(self, weighing: Size) -> F64? {
+  @kept.first_where(score => score.weighing == weighing)?.disagreement
+}
+
+// One bad reading also makes its sound neighbors disagree. So this sets aside only the worst, and
+// tests the rest again, until they agree. A sound scale among several faulty ones can look worst
+// at first, so a fault that has come to agree is put back.
+pub fn Trial.settle(edit self, threshold: Threshold) {
+  var tried = Set<List<Size>>()
+  loop {
+    worst = @kept.max_by(score => score.disagreement)
+    if worst is some(score) and exceeds(score.disagreement, threshold) {
+      @set_aside(score.weighing)
+      continue
+    }
+
+    mildest = @faults.min_by(score => score.disagreement) else return
+    if exceeds(mildest.disagreement, threshold) { return }
+
+    // Each step lowers chi-square plus the threshold squared for each fault. So the search can only
+    // come back to the same faults through rounding at the threshold.
+    faults = @faults.map(score => score.weighing).sorted()
+    if tried.has(faults) { return }
+    tried.add(faults)
+    @put_back(mildest.weighing)
+  }
+}
+
+fn Trial.detach(edit self, weighing: Size) {
+  equation = structure.set_aside(edit @checks, weighing)
+    else panic("only a weighing that's checked is set aside")
+  for edit tie in @ties { tie.equation.eliminate(weighing, using: equation) }
+  @ties.push(Check { weighing, equation })
+}
+
+fn Trial.score(edit self) {
+  fit = Fit(@weighings, @checks)
+  @kept.clear()
+  for weighing in 0..@weighings.size {
+    if fit.disagreement(weighing) is some(disagreement) {
+      @kept.push(Score { weighing, disagreement })
+    }
+  }
+
+  @faults = @ties.map(tie => Score {
+    weighing: tie.weighing,
+    disagreement: fit.disagreement_of_outsider(tie),
+  })
+}
