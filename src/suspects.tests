@@ -1,0 +1,79 @@
+import ./fit { Fit }
+import ./plant { Plant }
+import ./samples { loop_plant, plant_with_faults, random_sample, repeated }
+import ./structure { Structure }
+
+fn diagnose(plant: Plant, threshold: Threshold = 3.0) -> Diagnosis {
+  Diagnosis(plant.weighings, Structure(plant).checks, threshold)
+}
+
+// Lists the findings as in "1 of [0, 2]; 1 of [3]".
+fn verdict(plant: Plant, threshold: Threshold = 3.0) -> Text {
+  diagnose(plant, threshold).findings
+    .map(finding => "{finding.fault_count} of {finding.suspects.map(suspect => suspect.weighing)}")
+    .sorted()
+    .join("; ")
+}
+
+test "the threshold decides whether anyone is named" {
+  plant = repeated(["100 +- 3", "115 +- 4"])
+  expect verdict(plant, threshold: 3.0) == ""
+  expect verdict(plant, threshold: 2.99) == "1 of [0, 1]"
+}
+
+test "scales that are only checked together are all named" {
+  ends = ["weigh feed total 130 +- 1", "weigh unders total 40 +- 9", "weigh product total 60 +- 1"]
+  expect verdict(loop_plant(ends + ["weigh return total 999 +- 1"])) == "1 of [0, 1, 2]"
+  expect verdict(loop_plant(ends + ["weigh feed total 130 +- 1"])) == "1 of [1, 2]"
+}
+
+test "a referee that's too rough to decide leaves both named" {
+  expect verdict(repeated(["100 +- 1", "120 +- 1", "101 +- 10"])) == "1 of [0, 1]"
+  expect verdict(repeated(["100 +- 1", "120 +- 1", "101 +- 5"])) == "1 of [1]"
+  expect verdict(repeated(["100 +- 1e-9", "101 +- 1e-9", "100 +- 1"])) == "1 of [0, 1]"
+}
+
+test "when every reading differs, none is singled out" {
+  expect verdict(repeated(["100 +- 1", "120 +- 1", "150 +- 1"])) == "2 of [0, 1, 2]"
+}
+
+test "two faults are found separately" {
+  expect verdict(repeated(["100 +- 1", "150 +- 1", "100 +- 1", "80 +- 1", "101 +- 1"]))
+    == "1 of [1]; 1 of [3]"
+}
+
+fn named(diagnosis: Diagnosis) -> List<Size> {
+  diagnosis.findings.flat_map(finding => finding.suspects.map(suspect => suspect.weighing)).sorted()
+}
+
+test "a lone fault is named whenever it's checked, and the rest then agree" (seed: Int, pick: u16) {
+  sample = random_sample(seed)
+  var plant = copy sample.plant
+  if plant.weighings.is_empty() { return }
+  for edit each in plant.weighings { each.reading = sample.true_flow(each.stream, each.part) }
+  expect diagnose(plant).findings.is_empty()
+
+  fault = Int(pick) % plant.weighings.size
+  plant.weighings[fault].reading += each(8.0, -30.0, 1e6)
+  disagreement = Fit(plant.weighings, Structure(plant).checks).disagreement(fault)
+  diagnosis = diagnose(plant)
+  if disagreement is some(found) and exceeds(found, 3.0) {
+    expect diagnosis.findings.size == 1 and named(diagnosis).has(fault)
+  } else {
+    expect diagnosis.findings.is_empty()
+  }
+}
+
+test "every weighing that's checked is either named once or within the threshold" (seed: Int) {
+  plant = plant_with_faults(seed)
+  diagnosis = diagnose(plant)
+  suspects = named(diagnosis)
+  expect Set.of(suspects).size == suspects.size
+  structure = Structure(plant)
+  for checked in Trial(plant.weighings, structure.checks).kept {
+    if suspects.has(checked.weighing) { continue }
+    expect diagnosis.kept.any(
+      kept => kept.weighing == checked.weighing and kept.disagreement <= 3.0
+    )
+  }
+}
