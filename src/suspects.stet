@@ -1,5 +1,6 @@
-// Decides which scales to name: each fault that the search sets aside, and its rivals, which are
-// the weighings that could have been set aside in its place.
+// Decides which scales to name. An *explanation* is a set of faults without which the weighings
+// agree. This names the faults of the shortest explanation that it finds, and their *rivals*: the
+// weighings that could have been set aside in their place.
 import ./plant { Weighing }
 import ./structure { Check }
 import ./trial { Score, Threshold, Trial, exceeds }
@@ -27,8 +28,11 @@ pub fn Diagnosis.new(weighings: [Weighing], checks: [Check], threshold: Threshol
 
   var best = Trial(weighings, checks)
   best.settle(threshold)
+  alternatives = shorten(edit best, threshold)
+
   var groups = List<List<Score>>()
   for fault in best.faults { groups = merge(groups, with_rivals(best, fault, threshold)) }
+  for other in alternatives { groups = merge(groups, differences(best, other, threshold)) }
 
   findings = groups.map(suspects => Finding {
     suspects,
@@ -36,6 +40,62 @@ pub fn Diagnosis.new(weighings: [Weighing], checks: [Check], threshold: Threshol
   })
 
   Diagnosis { threshold, findings, kept: best.kept }
+}
+
+// Replaces the best explanation for as long as a shorter one turns up. Returns the others that are
+// as short, apart from those that differ by one fault, which `with_rivals` finds.
+fn shorten(edit best: Trial, threshold: Threshold) -> List<Trial> {
+  var alternatives = List<Trial>(), next = 0
+  while next < best.faults.size {
+    others = explain_otherwise(best, best.faults[next], threshold)
+    next += 1
+    for other in take others {
+      if other.faults.size < best.faults.size {
+        best = other
+        alternatives.clear()
+        next = 0
+      } else if other.faults.size == best.faults.size and faults_only_in(other, best).size > 1 {
+        alternatives.push(other)
+      }
+    }
+  }
+
+  alternatives
+}
+
+// Returns explanations that do without one of a trial's faults. Trusting just that weighing tends
+// to pass the blame to a rival, so this also tries trusting them all.
+fn explain_otherwise(trial: Trial, fault: Score, threshold: Threshold) -> List<Trial> {
+  var choices: List<List<Size>> = [[fault.weighing]]
+  choices.push_unique(with_rivals(trial, fault, threshold).map(suspect => suspect.weighing))
+
+  var explanations = List<Trial>()
+  for trusted in choices {
+    var other = copy trial
+    other.put_back(fault.weighing)
+    other.settle(threshold, trusted)
+    if other.agrees(threshold) { explanations.push(other) }
+  }
+
+  explanations
+}
+
+fn faults_only_in(trial: Trial, other: Trial) -> List<Score> {
+  trial.faults.filter(fault => not other.is_fault(fault.weighing))
+}
+
+// Returns the suspects on which two explanations differ.
+fn differences(best: Trial, other: Trial, threshold: Threshold) -> List<Score> {
+  claim if succeeds { are_all_over(result, threshold) }
+
+  var suspects = faults_only_in(best, other).filter(fault => exceeds(fault.disagreement, threshold))
+  for fault in faults_only_in(other, best) {
+    for suspect in with_rivals(other, fault, threshold) {
+      if not names(suspects, suspect.weighing) { suspects.push(suspect) }
+    }
+  }
+
+  suspects
 }
 
 // Returns one of a trial's faults and its rivals.

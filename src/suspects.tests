@@ -37,6 +37,15 @@ test "when every reading differs, none is singled out" {
   expect verdict(repeated(["100 +- 1", "120 +- 1", "150 +- 1"])) == "2 of [0, 1, 2]"
 }
 
+test "two scales against two are all named" {
+  expect verdict(repeated(["100 +- 1", "100 +- 1", "150 +- 1", "150 +- 1"])) == "2 of [0, 1, 2, 3]"
+}
+
+test "a majority of rough scales outweighs a pair of fine ones" {
+  rough = ["150 +- 2", "150 +- 2", "150 +- 2"]
+  expect verdict(repeated(["100 +- 1", "100 +- 1"] + rough)) == "1 of [0]; 1 of [1]"
+}
+
 test "two faults are found separately" {
   expect verdict(repeated(["100 +- 1", "150 +- 1", "100 +- 1", "80 +- 1", "101 +- 1"]))
     == "1 of [1]; 1 of [3]"
@@ -75,5 +84,39 @@ test "every weighing that's checked is either named once or within the threshold
     expect diagnosis.kept.any(
       kept => kept.weighing == checked.weighing and kept.disagreement <= 3.0
     )
+  }
+}
+
+// Trying every pair of weighings shows that 1 and 9 explain this plant as well as 0 and 2 do.
+test "another explanation is found when each fault has rivals of its own" {
+  expect verdict(plant_with_faults(2513)) == "2 of [0, 1, 2, 4, 6, 7, 8, 9, 10]"
+}
+
+// The plain model deletes a weighing from the plant, and starts again.
+fn worst_disagreement(plant: Plant) -> F64 {
+  fit = Fit(plant.weighings, Structure(plant).checks)
+  var worst = 0.0
+  for weighing in 0..plant.weighings.size {
+    if fit.disagreement(weighing) is some(found) { worst = max(worst, found) }
+  }
+
+  worst
+}
+
+test "with one fault, every scale that disagrees and could be the fault is named" (seed: Int) {
+  plant = plant_with_faults(seed)
+  diagnosis = diagnose(plant)
+  expect diagnosis.findings.is_empty() == (worst_disagreement(plant) <= 3.0)
+  if diagnosis.findings.sum(finding => finding.fault_count) != 1 { return }
+
+  fit = Fit(plant.weighings, Structure(plant).checks)
+  for weighing in 0..plant.weighings.size {
+    var without = copy plant
+    _ = without.weighings.remove(weighing)
+    if fit.disagreement(weighing) is some(found) and found > 3.0 {
+      if worst_disagreement(without) <= 3.0 { expect named(diagnosis).has(weighing) }
+    } else {
+      expect not named(diagnosis).has(weighing)
+    }
   }
 }

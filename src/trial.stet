@@ -15,8 +15,9 @@ pub fn exceeds(disagreement: F64, threshold: Threshold) -> Bool {
 pub data Score { weighing: Size, disagreement: F64 }
 
 pub type Trial {
-  weighings: [Weighing],
-  all_checks: [Check],
+  // Trials are copied often, and all share these.
+  weighings: Frozen<List<Weighing>>,
+  all_checks: Frozen<List<Check>>,
 
   // The checks among the weighings that are kept, and one that ties each fault to those.
   checks: List<Check>,
@@ -29,7 +30,12 @@ pub type Trial {
 }
 
 pub fn Trial.new(weighings: [Weighing], checks: [Check]) -> Trial {
-  var trial = Trial { weighings, all_checks: checks, checks }
+  var trial = Trial {
+    weighings: Frozen.of(copy weighings),
+    all_checks: Frozen.of(copy checks),
+    checks,
+  }
+
   trial.score()
   trial
 }
@@ -58,13 +64,19 @@ pub fn Trial.disagreement(self, weighing: Size) -> F64? {
   @kept.first_where(score => score.weighing == weighing)?.disagreement
 }
 
+pub fn Trial.agrees(self, threshold: Threshold) -> Bool {
+  not @kept.any(score => exceeds(score.disagreement, threshold))
+}
+
 // One bad reading also makes its sound neighbors disagree. So this sets aside only the worst, and
 // tests the rest again, until they agree. A sound scale among several faulty ones can look worst
-// at first, so a fault that has come to agree is put back.
-pub fn Trial.settle(edit self, threshold: Threshold) {
+// at first, so a fault that has come to agree is put back. A trusted weighing is never set aside,
+// and may be left disagreeing.
+pub fn Trial.settle(edit self, threshold: Threshold, trusted: [Size] = []) {
   var tried = Set<List<Size>>()
   loop {
-    worst = @kept.max_by(score => score.disagreement)
+    candidates = @kept.filter(score => not trusted.has(score.weighing))
+    worst = candidates.max_by(score => score.disagreement)
     if worst is some(score) and exceeds(score.disagreement, threshold) {
       @set_aside(score.weighing)
       continue
