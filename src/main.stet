@@ -8,17 +8,20 @@ import ./plant { Plant }
 import ./plant_file
 import ./reconciliation { Reconciliation }
 import ./report
+import ./trial { Threshold }
 
 // Reconciles the weighings of a sorting plant by weighted least squares.
 data Options {
   file: cli.FileOrDash?,  // the plant's layout and weighings, or standard input if there's none
+  threshold: Threshold = 3.0,  // suspect a scale that disagrees by more standard deviations
   decimals: figures.Decimals?,  // how many to print, or else enough for the finest uncertainty
 }
 
-Options is cli.Cli { file as "FILE" }
+Options is cli.Cli { file as "FILE", threshold as "-t --threshold Z" }
 
 table Exit         | code: u8 {
   clean            | 0
+  suspects_found   | 1
   bad_input        | 2
   output_lost      | 3
   rounding_trouble | 4
@@ -40,7 +43,7 @@ fn read_plant(file: cli.FileOrDash?) -> Plant fails Failure {
 
 fn run(options: Options) -> Exit fails Failure {
   plant = read_plant(options.file)
-  outcome = Reconciliation(plant) catch fit.RoundingTrouble {} {
+  outcome = Reconciliation(plant, options.threshold) catch fit.RoundingTrouble {} {
     fail Failure {
       exit: :rounding_trouble,
       message: "rounding would spoil the answer for this plant, so there's no report",
@@ -53,7 +56,7 @@ fn run(options: Options) -> Exit fails Failure {
     fail Failure { exit: :output_lost, message: "the report is incomplete: {e}" }
   }
 
-  :clean
+  if outcome.diagnosis.findings.is_empty() { :clean } else { :suspects_found }
 }
 
 fn main() -> u8 {

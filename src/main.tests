@@ -26,16 +26,28 @@ test "the report has the flows and the weighings" with scenarios {
     overs   total     98.2  2.4
 
     Weighings
-    line  scale  stream  material  reading   +-  adjustment
-       4  -      feed    total       100.0  3.0        -1.8
-       5  -      overs   total        95.0  4.0         3.2
+    line  scale  stream  material  reading   +-  adjustment  disagreement
+       4  -      feed    total       100.0  3.0        -1.8          1.00
+       5  -      overs   total        95.0  4.0         3.2          1.00
     Chi-square is 1.00, from 1 independent check.
+
+    Suspect scales, at a threshold of 3 standard deviations
+    None.
 
     """
   with_tool(() => {
     expect run_command("belt") == CommandResult { stdout: expected }
     expect run_command("belt --decimals 3").stdout.contains(" 98.200  2.400\n")
     expect run_command("belt --decimals -1").exit_code == 2
+  })
+}
+
+test "the user's threshold decides who is named, and suspects exit with 1" with scenarios {
+  with_tool(() => {
+    expect run_command("belt -t 1").exit_code == 0
+    strict = run_command("belt --threshold 0.9")
+    expect strict.exit_code == 1 and strict.stdout.contains("which 1 of these 2 is faulty")
+    for bad in ["0", "-1", "nan", "inf", "x"] { expect run_command("belt -t {bad}").exit_code == 2 }
   })
 }
 

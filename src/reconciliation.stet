@@ -3,12 +3,15 @@ import ./fit { Fit }
 import ./flows { Flows }
 import ./plant { Plant }
 import ./structure { Structure }
+import ./suspects { Diagnosis }
+import ./trial { Threshold }
 
-pub data Reconciliation { fit: Fit, flows: Flows }
+pub data Reconciliation { fit: Fit, flows: Flows, diagnosis: Diagnosis }
 
-pub fn Reconciliation.new(plant: Plant) -> Reconciliation {
+pub fn Reconciliation.new(plant: Plant, threshold: Threshold) -> Reconciliation {
   structure = Structure(plant)
+  diagnosis = Diagnosis(plant.weighings, structure.checks, threshold)
   fit = Fit(plant.weighings, structure.checks)
   flows = Flows(plant, structure, fit)
-  Reconciliation { fit, flows }
+  Reconciliation { fit, flows, diagnosis }
 }

@@ -42,6 +42,23 @@ pub fn Diagnosis.new(weighings: [Weighing], checks: [Check], threshold: Threshol
   Diagnosis { threshold, findings, kept: best.kept }
 }
 
+// What the report says of one weighing, with its disagreement.
+pub type Standing = unchecked | agrees(F64) | suspect(F64)
+
+pub fn Diagnosis.standing(self, weighing: Size) -> Standing {
+  claim if result is :suspect(disagreement) { disagreement > @threshold }
+  claim (result is :suspect(_)) == @findings.any(finding => names(finding.suspects, weighing))
+
+  for finding in @findings {
+    for suspect in finding.suspects {
+      if suspect.weighing == weighing { return :suspect(suspect.disagreement) }
+    }
+  }
+
+  score = @kept.first_where(each => each.weighing == weighing) else return :unchecked
+  :agrees(score.disagreement)
+}
+
 // Replaces the best explanation for as long as a shorter one turns up. Returns the others that are
 // as short, apart from those that differ by one fault, which `with_rivals` finds.
 fn shorten(edit best: Trial, threshold: Threshold) -> List<Trial> {
