@@ -14,6 +14,7 @@ import ./trial { Threshold }
 data Options {
   file: cli.FileOrDash?,  // the plant's layout and weighings, or standard input if there's none
   threshold: Threshold = 3.0,  // suspect a scale that disagrees by more standard deviations
+  drop_suspects: Bool,  // work out the flows without the suspect weighings
   decimals: figures.Decimals?,  // how many to print, or else enough for the finest uncertainty
 }
 
@@ -43,7 +44,9 @@ fn read_plant(file: cli.FileOrDash?) -> Plant fails Failure {
 
 fn run(options: Options) -> Exit fails Failure {
   plant = read_plant(options.file)
-  outcome = Reconciliation(plant, options.threshold) catch fit.RoundingTrouble {} {
+  outcome = Reconciliation(
+    plant, options.threshold, options.drop_suspects,
+  ) catch fit.RoundingTrouble {} {
     fail Failure {
       exit: :rounding_trouble,
       message: "rounding would spoil the answer for this plant, so there's no report",

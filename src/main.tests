@@ -51,6 +51,22 @@ test "the user's threshold decides who is named, and suspects exit with 1" with 
   })
 }
 
+test "suspects are dropped only on request" with scenarios {
+  plant = belt + "weigh feed total 160 +- 3"
+  with_tool(() => {
+    kept = run_command("", input: plant)
+    expect kept.stdout.contains("feed    total     122.3  1.9\n")
+    expect kept.stdout.ends_with("To leave them out, pass --drop-suspects.\n")
+
+    dropped = run_command("--drop-suspects", input: plant)
+    expect dropped.exit_code == 1
+    expect dropped.stdout.contains("feed    total     98.2  2.4\n")
+    expect dropped.stdout.contains("160.0  3.0     dropped         16.09  suspect\n")
+    expect dropped.stdout.ends_with("The corrected flows leave the suspects out.\n")
+    expect run_command("belt --drop-suspects") == run_command("belt")
+  })
+}
+
 test "the plant comes from a file or from standard input" with scenarios {
   with_tool(() => {
     expect run_command("belt").exit_code == 0

@@ -6,12 +6,27 @@ import ./structure { Structure }
 import ./suspects { Diagnosis }
 import ./trial { Threshold }
 
-pub data Reconciliation { fit: Fit, flows: Flows, diagnosis: Diagnosis }
+pub data Reconciliation {
+  diagnosis: Diagnosis,
+  dropped: List<Size>,  // the weighings that the fit and the flows don't use
+  fit: Fit,
+  flows: Flows,
+}
 
-pub fn Reconciliation.new(plant: Plant, threshold: Threshold) -> Reconciliation {
-  structure = Structure(plant)
+// Rivals are all dropped together, since keeping one would pick a side that the data can't pick.
+pub fn Reconciliation.new(
+  plant: Plant,
+  threshold: Threshold,
+  drop_suspects: Bool = false,
+) -> Reconciliation {
+  var structure = Structure(plant), dropped = List<Size>()
   diagnosis = Diagnosis(plant.weighings, structure.checks, threshold)
+  if drop_suspects and not diagnosis.findings.is_empty() {
+    dropped = diagnosis.findings.flat_map(finding => finding.suspects.map(each => each.weighing))
+    structure = Structure(plant, dropped)
+  }
+
   fit = Fit(plant.weighings, structure.checks)
   flows = Flows(plant, structure, fit)
-  Reconciliation { fit, flows, diagnosis }
+  Reconciliation { diagnosis, dropped, fit, flows }
 }

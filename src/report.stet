@@ -4,7 +4,7 @@ import ./figures { Decimals }
 import ./flows { Flow }
 import ./plant { Part, Plant, Weighing }
 import ./reconciliation { Reconciliation }
-import ./suspects { Diagnosis, Finding, Standing }
+import ./suspects { Finding, Standing }
 
 // A flow that's this many standard deviations below 0 is hard to put down to noise.
 const clearly_negative = 3.0
@@ -12,7 +12,7 @@ const clearly_negative = 3.0
 pub fn write(plant: Plant, outcome: Reconciliation, decimals: Decimals) -> Text {
   var sections: List<Text> = [flow_section(plant, outcome, decimals)]
   if not plant.weighings.is_empty() { sections.push(weighing_section(plant, outcome, decimals)) }
-  sections.push(suspect_section(plant, outcome.diagnosis))
+  sections.push(suspect_section(plant, outcome))
   sections.join("\n")
 }
 
@@ -53,6 +53,7 @@ fn weighing_section(plant: Plant, outcome: Reconciliation, decimals: Decimals) -
     ["line", "scale", "stream", "material", "reading", "+-", "adjustment", "disagreement"],
   ]
   for index, weighing in plant.weighings {
+    adjustment = figures.amount(outcome.fit.adjustment(index), decimals)
     (disagreement, mark) = describe(outcome.diagnosis.standing(index))
     rows.push([
       "{weighing.line_number}",
@@ -61,7 +62,7 @@ fn weighing_section(plant: Plant, outcome: Reconciliation, decimals: Decimals) -
       part_name(plant, weighing.part),
       figures.amount(weighing.reading, decimals),
       figures.uncertainty(weighing.uncertainty, decimals),
-      figures.amount(outcome.fit.adjustment(index), decimals),
+      if outcome.dropped.has(index) { "dropped" } else { adjustment },
       disagreement,
       mark,
     ])
@@ -82,7 +83,8 @@ fn describe(standing: Standing) -> (Text, Text) {
   }
 }
 
-fn suspect_section(plant: Plant, diagnosis: Diagnosis) -> Text {
+fn suspect_section(plant: Plant, outcome: Reconciliation) -> Text {
+  diagnosis = outcome.diagnosis
   var text = "Suspect scales, at a threshold of {diagnosis.threshold} standard deviations\n"
   if diagnosis.findings.is_empty() {
     unchecked = plant.weighings.size - diagnosis.kept.size
@@ -98,7 +100,11 @@ fn suspect_section(plant: Plant, diagnosis: Diagnosis) -> Text {
     }
   }
 
-  text + "The corrected flows include the suspects' readings.\n"
+  if not outcome.dropped.is_empty() {
+    return text + "The corrected flows leave the suspects out.\n"
+  }
+
+  text + "The corrected flows still use the suspects. To leave them out, pass --drop-suspects.\n"
 }
 
 fn heading(finding: Finding) -> Text {

@@ -25,7 +25,7 @@ pub type Structure {
 // could have: the one in which every free flow is 0.
 pub data Formula { shares: List<Share>, is_determined: Bool }
 
-pub fn Structure.new(plant: Plant) -> Structure {
+pub fn Structure.new(plant: Plant, dropped: [Size] = []) -> Structure {
   var structure = Structure {}
   for machine in 0..plant.machines.size {
     for material in 0..plant.material_count() {
@@ -34,7 +34,8 @@ pub fn Structure.new(plant: Plant) -> Structure {
     }
   }
 
-  indexes = List.filled_by(plant.weighings.size, index => index)
+  indexes =
+    List.filled_by(plant.weighings.size, index => index).filter(index => not dropped.has(index))
   for index in indexes.sorted_by(index => plant.weighings[index].uncertainty) {
     weighing = plant.weighings[index]
     definition = define(plant, index, weighing.stream, weighing.part)
