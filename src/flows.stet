@@ -16,6 +16,13 @@ pub type Flows {
 }
 
 pub fn Flows.new(plant: Plant, structure: Structure, fit: Fit) -> Flows fails RoundingTrouble {
+  // A flow gets a number exactly when the structure determines it.
+  claim if succeeds {
+    result.by_stream.size == plant.streams.size and every stream, flows in result.by_stream {
+      follows_structure(flows, plant, structure, stream)
+    }
+  }
+
   // `amounts` fills in the undetermined flows with one choice of the values that they could have,
   // so that every machine's balance can be checked.
   var by_stream = List<List<Flow>>(), amounts = List<List<F64>>()
@@ -34,6 +41,12 @@ pub fn Flows.new(plant: Plant, structure: Structure, fit: Fit) -> Flows fails Ro
 
   if not is_balanced(plant, amounts) { fail RoundingTrouble {} }
   Flows { by_stream }
+}
+
+spec fn follows_structure(flows: [Flow], plant: Plant, structure: Structure, stream: Size) -> Bool {
+  flows.size == plant.parts().size and every index, part in plant.parts() {
+    (flows[index] is :known(_, _)) == structure.formula(plant, stream, part).is_determined
+  }
 }
 
 pub fn Flows.get(self, stream: Size, part: Part) -> Flow {

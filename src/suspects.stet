@@ -151,6 +151,18 @@ fn clears(trial: Trial, rival: Score, accused: Score, threshold: Threshold) -> B
 
 // Adds a group of suspects, and joins it with those that share a weighing with it.
 fn merge(groups: [List<Score>], added: [Score]) -> List<List<Score>> {
+  claim every threshold: F64 {
+    if are_all_over(added, threshold) and groups.all(group => are_all_over(group, threshold)) {
+      result.all(group => are_all_over(group, threshold))
+    }
+  }
+
+  // Joining groups neither loses a suspect nor adds one.
+  claim every weighing: Size {
+    result.any(group => names(group, weighing))
+      == (names(added, weighing) or groups.any(group => names(group, weighing)))
+  }
+
   var joined = copy added, merged = List<List<Score>>()
   for group in groups {
     if group.any(suspect => names(added, suspect.weighing)) {
