@@ -21,3 +21,5 @@
 - A negative flow is printed as it is, and marked. Within three standard deviations of 0 the mark
   says that it could be 0, whatever the threshold. It doesn't change the exit code.
 - An uncertainty that would round to 0 is printed as, for example, `<0.01`.
+- A disagreement has to pass the threshold by a billionth of it, and by at least 1e-9, so that
+  rounding doesn't accuse a scale that's exactly on it.

@@ -21,6 +21,15 @@ test "the threshold decides whether anyone is named" {
   expect verdict(plant, threshold: 2.99) == "1 of [0, 1]"
 }
 
+test "rounding alone accuses nobody, however low the threshold is" {
+  plant = loop_plant([
+    "weigh feed total 0.3 +- 0.1",
+    "weigh unders total 0.1 +- 0.1",
+    "weigh product total 0.2 +- 0.1",
+  ])
+  expect verdict(plant, threshold: 1e-300) == ""
+}
+
 test "scales that are only checked together are all named" {
   ends = ["weigh feed total 130 +- 1", "weigh unders total 40 +- 9", "weigh product total 60 +- 1"]
   expect verdict(loop_plant(ends + ["weigh return total 999 +- 1"])) == "1 of [0, 1, 2]"

@@ -9,7 +9,7 @@ pub type Threshold = F64 where it > 0.0, "must be above 0"
 
 // Rounding mustn't accuse a scale whose disagreement equals the threshold.
 pub fn exceeds(disagreement: F64, threshold: Threshold) -> Bool {
-  disagreement > threshold and not disagreement.is_near(threshold, 1e-9 * threshold)
+  disagreement > threshold and not disagreement.is_near(threshold, 1e-9 * max(threshold, 1.0))
 }
 
 pub data Score { weighing: Size, disagreement: F64 }
