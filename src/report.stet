@@ -100,6 +100,7 @@ fn suspect_section(plant: Plant, outcome: Reconciliation) -> Text {
     }
   }
 
+  text.add("Each disagreement above is measured with the other faults set aside.\n")
   if not outcome.dropped.is_empty() {
     return text + "The corrected flows leave the suspects out.\n"
   }

@@ -40,6 +40,7 @@ test "each finding names its scales" {
       belt (feed total, line 8) disagrees by 10.00
     Faulty:
       hopper (return total, line 11) disagrees by 8.16
+    Each disagreement above is measured with the other faults set aside.
 
     """
   expect report.contains(expected)

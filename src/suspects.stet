@@ -126,9 +126,8 @@ fn with_rivals(trial: Trial, fault: Score, threshold: Threshold) -> List<Score> 
   restored.put_back(fault.weighing)
   for candidate in restored.kept {
     if trial.disagreement(candidate.weighing) is none {
-      // This is the fault, or is only ever checked together with it, so that no readings could tell
-      // them apart. Their disagreements are equal, and sharing one stops rounding from parting
-      // them.
+      // This is the fault, or is only ever checked with it, so no readings could tell them apart.
+      // Their disagreements are equal, and they share one so that rounding can't part them.
       suspects.push(Score { ..candidate, disagreement: fault.disagreement })
     } else if exceeds(candidate.disagreement, threshold)
         and clears(restored, candidate, fault, threshold) {
