@@ -1,4 +1,6 @@
-import ./samples { loop_plant }
+import random
+import ./plant_file
+import ./samples { loop_plant, random_sample }
 
 fn report_of(lines: [Str]) -> Text {
   plant = loop_plant(lines)
@@ -45,4 +47,27 @@ test "each finding names its scales" {
     """
   expect report.contains(expected)
   expect report.count("  suspect\n") == 3
+}
+
+const example: [u8] = embed "../examples/line.plant"
+
+test "a damaged plant is either refused or reported" (position: u16, new_byte: u8?) {
+  var damaged = copy example
+  index = Int(position) % damaged.size
+  if new_byte is some(byte) { damaged[index] = byte } else { damaged.truncate(index) }
+  plant = plant_file.parse(damaged.utf8_lossy()) catch _ { return }
+  expect write(plant, Reconciliation(plant, 3.0), 2).contains("Suspect scales")
+}
+
+test "numbers from all over the allowed range give a report" (seed: Int) {
+  var plant = random_sample(seed).plant, rng = random.stream(seed, 1)
+  for edit weighing in plant.weighings {
+    exponent = rng.between(-50, 50)
+    weighing.uncertainty = F64.from_decimal(1, exponent)
+    weighing.reading = F64.from_decimal(rng.between(-9, 9), min(exponent + rng.below(12), 49))
+  }
+
+  outcome = Reconciliation(plant, 3.0, drop_suspects: each(false, true))
+  report = write(plant, outcome, figures.decimals_for(plant.weighings))
+  expect not report.contains("NaN") and not report.contains("Infinity")
 }

@@ -18,8 +18,13 @@ expect_text() {
   grep -qF -- "$2" "$1" || { echo "expected '$2' in $1, but got: $(cat "$1")"; exit 1; }
 }
 
-echo 'stream bypass outside -> outside' > in
-expect_exit 0 "$PROGRAM" in
+example="$(dirname "$0")/../examples/line.plant"
+expect_exit 1 "$PROGRAM" "$example"
+expect_text out 'fiber-belt (fiber total, line 15) disagrees by 6.69'
+expect_text out 'rejects  pet       undetermined'
+
+expect_exit 0 "$PROGRAM" --threshold 7 < "$example"
+expect_text out 'None.'
 
 expect_exit 2 "$PROGRAM" missing
 expect_text err 'no such file or folder'
