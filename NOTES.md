@@ -5,6 +5,8 @@
   weighing, and the report warns of that, unless the user passes `--drop-suspects`.
 - **What about a scale that could explain a fault, but is itself just under the threshold?** It
   isn't named. "Only when its disagreement exceeds the threshold" wins over "both are named".
+- **How far does "both are named" go with several faults at once?** Trying every set of scales is
+  too slow, so the program searches, and can miss a rival set. README.md says how often.
 - **What is a scale?** Each weighing is tested by itself, and its error is taken to be independent
   of the others, even where several weighings name the same scale.
 
