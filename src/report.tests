@@ -1,6 +1,6 @@
 import random
 import ./plant_file
-import ./samples { loop_plant, random_sample }
+import ./samples { line_plant, loop_plant, random_sample }
 
 fn report_of(lines: [Str]) -> Text {
   plant = loop_plant(lines)
@@ -47,6 +47,141 @@ test "each finding names its scales" {
     """
   expect report.contains(expected)
   expect report.count("  suspect\n") == 3
+}
+
+// Returns the report's headings and the suspects under them.
+fn verdict(plant: Plant, threshold: F64 = 3.0) -> Text {
+  section = suspect_section(plant, Reconciliation(plant, threshold))
+  section.lines()[1..].join("\n").cut_text("\nEach disagreement above").0
+}
+
+// Returns the last column of the weighings that aren't suspects.
+fn other_disagreements(plant: Plant, threshold: F64 = 3.0) -> Text {
+  lines = weighing_section(plant, Reconciliation(plant, threshold), 2).lines()
+  lines[2..lines.size - 1]
+    .filter_map(line => line.words().last())
+    .filter(word => word != "suspect")
+    .join(" ")
+}
+
+fn flats_and_fiber_read_high() -> Plant {
+  line_plant([
+    29.90, 1.97, 27.75, 4.09, 28.48, 17.73, 16.53, 15.58,
+    1.91, 1.51, 14.25, 5.12, 9.57, 5.01, 4.37,
+  ])
+}
+
+test "every pair that explains the data is named" {
+  plant = flats_and_fiber_read_high()
+  expected = """
+    The data can't tell which 2 of these 7 are faulty:
+      fines total (line 20) disagrees by 6.23
+      mids total (line 21) disagrees by 5.26
+      flats total (line 22) disagrees by 6.86
+      rounds total (line 23) disagrees by 6.95
+      fiber total (line 24) disagrees by 6.74
+      paper-back total (line 25) disagrees by 6.86
+      steel total (line 26) disagrees by 7.32
+    """
+  expect verdict(plant) == expected
+  expect other_disagreements(plant) == "0.38 0.38 0.02 0.95 0.95 1.04 0.23 0.35"
+}
+
+test "no flow rests on a scale of any explanation once the suspects are dropped" {
+  plant = flats_and_fiber_read_high()
+  outcome = Reconciliation(plant, 3.0, drop_suspects: true)
+  expected = """
+    Corrected flows, with one standard deviation
+    stream      material          flow     +-
+    feed        total           29.804  0.410
+    trash       total            1.971  0.050
+    sorted      total           27.833  0.410
+    fines       total     undetermined
+    mids        total     undetermined
+    flats       total     undetermined
+    rounds      total     undetermined
+    fiber       total     undetermined
+    paper-back  total     undetermined
+    steel       total     undetermined
+    nonferrous  total           14.498  0.132
+    pet         total            5.090  0.095
+    rest        total            9.408  0.103
+    return      total            5.025  0.088
+    residue     total            4.382  0.081
+
+    """
+  expect flow_section(plant, outcome, 3) == expected
+  expect weighing_section(plant, outcome, 3)
+    .ends_with("Chi-square is 1.64, from 3 independent checks.\n")
+}
+
+test "pairs that share no scale are all named" {
+  plant = line_plant([
+    29.39, 1.94, 28.56, 4.10, 28.51, 15.15, 15.70, 13.11,
+    1.92, 1.56, 14.77, 6.18, 9.45, 3.18, 4.46,
+  ])
+  expected = """
+    The data can't tell which 2 of these 7 are faulty:
+      feed total (line 17) disagrees by 3.11
+      trash total (line 18) disagrees by 3.11
+      fines total (line 20) disagrees by 3.27
+      steel total (line 26) disagrees by 4.43
+      pet total (line 28) disagrees by 4.73
+      rest total (line 29) disagrees by 7.47
+      return total (line 30) disagrees by 8.40
+    """
+  expect verdict(plant) == expected
+  expect other_disagreements(plant) == "0.89 0.98 0.60 0.97 0.14 0.60 1.71 0.24"
+}
+
+test "every pair is named where materials are weighed" {
+  plant = plant_file.parse("""
+    materials paper pet
+    machines screen sorter
+    stream feed outside -> screen
+    stream unders screen -> outside
+    stream overs screen -> sorter
+    stream return sorter -> screen
+    stream product sorter -> outside
+    weigh feed total 69.0 +- 0.11 scale infeed
+    weigh overs total 83.8 +- 0.28 scale overs-belt
+    weigh overs paper 48.8 +- 0.38
+    weigh overs pet 41.3 +- 0.11
+    weigh return paper 26.3 +- 0.2
+    weigh return pet 23.6 +- 0.44
+    weigh product total 35.3 +- 0.19 scale baler
+    weigh product paper 18.1 +- 0.91
+    """)
+  expected = """
+    The data can't tell which 2 of these 5 are faulty:
+      overs-belt (overs total, line 9) disagrees by 12.99
+      overs paper (line 10) disagrees by 12.99
+      overs pet (line 11) disagrees by 12.84
+      return paper (line 12) disagrees by 7.85
+      product paper (line 15) disagrees by 4.54
+    """
+  expect verdict(plant, 2.5) == expected
+  expect other_disagreements(plant, 2.5) == "unchecked 0.48 0.48"
+}
+
+test "every three that explain the data are named" {
+  plant = line_plant([
+    30.65, 1.93, 26.95, 4.05, 29.39, 15.50, 15.56, 11.39,
+    1.44, 1.52, 14.25, 5.07, 9.48, 3.11, 4.52,
+  ])
+  expected = """
+    The data can't tell which 3 of these 8 are faulty:
+      sorted total (line 19) disagrees by 5.31
+      fines total (line 20) disagrees by 5.68
+      mids total (line 21) disagrees by 3.61
+      flats total (line 22) disagrees by 7.32
+      fiber total (line 24) disagrees by 6.96
+      paper-back total (line 25) disagrees by 7.32
+      return total (line 30) disagrees by 8.56
+      residue total (line 31) disagrees by 8.56
+    """
+  expect verdict(plant) == expected
+  expect other_disagreements(plant) == "0.49 0.49 0.98 1.41 0.31 1.52 1.38"
 }
 
 const example: [u8] = embed "../examples/line.plant"

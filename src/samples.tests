@@ -85,3 +85,37 @@ pub fn plant_with_faults(seed: Int) -> Plant {
 
   plant
 }
+
+const line_layout = """
+  machines presort screen ballistic paper magnet optical qc
+  stream feed outside -> presort
+  stream trash presort -> outside
+  stream sorted presort -> screen
+  stream fines screen -> outside
+  stream mids screen -> ballistic
+  stream flats ballistic -> paper
+  stream rounds ballistic -> magnet
+  stream fiber paper -> outside
+  stream paper-back paper -> ballistic
+  stream steel magnet -> outside
+  stream nonferrous magnet -> optical
+  stream pet optical -> outside
+  stream rest optical -> qc
+  stream return qc -> screen
+  stream residue qc -> outside
+
+  """
+
+const line_uncertainties: List<F64> = [
+  0.6, 0.05, 0.56, 0.08, 0.58, 0.3, 0.32, 0.26, 0.05, 0.05, 0.29, 0.1, 0.19, 0.1, 0.09,
+]
+
+// A line of 15 streams with a belt scale on each. The readings are in the order of the streams.
+pub fn line_plant(readings: [F64]) -> Plant {
+  var text = copy line_layout
+  for index, stream in plant_file.parse(line_layout).streams {
+    text.add("weigh {stream.name} total {readings[index]} +- {line_uncertainties[index]}\n")
+  }
+
+  plant_file.parse(text)
+}
