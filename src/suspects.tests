@@ -1,7 +1,8 @@
 import ./fit { Fit }
 import ./plant { Plant }
-import ./samples { loop_plant, plant_with_faults, random_sample, repeated }
+import ./samples { line_with_faults, loop_plant, plant_with_faults, random_sample, repeated }
 import ./structure { Structure }
+import ./verdict_model as model
 
 fn diagnose(plant: Plant, threshold: Threshold = 3.0) -> Diagnosis {
   Diagnosis(plant.weighings, Structure(plant).checks, threshold)
@@ -127,5 +128,19 @@ test "with one fault, every scale that disagrees and could be the fault is named
     } else {
       expect not named(diagnosis).has(weighing)
     }
+  }
+}
+
+// These are small enough for the model to try every set.
+fn small_plants(seed: Int) -> List<Plant> {
+  [line_with_faults(seed), samples.small_plant_with_faults(seed)]
+}
+
+test "the suspects are the members of the smallest explanations, and their rivals" (seed: Int) {
+  for plant in small_plants(seed) {
+    explanations = model.smallest_explanations(plant)
+    var expected = Set.of(model.rivals(plant, explanations).map(rival => rival.weighing))
+    for explanation in explanations { expected.extend(explanation) }
+    expect named(diagnose(plant)) == expected.keys().sorted()
   }
 }

@@ -1,0 +1,70 @@
+// The right verdict, worked out the slow way: for every set of weighings, leave it out of the plant
+// and start again. It shares nothing with the search.
+import ./fit { Fit }
+import ./plant { Plant }
+import ./structure { Structure }
+
+const threshold = 3.0
+
+pub fn fit_without(plant: Plant, left_out: [Size]) -> Fit {
+  Fit(plant.weighings, Structure(plant, left_out).checks)
+}
+
+fn disagrees(fit: Fit, weighing: Size) -> Bool {
+  fit.disagreement(weighing) is some(found) and found > threshold
+}
+
+// The fit with one member of a set put back.
+fn fit_with_member(plant: Plant, set: [Size], member: Size) -> Fit {
+  fit_without(plant, set.filter(other => other != member))
+}
+
+fn is_explanation(plant: Plant, set: [Size]) -> Bool {
+  rest = fit_without(plant, set)
+  for weighing in 0..plant.weighings.size {
+    if disagrees(rest, weighing) { return false }
+  }
+
+  set.all(member => disagrees(fit_with_member(plant, set, member), member))
+}
+
+// Each explanation is in line order.
+pub fn smallest_explanations(plant: Plant) -> List<List<Size>> {
+  var sets: List<List<Size>> = [[]]
+  while not sets.is_empty() {
+    explanations = sets.filter(set => is_explanation(plant, set))
+    if not explanations.is_empty() { return explanations }
+
+    var larger = List<List<Size>>()
+    for set in sets {
+      for added in 0..plant.weighings.size {
+        if set.all(member => member < added) { larger.push(set + [added]) }
+      }
+    }
+
+    sets = larger
+  }
+
+  panic("every plant has an explanation")
+}
+
+// A weighing that's over the threshold, and would clear a fault if it were set aside in its place.
+pub data Rival { weighing: Size, fault: Size, disagreement: F64 }
+
+pub fn rivals(plant: Plant, explanations: [List<Size>]) -> List<Rival> {
+  var found = List<Rival>()
+  for set in explanations {
+    for fault in set {
+      restored = fit_with_member(plant, set, fault)
+      for weighing in 0..plant.weighings.size {
+        disagreement = restored.disagreement(weighing) else continue
+        if weighing == fault or disagreement <= threshold { continue }
+        if not disagrees(fit_with_member(plant, set + [weighing], fault), fault) {
+          found.push(Rival { weighing, fault, disagreement })
+        }
+      }
+    }
+  }
+
+  found
+}
