@@ -184,6 +184,46 @@ test "every three that explain the data are named" {
   expect other_disagreements(plant) == "0.49 0.49 0.98 1.41 0.31 1.52 1.38"
 }
 
+test "a scale that one explanation keeps doesn't stand alone" {
+  plant = line_plant([
+    30.46, 1.90, 28.12, 4.00, 28.56, 15.48, 15.72, 12.46,
+    2.05, 1.47, 14.36, 5.00, 12.49, 3.56, 4.48,
+  ])
+  expected = """
+    The data can't tell which 2 of these 4 are faulty:
+      pet total (line 28) disagrees by 11.46
+      rest total (line 29) disagrees by 19.06
+      return total (line 30) disagrees by 4.65
+      residue total (line 31) disagrees by 19.06
+    """
+  expect verdict(plant) == expected
+  expect other_disagreements(plant) == "1.09 1.09 0.33 1.07 0.27 1.96 0.17 2.48 1.96 0.45 0.34"
+}
+
+test "faults that have nothing to do with each other get separate headings" {
+  plant = plant_file.parse("""
+    machines a b
+    stream in1 outside -> a
+    stream out1 a -> outside
+    stream in2 outside -> b
+    stream out2 b -> outside
+    weigh in1 total 10 +- 0.3
+    weigh out1 total 14 +- 0.4
+    weigh in2 total 50 +- 1
+    weigh out2 total 51 +- 1
+    weigh out2 total 80 +- 1
+    """)
+  expected = """
+    The data can't tell which 1 of these 2 is faulty:
+      in1 total (line 6) disagrees by 8.00
+      out1 total (line 7) disagrees by 8.00
+    Faulty:
+      out2 total (line 10) disagrees by 24.09
+    """
+  expect verdict(plant) == expected
+  expect other_disagreements(plant) == "0.71 0.71"
+}
+
 const example: [u8] = embed "../examples/line.plant"
 
 test "a damaged plant is either refused or reported" (position: u16, new_byte: u8?) {
