@@ -144,3 +144,21 @@ test "the suspects are the members of the smallest explanations, and their rival
     expect named(diagnose(plant)) == expected.keys().sorted()
   }
 }
+
+test "headings are separate exactly where their choices go together" (seed: Int) {
+  for plant in small_plants(seed) {
+    explanations = model.smallest_explanations(plant)
+    expected = model.headings(explanations, model.rivals(plant, explanations))
+    expect verdict(plant) == expected.sorted().join("; ")
+  }
+}
+
+test "a scale stands alone only if every smallest explanation has it" (seed: Int) {
+  for plant in small_plants(seed) {
+    explanations = model.smallest_explanations(plant)
+    for finding in diagnose(plant).findings {
+      [alone] = finding.suspects else continue
+      expect explanations.all(explanation => explanation.has(alone.weighing))
+    }
+  }
+}

@@ -68,3 +68,29 @@ pub fn rivals(plant: Plant, explanations: [List<Size>]) -> List<Rival> {
 
   found
 }
+
+// Lists the headings as in "1 of [0, 2]". Two suspects share one unless some split parts them.
+pub fn headings(explanations: [List<Size>], rivals: [Rival]) -> List<Text> {
+  members = explanations.flat_map(set => set)
+  suspects = Set.of(members + rivals.map(rival => rival.weighing)).keys().sorted()
+  var sides: List<List<Size>> = [[]]
+  for suspect in suspects { sides += sides.map(side => side + [suspect]) }
+  sides.retain(side => can_split_off(side, explanations, rivals))
+
+  var found = List<Text>()
+  for suspect in suspects {
+    together = suspects.filter(other => sides.all(side => side.has(other) == side.has(suspect)))
+    found.push_unique("{explanations[0].count(member => together.has(member))} of {together}")
+  }
+
+  found
+}
+
+// Does any choice on this side go with any choice on the other, and each rival stay by its fault?
+fn can_split_off(side: [Size], explanations: [List<Size>], rivals: [Rival]) -> Bool {
+  rivals.all(rival => side.has(rival.weighing) == side.has(rival.fault))
+    and explanations.all(one => explanations.all(other => {
+      mixed = one.filter(each => side.has(each)) + other.filter(each => not side.has(each))
+      explanations.has(mixed.sorted())
+    }))
+}
