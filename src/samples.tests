@@ -121,16 +121,16 @@ pub fn line_plant(readings: [F64]) -> Plant {
 }
 
 // The line, with honest noise and two or three bad scales.
-pub fn line_with_faults(seed: Int) -> Plant {
+fn line_with_faults(seed: Int) -> Plant {
   truth = [30.0, 2.0, 28.0, 4.0, 29.0, 15.0, 16.0, 13.0, 2.0, 1.5, 14.5, 5.0, 9.5, 5.0, 4.5]
   var rng = random.new(seed), errors = List.filled_by(truth.size, _ => rng.normal())
   for _ in 0..rng.between(2, 3) { errors[rng.below(truth.size)] += 40.0 * (rng.float() - 0.5) }
   line_plant(List.filled_by(truth.size, at => truth[at] + errors[at] * line_uncertainties[at]))
 }
 
-// A plant of any layout that's small enough to try every set of its weighings.
-pub fn small_plant_with_faults(seed: Int) -> Plant {
-  var plant = plant_with_faults(seed)
-  plant.weighings.truncate(11)
-  plant
+// Faulty plants that are small enough to try every set of their weighings.
+pub fn small_plants(seed: Int) -> List<Plant> {
+  var any_layout = plant_with_faults(seed)
+  any_layout.weighings.truncate(11)
+  [line_with_faults(seed), any_layout]
 }

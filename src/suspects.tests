@@ -1,6 +1,6 @@
 import ./fit { Fit }
 import ./plant { Plant }
-import ./samples { line_with_faults, loop_plant, plant_with_faults, random_sample, repeated }
+import ./samples { loop_plant, plant_with_faults, random_sample, repeated, small_plants }
 import ./structure { Structure }
 import ./verdict_model as model
 
@@ -129,11 +129,6 @@ test "with one fault, every scale that disagrees and could be the fault is named
       expect not named(diagnosis).has(weighing)
     }
   }
-}
-
-// These are small enough for the model to try every set.
-fn small_plants(seed: Int) -> List<Plant> {
-  [line_with_faults(seed), samples.small_plant_with_faults(seed)]
 }
 
 test "the suspects are the members of the smallest explanations, and their rivals" (seed: Int) {

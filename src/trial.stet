@@ -14,6 +14,8 @@ pub fn exceeds(disagreement: F64, threshold: Threshold) -> Bool {
 
 pub data Score { weighing: Size, disagreement: F64 }
 
+pub fn weighings_of(scores: [Score]) -> List<Size> { scores.map(score => score.weighing) }
+
 pub type Trial {
   // Trials are copied often, and all share these.
   weighings: Frozen<List<Weighing>>,
@@ -27,6 +29,9 @@ pub type Trial {
   // weighings that are kept.
   pub readonly kept: List<Score> = [],
   pub readonly faults: List<Score> = [],
+
+  // The fit of the weighings that are kept.
+  pub readonly fit: Frozen<Fit>,
 }
 
 pub fn Trial.new(weighings: [Weighing], checks: [Check]) -> Trial {
@@ -34,6 +39,7 @@ pub fn Trial.new(weighings: [Weighing], checks: [Check]) -> Trial {
     weighings: Frozen.of(copy weighings),
     all_checks: Frozen.of(copy checks),
     checks,
+    fit: Frozen.of(Fit(weighings, checks)),
   }
 
   trial.score()
@@ -43,7 +49,32 @@ pub fn Trial.new(weighings: [Weighing], checks: [Check]) -> Trial {
 // Sets aside one of the weighings in `kept`.
 pub fn Trial.set_aside(edit self, weighing: Size) {
   @detach(weighing)
-  @score()
+  @refit()
+}
+
+// Returns the trial with some more weighings set aside.
+pub fn Trial.without(self, weighings: [Size]) -> Trial {
+  var trial = copy self
+  for weighing in weighings { trial.detach(weighing) }
+  if not weighings.is_empty() { trial.refit() }
+  trial
+}
+
+// Tries setting aside each candidate, and passes on what's left. *Twins* are weighings that are
+// only ever checked together, so no readings could tell them apart. Setting aside any one of them
+// leaves the same fit, so they're tried as one. Their disagreements are equal, and they share the
+// candidate's so that rounding can't part them.
+pub fn Trial.try_each(self, candidates: [Score], visit: fn([Score], Trial)) {
+  var tried = Set<Size>()
+  for candidate in candidates {
+    if tried.has(candidate.weighing) { continue }
+    rest = @without([candidate.weighing])
+    twins = @kept
+      .filter(score => rest.disagreement(score.weighing) is none)
+      .map(twin => Score { ..twin, disagreement: candidate.disagreement })
+    for twin in twins { tried.add(twin.weighing) }
+    visit(twins, rest)
+  }
 }
 
 pub fn Trial.put_back(edit self, fault: Size) {
@@ -52,7 +83,7 @@ pub fn Trial.put_back(edit self, fault: Size) {
     if tie.weighing != fault { @detach(tie.weighing) }
   }
 
-  @score()
+  @refit()
 }
 
 pub fn Trial.is_fault(self, weighing: Size) -> Bool {
@@ -87,7 +118,7 @@ pub fn Trial.settle(edit self, threshold: Threshold, trusted: [Size] = []) {
 
     // Each step lowers chi-square plus the threshold squared for each fault. So the search can only
     // come back to the same faults through rounding at the threshold.
-    faults = @faults.map(score => score.weighing).sorted()
+    faults = weighings_of(@faults).sorted()
     if tried.has(faults) { return }
     tried.add(faults)
     @put_back(mildest.weighing)
@@ -101,17 +132,21 @@ fn Trial.detach(edit self, weighing: Size) {
   @ties.push(Check { weighing, equation })
 }
 
+fn Trial.refit(edit self) {
+  @fit = Frozen.of(Fit(@weighings, @checks))
+  @score()
+}
+
 fn Trial.score(edit self) {
-  fit = Fit(@weighings, @checks)
   @kept.clear()
   for weighing in 0..@weighings.size {
-    if fit.disagreement(weighing) is some(disagreement) {
+    if @fit.disagreement(weighing) is some(disagreement) {
       @kept.push(Score { weighing, disagreement })
     }
   }
 
   @faults = @ties.map(tie => Score {
     weighing: tie.weighing,
-    disagreement: fit.disagreement_of_outsider(tie),
+    disagreement: @fit.disagreement_of_outsider(tie),
   })
 }

@@ -1,0 +1,26 @@
+import ./plant { Plant }
+import ./samples { repeated, small_plants }
+import ./structure { Structure }
+import ./verdict_model as model
+
+fn start_of(plant: Plant) -> Trial { Trial(plant.weighings, Structure(plant).checks) }
+
+fn sets(explanations: [Explanation]) -> List<List<Size>> {
+  explanations.map(explanation => weighings_of(explanation.faults).sorted()).sorted()
+}
+
+test "a set isn't an explanation if one of its members agrees with the rest" {
+  start = start_of(repeated(["100 +- 1", "150 +- 1", "101 +- 1", "99 +- 1"]))
+  expect sets(every_explanation(start, 1, 3.0)) == [[1]]
+  expect sets(every_explanation(start, 2, 3.0)) == []
+}
+
+test "trying every set finds the model's explanations, and none that's smaller" (seed: Int) {
+  for plant in small_plants(seed) {
+    expected = model.smallest_explanations(plant)
+    for size in 1..=expected[0].size {
+      expect sets(every_explanation(start_of(plant), size, 3.0))
+        == expected.filter(set => set.size == size)
+    }
+  }
+}
