@@ -97,14 +97,27 @@ pub fn Fit.uncertainty_of(self, shares: [Share]) -> F64 {
 // should be, or none if they say nothing about it. For a sound scale, it's the size of a standard
 // normal variable.
 pub fn Fit.disagreement(self, weighing: Size) -> F64? fails RoundingTrouble {
-  entries = @columns[weighing].entries
-  if entries.is_empty() { return none }
+  if @columns[weighing].entries.is_empty() { return none }
 
-  var column = List.filled(@check_count, 0.0)
-  for entry in entries { column[entry.index] = entry.value }
-  disagreement = @steps[weighing].abs() / @factor.inverse_form(column).sqrt()
+  disagreement = @steps[weighing].abs() / @factor.inverse_form(@full_column(weighing)).sqrt()
   if not disagreement.is_finite() { fail RoundingTrouble {} }
   disagreement
+}
+
+// Returns a unit vector for a weighing that's checked. The dot product of two of them is the
+// correlation between those weighings' disagreements.
+pub fn Fit.direction(self, weighing: Size) -> List<F64> {
+  var direction = @full_column(weighing)
+  @factor.solve_lower(edit direction)
+  length = math.dot(direction, direction).sqrt()
+  divisor = if @steps[weighing] < 0.0 { -length } else { length }
+  direction.map(entry => entry / divisor)
+}
+
+fn Fit.full_column(self, weighing: Size) -> List<F64> {
+  var column = List.filled(@check_count, 0.0)
+  for entry in @columns[weighing].entries { column[entry.index] = entry.value }
+  column
 }
 
 // Returns the disagreement of a weighing that's been set aside, from the equation that ties it to

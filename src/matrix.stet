@@ -61,7 +61,7 @@ pub fn Cholesky.inverse_form(self, take vector: List<F64>) -> F64 {
 }
 
 // Replaces v with L⁻¹ v.
-fn Cholesky.solve_lower(self, edit vector: [F64]) {
+pub fn Cholesky.solve_lower(self, edit vector: [F64]) {
   require vector.size == @rows.size
 
   // Zeros at the start stay zeros, and most vectors here have many.

@@ -1,6 +1,5 @@
-import random
 import ./plant_file
-import ./samples { line_plant, loop_plant, random_sample }
+import ./samples { extreme_plant, line_plant, loop_plant }
 
 fn report_of(lines: [Str]) -> Text {
   plant = loop_plant(lines)
@@ -235,13 +234,7 @@ test "a damaged plant is either refused or reported" (position: u16, new_byte: u
 }
 
 test "numbers from all over the allowed range give a report" (seed: Int) {
-  var plant = random_sample(seed).plant, rng = random.stream(seed, 1)
-  for edit weighing in plant.weighings {
-    exponent = rng.between(-50, 50)
-    weighing.uncertainty = F64.from_decimal(1, exponent)
-    weighing.reading = F64.from_decimal(rng.between(-9, 9), min(exponent + rng.below(12), 49))
-  }
-
+  plant = extreme_plant(seed)
   outcome = Reconciliation(plant, 3.0, drop_suspects: each(false, true))
   report = write(plant, outcome, figures.decimals_for(plant.weighings))
   expect not report.contains("NaN") and not report.contains("Infinity")

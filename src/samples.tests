@@ -134,3 +134,15 @@ pub fn small_plants(seed: Int) -> List<Plant> {
   any_layout.weighings.truncate(11)
   [line_with_faults(seed), any_layout]
 }
+
+// Its numbers are from all over the allowed range.
+pub fn extreme_plant(seed: Int) -> Plant {
+  var plant = random_sample(seed).plant, rng = random.stream(seed, 1)
+  for edit weighing in plant.weighings {
+    exponent = rng.between(-50, 50)
+    weighing.uncertainty = F64.from_decimal(1, exponent)
+    weighing.reading = F64.from_decimal(rng.between(-9, 9), min(exponent + rng.below(12), 49))
+  }
+
+  plant
+}

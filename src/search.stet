@@ -1,6 +1,7 @@
 // Finds the smallest explanations of the data. An *explanation* is a set of faults without which
 // the other weighings agree, and each of which disagrees with those by more than the threshold.
-import ./trial { Score, Threshold, Trial, exceeds, weighings_of }
+import ./screen { Screen }
+import ./trial { Score, Threshold, Trial, weighings_of }
 
 // The chi-square is that of the weighings that it keeps.
 pub data Explanation { faults: List<Score>, chi_square: F64 }
@@ -12,8 +13,7 @@ fn every_explanation(start: Trial, size: Size, threshold: Threshold) -> List<Exp
   // A set is reached once for each member that disagrees with the weighings outside it.
   var agreeing = Map<List<Size>, Explanation>()
   for_each_set(start, size - 1, trial => {
-    candidates = trial.kept.filter(score => exceeds(score.disagreement, threshold))
-    trial.try_each(candidates, (twins, rest) => {
+    trial.try_each(Screen(trial, threshold).might_clear_all(), (twins, rest) => {
       if not rest.agrees(threshold) { return }
       chi_square = rest.fit.chi_square()
       for twin in twins {

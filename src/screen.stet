@@ -1,0 +1,43 @@
+// A quick test of whether setting one weighing aside could bring another within the threshold,
+// which saves a new fit for most of them. It only ever rules a weighing out, and a fit decides on
+// the others.
+import math
+import ./trial { Score, Threshold, Trial, exceeds }
+
+// A fit keeps about six digits at worst, so it's off by less than this fraction of √chi-square.
+const rounding = 1e-5
+
+type Accused { score: Score, direction: List<F64> }
+
+pub type Screen {
+  // The weighings that are over the threshold. The worst is first, as it's the hardest to clear.
+  accused: List<Accused>,
+  threshold: Threshold,
+  slack: F64,
+}
+
+pub fn Screen.new(trial: Trial, threshold: Threshold) -> Screen {
+  Screen {
+    accused: trial.kept
+      .filter(score => exceeds(score.disagreement, threshold))
+      .sorted_by(score => -score.disagreement)
+      .map(score => Accused { score, direction: trial.fit.direction(score.weighing) }),
+    threshold,
+    slack: rounding * trial.fit.chi_square().sqrt(),
+  }
+}
+
+// Returns the weighings that are over the threshold, and might make all the others agree.
+pub fn Screen.might_clear_all(self) -> List<Score> {
+  @accused
+    .filter(rival => @accused.all(accused => @might_clear(rival, accused)))
+    .map(rival => rival.score)
+}
+
+// With the rival set aside, the accused would disagree by |left| / √(1 - correlation²). That root
+// can be all rounding, but it's at most 1, so leaving it out errs on the safe side.
+fn Screen.might_clear(self, rival: Accused, accused: Accused) -> Bool {
+  correlation = math.dot(rival.direction, accused.direction)
+  left = accused.score.disagreement - correlation * rival.score.disagreement
+  not exceeds(left.abs() - @slack, @threshold)
+}

@@ -1,0 +1,39 @@
+import random
+import ./plant { Plant }
+import ./samples { extreme_plant, plant_with_faults, repeated }
+import ./structure { Structure }
+import ./trial { weighings_of }
+
+fn start_of(plant: Plant) -> Trial { Trial(plant.weighings, Structure(plant).checks) }
+
+test "a fault's sound neighbors are ruled out, though they disagree" {
+  screen = Screen(start_of(repeated(["100 +- 1", "150 +- 1", "101 +- 1"])), 3.0)
+  expect screen.accused.size == 3
+  expect weighings_of(screen.might_clear_all()) == [1]
+}
+
+// Fine scales that are checked by rough ones are all but twins, and a huge fault magnifies
+// rounding.
+fn nearly_twins(seed: Int) -> Plant {
+  var plant = plant_with_faults(seed), rng = random.stream(seed, 2)
+  for edit weighing in plant.weighings {
+    if rng.chance(0.5) { weighing.uncertainty = F64.from_decimal(1, -rng.below(10)) }
+  }
+
+  plant
+}
+
+test "a rival that clears a weighing is never ruled out" (seed: Int) {
+  threshold = each(1e-6, 3.0)
+  for plant in [plant_with_faults(seed), nearly_twins(seed), extreme_plant(seed)] {
+    start = start_of(plant)
+    screen = Screen(start, threshold)
+    for rival in screen.accused {
+      rest = start.without([rival.score.weighing])
+      for accused in screen.accused {
+        if screen.might_clear(rival, accused) { continue }
+        expect rest.disagreement(accused.score.weighing) is some(left) and exceeds(left, threshold)
+      }
+    }
+  }
+}
