@@ -34,6 +34,14 @@ pub fn Screen.might_clear_all(self) -> List<Score> {
     .map(rival => rival.score)
 }
 
+// Returns the weighings that are over the threshold, and might make one of these agree.
+pub fn Screen.might_clear_any(self, weighings: [Size]) -> List<Score> {
+  targets = @accused.filter(accused => weighings.has(accused.score.weighing))
+  @accused
+    .filter(rival => targets.any(accused => @might_clear(rival, accused)))
+    .map(rival => rival.score)
+}
+
 // With the rival set aside, the accused would disagree by |left| / √(1 - correlation²). That root
 // can be all rounding, but it's at most 1, so leaving it out errs on the safe side.
 fn Screen.might_clear(self, rival: Accused, accused: Accused) -> Bool {

@@ -2,6 +2,7 @@
 // agree. This names the faults of the shortest explanation that it finds, and their *rivals*: the
 // weighings that could have been set aside in their place.
 import ./plant { Weighing }
+import ./rivals
 import ./structure { Check }
 import ./trial { Score, Threshold, Trial, exceeds }
 
@@ -119,33 +120,12 @@ fn differences(best: Trial, other: Trial, threshold: Threshold) -> List<Score> {
 fn with_rivals(trial: Trial, fault: Score, threshold: Threshold) -> List<Score> {
   claim if succeeds { are_all_over(result, threshold) }
 
-  var suspects = List<Score>()
-  if not exceeds(fault.disagreement, threshold) { return suspects }
+  if not exceeds(fault.disagreement, threshold) { return [] }
 
   var restored = copy trial
   restored.put_back(fault.weighing)
-  for candidate in restored.kept {
-    if trial.disagreement(candidate.weighing) is none {
-      // This is the fault, or is only ever checked with it, so no readings could tell them apart.
-      // Their disagreements are equal, and they share one so that rounding can't part them.
-      suspects.push(Score { ..candidate, disagreement: fault.disagreement })
-    } else if exceeds(candidate.disagreement, threshold)
-        and clears(restored, candidate, fault, threshold) {
-      suspects.push(candidate)
-    }
-  }
-
-  suspects
-}
-
-// Would setting the rival aside bring the accused within the threshold?
-fn clears(trial: Trial, rival: Score, accused: Score, threshold: Threshold) -> Bool {
-  // It can only if it disagrees nearly as much, so most weighings don't need another fit.
-  if accused.disagreement - rival.disagreement > threshold { return false }
-
-  var swapped = copy trial
-  swapped.set_aside(rival.weighing)
-  not (swapped.disagreement(accused.weighing) is some(left) and exceeds(left, threshold))
+  rivals.with_rivals(restored, [fault], threshold)
+    .filter(suspect => exceeds(suspect.disagreement, threshold))
 }
 
 // Adds a group of suspects, and joins it with those that share a weighing with it.
