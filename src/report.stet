@@ -100,6 +100,10 @@ fn suspect_section(plant: Plant, outcome: Reconciliation) -> Text {
     }
   }
 
+  if not diagnosis.is_complete {
+    text.add("Not every set of scales was tried, so others may explain the data as well.\n")
+  }
+
   text.add("Each disagreement above is measured with the other faults set aside.\n")
   if not outcome.dropped.is_empty() {
     return text + "The corrected flows leave the suspects out.\n"

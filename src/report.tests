@@ -1,5 +1,5 @@
 import ./plant_file
-import ./samples { extreme_plant, line_plant, loop_plant }
+import ./samples { extreme_plant, line_plant, loop_plant, repeated }
 
 fn report_of(lines: [Str]) -> Text {
   plant = loop_plant(lines)
@@ -221,6 +221,15 @@ test "faults that have nothing to do with each other get separate headings" {
     """
   expect verdict(plant) == expected
   expect other_disagreements(plant) == "0.71 0.71"
+}
+
+test "the report says when there are too many faults to try every set" {
+  sound = List.filled_by(15, _ => "100 +- 1")
+  faults = ["10 +- 1", "20 +- 1", "30 +- 1", "40 +- 1", "50 +- 1", "60 +- 1"]
+  warning = "\nNot every set of scales was tried, so others may explain the data as well."
+  expect verdict(repeated(sound + faults)).ends_with(warning)
+  expect verdict(repeated(sound + faults)).count("Faulty:") == 6
+  expect not verdict(repeated(sound + faults[..5])).contains(warning)
 }
 
 const example: [u8] = embed "../examples/line.plant"

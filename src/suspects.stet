@@ -1,10 +1,10 @@
-// Decides which scales to name. An *explanation* is a set of faults without which the weighings
-// agree. This names the faults of the shortest explanation that it finds, and their *rivals*: the
-// weighings that could have been set aside in their place.
+// Decides which scales to name: the faults of the smallest explanations, and their rivals.
+import ./headings
 import ./plant { Weighing }
-import ./rivals
+import ./rivals { with_rivals }
+import ./search { Search }
 import ./structure { Check }
-import ./trial { Score, Threshold, Trial, exceeds }
+import ./trial { Score, Threshold, Trial, exceeds, weighings_of }
 
 // Suspects that the data can't tell apart, and how many of them have to be set aside. Each one's
 // disagreement is measured with the other faults set aside.
@@ -14,8 +14,11 @@ pub type Diagnosis {
   pub readonly threshold: Threshold,
   pub readonly findings: List<Finding>,
 
-  // The weighings that are still checked once the faults are set aside.
+  // The weighings that are still checked once the best-fitting explanation is set aside.
   pub readonly kept: List<Score>,
+
+  // False if there may be explanations that weren't found.
+  pub readonly is_complete: Bool,
 }
   // No scale is called faulty unless its disagreement exceeds the threshold.
   claim every finding in @findings { are_all_over(finding.suspects, @threshold) }
@@ -27,20 +30,36 @@ spec fn are_all_over(suspects: [Score], threshold: F64) -> Bool {
 pub fn Diagnosis.new(weighings: [Weighing], checks: [Check], threshold: Threshold) -> Diagnosis {
   claim if succeeds { result.threshold == threshold }
 
-  var best = Trial(weighings, checks)
-  best.settle(threshold)
-  alternatives = shorten(edit best, threshold)
+  start = Trial(weighings, checks)
+  Diagnosis.of(start, Search(start, threshold, search.max_faults_for(weighings.size)), threshold)
+}
 
-  var groups = List<List<Score>>()
-  for fault in best.faults { groups = merge(groups, with_rivals(best, fault, threshold)) }
-  for other in alternatives { groups = merge(groups, differences(best, other, threshold)) }
+fn Diagnosis.of(start: Trial, found: Search, threshold: Threshold) -> Diagnosis {
+  claim if succeeds { result.threshold == threshold }
 
-  findings = groups.map(suspects => Finding {
-    suspects,
-    fault_count: suspects.count(suspect => best.is_fault(suspect.weighing)),
-  })
+  rival_groups = faults_by_others(found)
+    .map((others, faults) => with_rivals(start.without(others), faults, threshold))
+  suspects =
+    scores_to_show(found, rival_groups).filter(suspect => exceeds(suspect.disagreement, threshold))
 
-  Diagnosis { threshold, findings, kept: best.kept }
+  best = found.explanations.min_by(explanation => explanation.chi_square)
+    else panic("a search finds an explanation")
+  faults = weighings_of(best.faults)
+
+  var findings = List<Finding>()
+  for heading in headings.arrange(found, rival_groups.map(group => weighings_of(group))) {
+    under = suspects.filter(suspect => heading.has(suspect.weighing))
+    if under.is_empty() { continue }
+    fault_count = under.count(suspect => faults.has(suspect.weighing))
+    findings.push(Finding { suspects: under, fault_count })
+  }
+
+  Diagnosis {
+    threshold,
+    findings,
+    kept: start.without(faults).kept,
+    is_complete: found.is_complete,
+  }
 }
 
 // What the report says of one weighing, with its disagreement.
@@ -60,99 +79,44 @@ pub fn Diagnosis.standing(self, weighing: Size) -> Standing {
   :agrees(score.disagreement)
 }
 
-// Replaces the best explanation for as long as a shorter one turns up. Returns the others that are
-// as short, apart from those that differ by one fault, which `with_rivals` finds.
-fn shorten(edit best: Trial, threshold: Threshold) -> List<Trial> {
-  var alternatives = List<Trial>(), next = 0
-  while next < best.faults.size {
-    others = explain_otherwise(best, best.faults[next], threshold)
-    next += 1
-    for other in take others {
-      if other.faults.size < best.faults.size {
-        best = other
-        alternatives.clear()
-        next = 0
-      } else if other.faults.size == best.faults.size and faults_only_in(other, best).size > 1 {
-        alternatives.push(other)
-      }
+// Lists each fault under the other faults of its explanation, which are set aside to find its
+// rivals. An incomplete search can have hundreds of faults, and each entry costs a large fit. So
+// there, a fault of the first explanation is only listed for that one.
+fn faults_by_others(found: Search) -> Map<List<Size>, List<Score>> {
+  first = weighings_of(found.explanations[0].faults)
+  var by_others = Map<List<Size>, List<Score>>()
+  for index, explanation in found.explanations {
+    for fault in explanation.faults {
+      if not found.is_complete and index > 0 and first.has(fault.weighing) { continue }
+      others = weighings_of(explanation.faults).filter(other => other != fault.weighing).sorted()
+      by_others.get_or_insert(others, []).push(fault)
     }
   }
 
-  alternatives
+  by_others
 }
 
-// Returns explanations that do without one of a trial's faults. Trusting just that weighing tends
-// to pass the blame to a rival, so this also tries trusting them all.
-fn explain_otherwise(trial: Trial, fault: Score, threshold: Threshold) -> List<Trial> {
-  var choices: List<List<Size>> = [[fault.weighing]]
-  choices.push_unique(with_rivals(trial, fault, threshold).map(suspect => suspect.weighing))
-
-  var explanations = List<Trial>()
-  for trusted in choices {
-    var other = copy trial
-    other.put_back(fault.weighing)
-    other.settle(threshold, trusted)
-    if other.agrees(threshold) { explanations.push(other) }
+// Returns the suspects in line order. Each has the largest disagreement that it has in an
+// explanation or, if it's in none, as a rival.
+fn scores_to_show(found: Search, rival_groups: [List<Score>]) -> List<Score> {
+  var shown = largest(rival_groups.flat_map(group => group))
+  for weighing, disagreement in largest(found.explanations.flat_map(each => each.faults)) {
+    shown[weighing] = disagreement
   }
 
-  explanations
+  shown
+    .map((weighing, disagreement) => Score { weighing, disagreement })
+    .sorted_by(score => score.weighing)
 }
 
-fn faults_only_in(trial: Trial, other: Trial) -> List<Score> {
-  trial.faults.filter(fault => not other.is_fault(fault.weighing))
-}
-
-// Returns the suspects on which two explanations differ.
-fn differences(best: Trial, other: Trial, threshold: Threshold) -> List<Score> {
-  claim if succeeds { are_all_over(result, threshold) }
-
-  var suspects = faults_only_in(best, other).filter(fault => exceeds(fault.disagreement, threshold))
-  for fault in faults_only_in(other, best) {
-    for suspect in with_rivals(other, fault, threshold) {
-      if not names(suspects, suspect.weighing) { suspects.push(suspect) }
-    }
+fn largest(scores: [Score]) -> Map<Size, F64> {
+  var by_weighing = Map<Size, F64>()
+  for score in scores {
+    edit so_far = by_weighing.get_or_insert(score.weighing, score.disagreement)
+    so_far = max(so_far, score.disagreement)
   }
 
-  suspects
-}
-
-// Returns one of a trial's faults and its rivals.
-fn with_rivals(trial: Trial, fault: Score, threshold: Threshold) -> List<Score> {
-  claim if succeeds { are_all_over(result, threshold) }
-
-  if not exceeds(fault.disagreement, threshold) { return [] }
-
-  var restored = copy trial
-  restored.put_back(fault.weighing)
-  rivals.with_rivals(restored, [fault], threshold)
-    .filter(suspect => exceeds(suspect.disagreement, threshold))
-}
-
-// Adds a group of suspects, and joins it with those that share a weighing with it.
-fn merge(groups: [List<Score>], added: [Score]) -> List<List<Score>> {
-  claim every threshold: F64 {
-    if are_all_over(added, threshold) and groups.all(group => are_all_over(group, threshold)) {
-      result.all(group => are_all_over(group, threshold))
-    }
-  }
-
-  // Joining groups neither loses a suspect nor adds one.
-  claim every weighing: Size {
-    result.any(group => names(group, weighing))
-      == (names(added, weighing) or groups.any(group => names(group, weighing)))
-  }
-
-  var joined = copy added, merged = List<List<Score>>()
-  for group in groups {
-    if group.any(suspect => names(added, suspect.weighing)) {
-      joined.extend(group.filter(suspect => not names(added, suspect.weighing)))
-    } else {
-      merged.push(group)
-    }
-  }
-
-  if not joined.is_empty() { merged.push(joined.sorted_by(suspect => suspect.weighing)) }
-  merged
+  by_weighing
 }
 
 fn names(suspects: [Score], weighing: Size) -> Bool {

@@ -8,13 +8,20 @@ fn diagnose(plant: Plant, threshold: Threshold = 3.0) -> Diagnosis {
   Diagnosis(plant.weighings, Structure(plant).checks, threshold)
 }
 
+// Treats a plant as if it were too large to try any sets.
+fn diagnose_as_large(plant: Plant) -> Diagnosis {
+  start = Trial(plant.weighings, Structure(plant).checks)
+  Diagnosis.of(start, Search(start, 3.0, max_faults: 0), 3.0)
+}
+
 // Lists the findings as in "1 of [0, 2]; 1 of [3]".
-fn verdict(plant: Plant, threshold: Threshold = 3.0) -> Text {
-  diagnose(plant, threshold).findings
-    .map(finding => "{finding.fault_count} of {finding.suspects.map(suspect => suspect.weighing)}")
-    .sorted()
+fn summary(diagnosis: Diagnosis) -> Text {
+  diagnosis.findings
+    .map(finding => "{finding.fault_count} of {weighings_of(finding.suspects)}")
     .join("; ")
 }
+
+fn verdict(plant: Plant, threshold: Threshold = 3.0) -> Text { summary(diagnose(plant, threshold)) }
 
 test "the threshold decides whether anyone is named" {
   plant = repeated(["100 +- 3", "115 +- 4"])
@@ -85,7 +92,7 @@ test "a lone fault is named whenever it's checked, and the rest then agree" (see
 
 test "every weighing that's checked is either named once or within the threshold" (seed: Int) {
   plant = plant_with_faults(seed)
-  diagnosis = diagnose(plant)
+  diagnosis = if each(false, true) { diagnose_as_large(plant) } else { diagnose(plant) }
   suspects = named(diagnosis)
   expect Set.of(suspects).size == suspects.size
   structure = Structure(plant)
@@ -100,6 +107,24 @@ test "every weighing that's checked is either named once or within the threshold
 // Trying every pair of weighings shows that 1 and 9 explain this plant as well as 0 and 2 do.
 test "another explanation is found when each fault has rivals of its own" {
   expect verdict(plant_with_faults(2513)) == "2 of [0, 1, 2, 4, 6, 7, 8, 9, 10]"
+  expect summary(diagnose_as_large(plant_with_faults(2513))) == "2 of [0, 1, 2, 4, 6, 7, 8, 9, 10]"
+}
+
+test "a search that stops short still finds rival sets, and a majority" {
+  plant = repeated(["100 +- 1", "100 +- 1", "150 +- 1", "150 +- 1"])
+  expect summary(diagnose_as_large(plant)) == "2 of [0, 1, 2, 3]"
+  majority = repeated(["100 +- 1", "100 +- 1", "150 +- 2", "150 +- 2", "150 +- 2"])
+  expect summary(diagnose_as_large(majority)) == "1 of [0]; 1 of [1]"
+}
+
+test "a search that stops short keeps unrelated faults apart" {
+  plant = loop_plant([
+    "weigh feed total 100 +- 1",
+    "weigh return total 10 +- 1",
+    "weigh feed total 150 +- 1",
+    "weigh return total 20 +- 1",
+  ])
+  expect summary(diagnose_as_large(plant)) == "1 of [0, 2]; 1 of [1, 3]"
 }
 
 // The plain model deletes a weighing from the plant, and starts again.
@@ -144,7 +169,7 @@ test "headings are separate exactly where their choices go together" (seed: Int)
   for plant in small_plants(seed) {
     explanations = model.smallest_explanations(plant)
     expected = model.headings(explanations, model.rivals(plant, explanations))
-    expect verdict(plant) == expected.sorted().join("; ")
+    expect verdict(plant) == expected.join("; ")
   }
 }
 
@@ -154,6 +179,19 @@ test "a scale stands alone only if every smallest explanation has it" (seed: Int
     for finding in diagnose(plant).findings {
       [alone] = finding.suspects else continue
       expect explanations.all(explanation => explanation.has(alone.weighing))
+    }
+  }
+}
+
+test "each weighing shows the disagreement that the explanations give it" (seed: Int) {
+  for plant in small_plants(seed) {
+    explanations = model.smallest_explanations(plant)
+    diagnosis = diagnose(plant)
+    for weighing, expected in model.disagreements(plant, explanations) {
+      expect match diagnosis.standing(weighing) {
+        :unchecked => expected is none
+        :agrees(shown) | :suspect(shown) => expected is some(right) and shown.is_near(right, 1e-6)
+      }
     }
   }
 }

@@ -47,7 +47,7 @@ pub fn Trial.new(weighings: [Weighing], checks: [Check]) -> Trial {
 }
 
 // Sets aside one of the weighings in `kept`.
-pub fn Trial.set_aside(edit self, weighing: Size) {
+fn Trial.set_aside(edit self, weighing: Size) {
   @detach(weighing)
   @refit()
 }
@@ -84,10 +84,6 @@ pub fn Trial.put_back(edit self, fault: Size) {
   }
 
   @refit()
-}
-
-pub fn Trial.is_fault(self, weighing: Size) -> Bool {
-  @faults.any(fault => fault.weighing == weighing)
 }
 
 // Returns a kept weighing's disagreement, or none if nothing checks it any more.

@@ -6,7 +6,7 @@ import ./structure { Structure }
 
 const threshold = 3.0
 
-pub fn fit_without(plant: Plant, left_out: [Size]) -> Fit {
+fn fit_without(plant: Plant, left_out: [Size]) -> Fit {
   Fit(plant.weighings, Structure(plant, left_out).checks)
 }
 
@@ -93,4 +93,22 @@ fn can_split_off(side: [Size], explanations: [List<Size>], rivals: [Rival]) -> B
       mixed = one.filter(each => side.has(each)) + other.filter(each => not side.has(each))
       explanations.has(mixed.sorted())
     }))
+}
+
+// Returns the disagreement that's shown for each weighing, or none if it's unchecked.
+pub fn disagreements(plant: Plant, explanations: [List<Size>]) -> List<F64?> {
+  all_rivals = rivals(plant, explanations)
+  fits = explanations.map(set => fit_without(plant, set))
+  best = fits.min_by(fit => fit.chi_square()) else panic("there's an explanation")
+
+  var shown = List<F64?>()
+  for weighing in 0..plant.weighings.size {
+    as_member = explanations
+      .filter(set => set.has(weighing))
+      .filter_map(set => fit_with_member(plant, set, weighing).disagreement(weighing))
+    as_rival = all_rivals.filter(rival => rival.weighing == weighing).map(each => each.disagreement)
+    shown.push(as_member.max() else as_rival.max() else best.disagreement(weighing))
+  }
+
+  shown
 }
