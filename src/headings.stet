@@ -2,7 +2,7 @@
 import ./search { Search }
 import ./trial { weighings_of }
 
-// Weighings, in line order.
+// Some weighings.
 type Group = List<Size>
 
 // Each of the rival groups stays together. The headings are in the order of their first lines.
@@ -11,12 +11,43 @@ pub fn arrange(found: Search, rival_groups: [Group]) -> List<Group> {
   for group in rival_groups { groups = merge(groups, group) }
 
   explanations = found.explanations.map(explanation => weighings_of(explanation.faults).sorted())
+  if found.is_complete { return join_dependent(groups, explanations).sorted() }
+
+  // A mix of two explanations may be missing just because it wasn't tried. So this joins only the
+  // suspects that were seen to change together.
   for other in explanations { groups = merge(groups, differences(explanations[0], other)) }
   groups.sorted()
 }
 
+// Joins as few groups as it takes for any choice in one to go with any choice in the others.
+// Comparing them in pairs wouldn't do, since a choice can depend on two others together. So this
+// adds one group at a time, and joins it with each heading that's then no longer free of the rest.
+fn join_dependent(groups: [Group], explanations: [Group]) -> List<Group> {
+  var headings = List<Group>(), so_far = Set<Size>()
+  for group in groups {
+    so_far.extend(group)
+    together = choice_count(explanations, weighing => so_far.has(weighing))
+    var joined = copy group
+    for heading in headings {
+      inside = choice_count(explanations, weighing => heading.has(weighing))
+      outside =
+        choice_count(explanations, weighing => so_far.has(weighing) and not heading.has(weighing))
+      if inside * outside != together { joined.extend(heading) }
+    }
+
+    headings = merge(headings, joined)
+  }
+
+  headings
+}
+
+// In how many different ways do the explanations choose among some of the weighings?
+fn choice_count(explanations: [Group], is_included: fn(Size) -> Bool) -> Size {
+  Set.of(explanations.map(explanation => explanation.filter(each => is_included(each)))).size
+}
+
 fn differences(one: Group, other: Group) -> Group {
-  (one.filter(each => not other.has(each)) + other.filter(each => not one.has(each))).sorted()
+  one.filter(each => not other.has(each)) + other.filter(each => not one.has(each))
 }
 
 // Adds a group of suspects, and joins it with those that share a weighing with it.
