@@ -5,10 +5,18 @@ import ./trial { Score, Threshold, Trial, exceeds, weighings_of }
 
 // Returns some faults that the trial has put back, and the rivals of any of them.
 pub fn with_rivals(restored: Trial, faults: [Score], threshold: Threshold) -> List<Score> {
-  var suspects = List<Score>()
-  candidates = Screen(restored, threshold).might_clear_any(weighings_of(faults))
-  restored.try_each(copy faults + candidates, (twins, rest) => {
-    if faults.any(fault => is_cleared(rest, fault, threshold)) { suspects.extend(twins) }
+  known = weighings_of(faults)
+  others = Screen(restored, threshold)
+    .might_clear_any(known)
+    .filter(candidate => not known.has(candidate.weighing))
+
+  // Trying a fault finds its twins, even one that rounding leaves just under the threshold. Only a
+  // search gives several faults, and it has tried them all already.
+  var suspects = copy faults
+  restored.try_each(copy faults.first_items(1) + others, (twins, rest) => {
+    if faults.any(fault => is_cleared(rest, fault, threshold)) {
+      suspects.extend(twins.filter(twin => not known.has(twin.weighing)))
+    }
   })
 
   suspects

@@ -41,20 +41,32 @@ fn Explanation.of(trial: Trial) -> Explanation {
 fn every_explanation(start: Trial, size: Size, threshold: Threshold) -> List<Explanation> {
   require size > 0
 
-  // A set is reached once for each member that disagrees with the weighings outside it.
-  var agreeing = Map<List<Size>, Explanation>()
+  // A set is reached once for each member that disagrees with the weighings outside it. Its fit is
+  // the same each time, so it's only fitted again to find a member's twins.
+  var agreeing = Map<List<Size>, Explanation>(), twinless = Set<List<Size>>()
   for_each_set(start, size - 1, trial => {
-    trial.try_each(Screen(trial, threshold).might_clear_all(), (twins, rest) => {
+    var untried = List<Score>()
+    for candidate in Screen(trial, threshold).might_clear_all() {
+      set = faults_with(trial, candidate)
+      if twinless.has(set) { agreeing[set].faults.push(candidate) } else { untried.push(candidate) }
+    }
+
+    trial.try_each(untried, (twins, rest) => {
       if not rest.agrees(threshold) { return }
       chi_square = rest.fit.chi_square()
       for twin in twins {
-        set = (weighings_of(trial.faults) + [twin.weighing]).sorted()
+        set = faults_with(trial, twin)
         agreeing.get_or_insert(set, Explanation { faults: [], chi_square }).faults.push(twin)
+        if rest.kept.size + size == start.kept.size { twinless.add(set) }
       }
     })
   })
 
   agreeing.values().filter(explanation => explanation.faults.size == size)
+}
+
+fn faults_with(trial: Trial, added: Score) -> List<Size> {
+  (weighings_of(trial.faults) + [added.weighing]).sorted()
 }
 
 // Visits each way to set aside this many weighings. One that nothing checks any more can't
