@@ -59,7 +59,13 @@ fn merge(groups: [Group], added: [Size]) -> List<Group> {
   }
 
   var joined = copy added, merged = List<Group>()
-  for group in groups {
+  for index, group in groups {
+    invariant every weighing: Size {
+      (joined.has(weighing) or merged.any(each => each.has(weighing)))
+        == (added.has(weighing) or groups[..index].any(each => each.has(weighing)))
+    }
+    invariant every weighing in added { joined.has(weighing) }
+
     if group.any(weighing => added.has(weighing)) {
       joined.extend(group.filter(weighing => not added.has(weighing)))
     } else {
