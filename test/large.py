@@ -52,12 +52,14 @@ run = subprocess.run(
 )
 print(f"{len(truth)} streams, {len(weighings)} weighings: {time.monotonic() - started:.1f} s")
 assert run.returncode == (1 if faults else 0), run.stderr
-flow_table, weighing_table, _ = run.stdout.split("\n\n")
+flow_table, weighing_table, verdict = run.stdout.split("\n\n")
 
 rows = [row.split() for row in weighing_table.splitlines()[2:-1]]
 for index in faults:
     assert rows[index][-1] == "suspect", rows[index]
 assert sum(row[-1] == "suspect" for row in rows) <= 4 * fault_count
+if len(weighings) > 300:
+    assert ("Not every set of scales was tried" in verdict) == (fault_count > 1)
 
 # With honest noise, each flow is near the truth, and its error is as large as the report says.
 errors = []
