@@ -1,14 +1,11 @@
 # Notes
 
 ## Open questions
-- **Should the corrected flows leave out a suspect scale?** SPEC.md doesn't say. They use every
-  weighing, and the report warns of that, unless the user passes `--drop-suspects`.
-- **What about a scale that could explain a fault, but is itself just under the threshold?** It
-  isn't named. "Only when its disagreement exceeds the threshold" wins over "both are named".
-- **How far does "both are named" go with several faults at once?** Trying every set of scales is
-  too slow, so the program searches, and can miss a rival set. README.md says how often.
-- **What is a scale?** Each weighing is tested by itself, and its error is taken to be independent
-  of the others, even where several weighings name the same scale.
+- **Whose rivals are named?** Those of the faults in every smallest explanation, and not just in the
+  one that fits best.
+- **Where does a rival go, if it's in no smallest explanation?** Under its fault's heading, with the
+  largest disagreement that it has as a rival. It isn't counted as a choice when headings are split,
+  but a weighing that belongs under two headings joins them, so that it's named once.
 
 ## Rules that must always hold
 1. Every material balances at every machine, including around loops.
@@ -18,8 +15,13 @@
 4. The uncertainty beside a flow is what my scales' uncertainties really imply.
 5. No scale is called faulty unless its disagreement exceeds my threshold.
 6. If the data can't tell two suspects apart, both are named.
+7. Unless the report says that not every set was tried, every scale in a smallest explanation is
+   named.
+8. Unless it says so, a scale stands alone under "Faulty:" only if every smallest explanation has it.
 
 ## Other rules
+- Where the search stops short, the suspects and their disagreements come from the explanations that
+  it found, and suspects share a heading if they were seen to change together.
 - A negative flow is printed as it is, and marked. Within three standard deviations of 0 the mark
   says that it could be 0, whatever the threshold. It doesn't change the exit code.
 - An uncertainty that would round to 0 is printed as, for example, `<0.01`.
