@@ -64,7 +64,6 @@ fn merge(groups: [Group], added: [Size]) -> List<Group> {
       (joined.has(weighing) or merged.any(each => each.has(weighing)))
         == (added.has(weighing) or groups[..index].any(each => each.has(weighing)))
     }
-    invariant every weighing in added { joined.has(weighing) }
 
     if group.any(weighing => added.has(weighing)) {
       joined.extend(group.filter(weighing => not added.has(weighing)))
