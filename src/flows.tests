@@ -1,5 +1,6 @@
 import ./plant { Weighing }
-import ./samples { feed, loop_plant, overs, random_sample, returned }
+import ./plant_file
+import ./samples { amplifier, feed, loop_plant, overs, random_sample, returned }
 
 fn flows_of(plant: Plant) -> Flows {
   structure = Structure(plant)
@@ -53,6 +54,16 @@ test "the check notices a leak, a wrong total and a number that isn't finite" {
   // The first moves paper to pet in one stream, and the second changes only totals.
   expect not is_balanced(plant, [[9.0, 6.0, 3.0]] + balanced_amounts[1..])
   expect not is_balanced(plant, balanced_amounts.map(row => [2.0 * row[0]] + row[1..]))
+}
+
+test "flows are refused from the point where rounding unbalances them, and not before" {
+  plant = plant_file.parse(amplifier(33))
+  expect flows_of(plant).get(plant.streams.size - 1, :total) is :known(amount, _) and amount == 3.0
+
+  spoiled = plant_file.parse(amplifier(34))
+  structure = Structure(spoiled)
+  fit = Fit(spoiled.weighings, structure.checks)
+  expect Flows(spoiled, structure, fit) fails RoundingTrouble {}
 }
 
 test "noiseless readings give the true flows" (seed: Int) {

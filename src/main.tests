@@ -1,5 +1,6 @@
 // These tests run the real main on a simulated machine.
 import server/scenarios { CommandResult, run_command, start_command }
+import ./samples { amplifier }
 
 const belt = """
   machines screen
@@ -83,6 +84,25 @@ test "bad input exits with 2 and prints no report" with scenarios {
       == refusal("line 6: 'x' isn't a number")
     scenarios.write_file("binary", [u8(0xff)])
     expect run_command("binary") == refusal("the input isn't UTF-8")
+  })
+}
+
+const spoiled = CommandResult {
+  exit_code: 4,
+  stderr: "reconcile: rounding would spoil the answer for this plant, so there's no report\n",
+}
+
+// 3^34 is the first power of 3 that a float can't hold. Nothing checks a weighing here, so the fit
+// has no objection, and only the check of the balances can notice.
+test "flows that don't balance exit with 4 and print no report" with scenarios {
+  with_tool(() => { expect run_command("", input: amplifier(34)) == spoiled })
+}
+
+test "equations that are too ill conditioned exit with 4 and print no report" with scenarios {
+  product = "weigh product total 3 +- 1"
+  with_tool(() => {
+    expect run_command("", input: amplifier(9) + product).exit_code == 0
+    expect run_command("", input: amplifier(10) + product) == spoiled
   })
 }
 

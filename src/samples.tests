@@ -146,3 +146,34 @@ pub fn extreme_plant(seed: Int) -> Plant {
 
   plant
 }
+
+// The text of a plant in which each stage triples an error in the one before, though every flow is
+// from 0 to 4 and the readings are exact. A stage passes one material through three mixers. Each
+// tops it up to 4 with the other material, which is then collected for the next stage.
+pub fn amplifier(stage_count: Size) -> Text {
+  var text = "materials paper pet\nmachines hub0\n" + weighed_stream("outside", "hub0", "paper 3")
+  text.add("weigh outside-hub0 pet 0 +- 1\n")
+  for stage in 0..stage_count {
+    (passed, added) = if stage % 2 == 0 { ("paper", "pet") } else { ("pet", "paper") }
+    next_hub = "hub{stage + 1}"
+    text.add("machines {next_hub}\n")
+    var source = "hub{stage}"
+    for index in 3 * stage..3 * stage + 3 {
+      (mixer, sorter) = ("mixer{index}", "sorter{index}")
+      text.add("machines {mixer} {sorter}\n")
+      text.add(weighed_stream(source, mixer, "{added} 0"))
+      text.add(weighed_stream("outside", mixer, "{passed} 0"))
+      text.add(weighed_stream(mixer, sorter, "total 4"))
+      text.add(weighed_stream(sorter, next_hub, "{passed} 0"))
+      source = sorter
+    }
+
+    text.add(weighed_stream(source, "outside", "{added} 0"))
+  }
+
+  text + "stream product hub{stage_count} -> outside\n"
+}
+
+fn weighed_stream(source: Str, target: Str, reading: Str) -> Text {
+  "stream {source}-{target} {source} -> {target}\nweigh {source}-{target} {reading} +- 1\n"
+}

@@ -29,5 +29,17 @@ expect_text out 'None.'
 expect_exit 2 "$PROGRAM" missing
 expect_text err 'no such file or folder'
 
+# A report that can't be written exits with 3, whether or not it names a suspect.
+to_full_disk() { "$@" > /dev/full; }
+to_closed_output() { "$@" >&-; }
+for threshold in 3 7; do
+  expect_exit 3 to_closed_output "$PROGRAM" --threshold $threshold "$example"
+  expect_text err 'the report is incomplete'
+  if [ -c /dev/full ]; then
+    expect_exit 3 to_full_disk "$PROGRAM" --threshold $threshold "$example"
+    expect_text err 'the disk is full'
+  fi
+done
+
 expect_exit 0 "$PROGRAM" --help
 expect_text out usage
