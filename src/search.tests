@@ -9,6 +9,21 @@ fn sets(explanations: [Explanation]) -> List<List<Size>> {
   explanations.map(explanation => weighings_of(explanation.faults).sorted()).sorted()
 }
 
+// Both edges of each column in README.md's table.
+test max_faults_for {
+  0   => 16
+  16  => 16
+  17  => 5
+  24  => 5
+  25  => 4
+  40  => 4
+  41  => 3
+  100 => 3
+  101 => 2
+  300 => 2
+  301 => 1
+}
+
 test "a set isn't an explanation if one of its members agrees with the rest" {
   start = start_of(repeated(["100 +- 1", "150 +- 1", "101 +- 1", "99 +- 1"]))
   expect sets(every_explanation(start, 1, 3.0)) == [[1]]

@@ -1,5 +1,5 @@
 import ./fit { Fit }
-import ./plant { Plant }
+import ./plant { Plant, Stream }
 import ./samples { loop_plant, plant_with_faults, random_sample, repeated, small_plants }
 import ./structure { Structure }
 import ./verdict_model as model
@@ -125,6 +125,32 @@ test "a search that stops short keeps unrelated faults apart" {
     "weigh return total 20 +- 1",
   ])
   expect summary(diagnose_as_large(plant)) == "1 of [0, 2]; 1 of [1, 3]"
+}
+
+// The feed has some faulty weighings, and two that agree. The rest are on streams that nothing
+// checks, so they count toward the plant's size and cost the search little.
+fn padded_plant(weighing_count: Size, fault_count: Size) -> Plant {
+  faults = List.filled_by(fault_count, index => "{200 + 100 * index} +- 1")
+  var plant = repeated(faults + ["100 +- 1", "100 +- 1"])
+  while plant.weighings.size < weighing_count {
+    plant.weighings.push(Weighing { ..plant.weighings[0], stream: plant.streams.size })
+    plant.streams.push(Stream { name: "bypass", source: :outside, target: :outside })
+  }
+
+  plant
+}
+
+test "every set is tried for as many faults as README.md's table says, and no more" {
+  (weighing_count, max_faults) =
+    each((17, 5), (24, 5), (25, 4), (40, 4), (41, 3), (100, 3), (101, 2), (300, 2), (301, 1))
+  within = diagnose(padded_plant(weighing_count, max_faults))
+  expect within.is_complete and named(within) == List.filled_by(max_faults, index => index)
+  expect not diagnose(padded_plant(weighing_count, max_faults + 1)).is_complete
+}
+
+test "a plant of 16 weighings is searched past the limit for 17" {
+  diagnosis = diagnose(padded_plant(16, 6))
+  expect diagnosis.is_complete and named(diagnosis) == [0, 1, 2, 3, 4, 5]
 }
 
 // The plain model deletes a weighing from the plant, and starts again.
