@@ -1,7 +1,7 @@
 // The corrected flows, and the check that they balance.
 import math
 import ./fit { Fit, RoundingTrouble }
-import ./plant { Part, Place, Plant }
+import ./plant { Part, Plant }
 import ./structure { Structure }
 
 // An undetermined flow holds no number, so there's none to print by mistake.
@@ -13,6 +13,42 @@ const balance_tolerance = 1e-9
 pub type Flows {
   // Each stream has a flow for each of the plant's `parts()`.
   pub readonly by_stream: List<List<Flow>>,
+
+  filled_in: ProofOnly<Amounts>,
+}
+
+// The same amounts as in `by_stream`, with a value for each flow that's undetermined.
+data Amounts { rows: List<List<F64>> }
+
+// The flows that have a number are part of a set of amounts that balances the plant.
+pub spec fn Flows.balance(self, plant: Plant) -> Bool {
+  rows = @filled_in.rows
+  balances(plant, rows)
+    and @by_stream.size == rows.size
+    and every stream, flows in @by_stream { have_amounts(flows, rows[stream]) }
+}
+
+spec fn have_amounts(flows: [Flow], amounts: [F64]) -> Bool {
+  flows.size == amounts.size and every part, flow in flows {
+    if flow is :known(amount, _) { identical(amount, amounts[part]) }
+  }
+}
+
+// Each stream has a total and then its materials, which add up to it. For the total and for each
+// material, what goes into a machine comes out. Both hold to a billionth of the largest amount.
+spec fn balances(plant: Plant, amounts: [List<F64>]) -> Bool {
+  tolerance = 1e-9 * largest_of(amounts)
+  largest_of(amounts).is_finite()
+    and amounts.size == plant.streams.size
+    and every row in amounts { row.size == plant.materials.size + 1 }
+    and every row in amounts {
+      row.size == 1 or row[0].is_near(math.exact_sum(row[1..]), tolerance)
+    }
+    and every machine in 0..plant.machines.size {
+      every part in 0..plant.materials.size + 1 {
+        math.exact_sum(crossings(plant, amounts, machine, part)).is_near(0.0, tolerance)
+      }
+    }
 }
 
 pub fn Flows.new(plant: Plant, structure: Structure, fit: Fit) -> Flows fails RoundingTrouble {
@@ -22,6 +58,8 @@ pub fn Flows.new(plant: Plant, structure: Structure, fit: Fit) -> Flows fails Ro
       follows_structure(flows, plant, structure, stream)
     }
   }
+
+  claim if succeeds { result.balance(plant) }
 
   // `amounts` fills in the undetermined flows with one choice of the values that they could have,
   // so that every machine's balance can be checked.
@@ -40,7 +78,7 @@ pub fn Flows.new(plant: Plant, structure: Structure, fit: Fit) -> Flows fails Ro
   }
 
   if not is_balanced(plant, amounts) { fail RoundingTrouble {} }
-  Flows { by_stream }
+  Flows { by_stream, filled_in: proof_only(Amounts { rows: amounts }) }
 }
 
 spec fn follows_structure(flows: [Flow], plant: Plant, structure: Structure, stream: Size) -> Bool {
@@ -68,11 +106,11 @@ fn flow_of(is_determined: Bool, amount: F64, uncertainty: F64) -> Flow fails Rou
 
 // Tests the answer against the layout alone, and uses none of the algebra that found it.
 fn is_balanced(plant: Plant, amounts: [List<F64>]) -> Bool {
-  var largest = 0.0
-  for row in amounts {
-    for amount in row { largest = max(largest, amount.abs()) }
-  }
+  proved require amounts.size == plant.streams.size
+  proved require every row in amounts { row.size == plant.materials.size + 1 }
+  claim if result { balances(plant, amounts) }
 
+  largest = largest_of(amounts)
   if not largest.is_finite() { return false }
   tolerance = balance_tolerance * largest
   for row in amounts {
@@ -81,7 +119,7 @@ fn is_balanced(plant: Plant, amounts: [List<F64>]) -> Bool {
 
   for machine in 0..plant.machines.size {
     for part in 0..plant.parts().size {
-      gain = net_inflow(plant, :machine(machine), amounts.map(row => row[part]))
+      gain = math.exact_sum(crossings(plant, amounts, machine, part))
       if not gain.is_near(0.0, tolerance) { return false }
     }
   }
@@ -89,12 +127,45 @@ fn is_balanced(plant: Plant, amounts: [List<F64>]) -> Bool {
   true
 }
 
-fn net_inflow(plant: Plant, place: Place, amounts: [F64]) -> F64 {
-  var sum = math.ExactSum.new()
-  for index, stream in plant.streams {
-    if stream.target == place { sum.add(amounts[index]) }
-    if stream.source == place { sum.add(-amounts[index]) }
+fn largest_of(amounts: [List<F64>]) -> F64 {
+  claim identical(result, 0.0) or any row in amounts {
+    any amount in row { identical(result, amount.abs()) }
   }
 
-  sum.value()
+  var largest = 0.0
+  for row in amounts {
+    for amount in row { largest = max(largest, amount.abs()) }
+  }
+
+  largest
+}
+
+// Lists what goes into a machine and, negated, what comes out.
+fn crossings(plant: Plant, amounts: [List<F64>], machine: Size, part: Size) -> List<F64> {
+  proved require amounts.size == plant.streams.size, every row in amounts { part < row.size }
+  claim identical(result, crossings_before(plant, amounts, machine, part, plant.streams.size))
+
+  var found = List<F64>()
+  for index, stream in plant.streams {
+    invariant identical(found, crossings_before(plant, amounts, machine, part, index))
+
+    if stream.target == :machine(machine) { found.push(amounts[index][part]) }
+    if stream.source == :machine(machine) { found.push(-amounts[index][part]) }
+  }
+
+  found
+}
+
+spec fn crossings_before(
+  plant: Plant,
+  amounts: [List<F64>],
+  machine: Size,
+  part: Size,
+  end: Int,
+) -> [F64] {
+  stream = plant.streams.get(end - 1) else return []
+  amount = amounts.get(end - 1)?.get(part) else return []
+  crossings_before(plant, amounts, machine, part, end - 1)
+    + (if stream.target == :machine(machine) { [amount] } else { [] })
+    + (if stream.source == :machine(machine) { [-amount] } else { [] })
 }

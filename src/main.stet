@@ -43,6 +43,21 @@ fn read_plant(file: cli.FileOrDash?) -> Plant fails Failure {
 }
 
 fn run(options: Options) -> Exit fails Failure {
+  // Rounding trouble, which includes a failed check of the balances, leaves no report.
+  claim before io.with_stdout(_) { Reconciliation.new returned _ }
+  claim if Reconciliation.new failed _ { fails Failure { exit: :rounding_trouble, .. } }
+
+  // What's printed is the report on flows that balance, at the user's threshold.
+  claim if succeeds {
+    any report.write(plant, outcome, _) returned text {
+      io.printed() == text
+        and read_plant returned plant
+        and outcome.flows.balance(plant)
+        and outcome.diagnosis.threshold == options.threshold
+        and result == if outcome.diagnosis.findings.is_empty() { :clean } else { :suspects_found }
+    }
+  }
+
   plant = read_plant(options.file)
   outcome = Reconciliation(
     plant, options.threshold, options.drop_suspects,
@@ -63,6 +78,8 @@ fn run(options: Options) -> Exit fails Failure {
 }
 
 fn main() -> u8 {
+  claim if Reconciliation.new failed _ { result == 4 and io.with_stdout never called }
+
   options = cli.read<Options>("reconcile") catch e { return cli.report(e) }
   exit = run(options) catch failure {
     return io.report(failure.exit.code, "reconcile: {system.unquoted_line(failure.message)}")

@@ -43,6 +43,9 @@ pub fn Plant.materials_in(self, part: Part) -> List<Size> {
 
 // The parts that are reported for each stream.
 pub fn Plant.parts(self) -> List<Part> {
+  claim result.size == @materials.size + 1 and result[0] is :total
+  claim every material in 0..@materials.size { result[material + 1] == :material(material) }
+
   var parts: List<Part> = [:total]
   for material in 0..@materials.size { parts.push(:material(material)) }
   parts

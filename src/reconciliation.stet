@@ -19,6 +19,10 @@ pub fn Reconciliation.new(
   threshold: Threshold,
   drop_suspects: Bool = false,
 ) -> Reconciliation {
+  claim if succeeds {
+    result.flows.balance(plant) and result.diagnosis.threshold == threshold
+  }
+
   var structure = Structure(plant), dropped = List<Size>()
   diagnosis = Diagnosis(plant.weighings, structure.checks, threshold)
   if drop_suspects and not diagnosis.findings.is_empty() {
