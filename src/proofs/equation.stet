@@ -1,0 +1,107 @@
+part of equation
+
+// Just one unknown is 1, so a sum picks out its coefficient.
+proof fn picks_coefficient(terms: [Term], unknown: Int) {
+  require are_tidy(terms)
+  claim (total(terms, only(unknown)) != 0) == mentions(terms, unknown)
+  claim every term in terms {
+    if term.unknown == unknown { total(terms, only(unknown)) == term.coefficient.value() }
+  }
+
+  if terms.size > 0 { picks_coefficient(terms[..terms.size - 1], unknown) }
+}
+
+proof fn total_of_multiples(terms: [Term], multiples: [Term], factor: Int, values: Values) {
+  require are_multiples(terms, multiples, factor)
+  claim total(multiples, values) == factor * total(terms, values)
+
+  if terms.size > 0 {
+    last = terms.size - 1
+    total_of_multiples(terms[..last], multiples[..last], factor, values)
+    total_of_prefix(terms, last, values)
+    total_of_prefix(multiples, last, values)
+  }
+}
+
+spec fn are_multiples(terms: [Term], multiples: [Term], factor: Int) -> Bool {
+  terms.size == multiples.size and every i, term in terms {
+    multiples[i].unknown == term.unknown
+      and multiples[i].coefficient.value() == factor * term.coefficient.value()
+  }
+}
+
+proof fn total_of_prefix(terms: [Term], at: Int, values: Values) {
+  require 0 <= at < terms.size
+  claim total(terms[..at + 1], values)
+    == total(terms[..at], values) + terms[at].coefficient.value() * values.of(terms[at].unknown)
+}
+
+spec fn is_weighted_sum(sum: [Term], a: [Term], a_weight: Int, b: [Term], b_weight: Int) -> Bool {
+  opaque
+  every values: Values {
+    total(sum, values) == a_weight * total(a, values) + b_weight * total(b, values)
+  }
+}
+
+// The sum takes the next term of `a`, which may be either of its two lists.
+proof fn takes_one(
+  sum: [Term],
+  term: Term,
+  a: [Term],
+  at: Int,
+  a_weight: Int,
+  b: [Term],
+  b_weight: Int,
+) {
+  require 0 <= at < a.size, term.unknown == a[at].unknown
+  require term.coefficient.value() == a[at].coefficient.value() * a_weight
+  require is_weighted_sum(sum, a[..at], a_weight, b, b_weight)
+    or is_weighted_sum(sum, b, b_weight, a[..at], a_weight)
+  claim is_weighted_sum(sum + [term], a[..at + 1], a_weight, b, b_weight)
+  claim is_weighted_sum(sum + [term], b, b_weight, a[..at + 1], a_weight)
+
+  prove every values: Values {
+    total(sum + [term], values)
+      == a_weight * total(a[..at + 1], values) + b_weight * total(b, values)
+  } by {
+    total_of_prefix(a, at, values)
+    prove total(sum + [term], values)
+      == total(sum, values) + term.coefficient.value() * values.of(term.unknown)
+    prove total(sum, values) == a_weight * total(a[..at], values) + b_weight * total(b, values)
+  }
+}
+
+proof fn takes_both(
+  sum: [Term],
+  term: Term,
+  a: [Term],
+  in_a: Int,
+  a_weight: Int,
+  b: [Term],
+  in_b: Int,
+  b_weight: Int,
+) {
+  require 0 <= in_a < a.size, 0 <= in_b < b.size, term.unknown == a[in_a].unknown == b[in_b].unknown
+  require term.coefficient.value()
+    == a[in_a].coefficient.value() * a_weight + b[in_b].coefficient.value() * b_weight
+  require is_weighted_sum(sum, a[..in_a], a_weight, b[..in_b], b_weight)
+  claim is_weighted_sum(sum + [term], a[..in_a + 1], a_weight, b[..in_b + 1], b_weight)
+  claim if term.coefficient.value() == 0 {
+    is_weighted_sum(sum, a[..in_a + 1], a_weight, b[..in_b + 1], b_weight)
+  }
+
+  prove every values: Values {
+    total(sum, values) + term.coefficient.value() * values.of(term.unknown)
+      == a_weight * total(a[..in_a + 1], values) + b_weight * total(b[..in_b + 1], values)
+  } by {
+    total_of_prefix(a, in_a, values)
+    total_of_prefix(b, in_b, values)
+    prove total(sum, values)
+      == a_weight * total(a[..in_a], values) + b_weight * total(b[..in_b], values)
+  }
+
+  prove every values: Values {
+    total(sum + [term], values)
+      == total(sum, values) + term.coefficient.value() * values.of(term.unknown)
+  }
+}
