@@ -54,11 +54,15 @@ pub data Share { unknown: Int, factor: F64 }
 // Takes (unknown, coefficient) pairs in any order, and adds up those for the same unknown.
 pub fn Equation.new(pairs: [(Int, Int)]) -> Equation {
   claim every values: Values { result.sum(values) == sum_of_pairs(pairs, values) }
+  claim every unknown: Int {
+    if result.mentions(unknown) { pairs.any(pair => pair.0 == unknown) }
+  }
 
   sorted = pairs.sorted_by(pair => pair.0)
   var terms = List<Term>()
   for at, (unknown, amount) in sorted {
     invariant are_tidy(terms)
+    invariant every term in terms { sorted.any(pair => pair.0 == term.unknown) }
     invariant every term in terms {
       every later in at..sorted.size { term.unknown <= sorted[later].0 }
     }
@@ -250,6 +254,10 @@ fn divide_by_common_factor(edit terms: [Term]) {
 
 // Returns an unknown as a sum of the others. A factor that's too large for a float is infinite.
 pub fn Equation.solve_for(self, unknown: Int) -> List<Share> {
+  claim every other: Int {
+    result.any(share => share.unknown == other) == (other != unknown and @mentions(other))
+  }
+
   divisor = @coefficient(unknown).neg()
   var shares = List<Share>()
   for term in @terms {

@@ -7,8 +7,9 @@
 // conditioned later, however far apart the uncertainties are.
 //
 // In the equations, unknown i is the true value of weighing i. The flows come after the weighings.
-import ./equation { Equation, Share }
+import ./equation { Equation, Share, Values, holds_at_zero, sum_of_pairs }
 import ./plant { Part, Plant }
+import ./possible { amount_in, balances_at, flow_in, gain_in, is_possible, is_weighed_right }
 
 // Ties a redundant weighing to basic ones.
 pub data Check { weighing: Size, equation: Equation }
@@ -20,27 +21,113 @@ pub type Structure {
   // A flow's equation gives it in terms of basic weighings and *free* flows, which have none.
   solved_flows: Map<Int, Equation> = Map(),
 }
+  claim are_apart(@solved_flows)
+
+// The equations are in reduced form, and say just what the layout and the kept weighings do.
+pub spec fn Structure.describes(self, plant: Plant, dropped: [Size]) -> Bool {
+  are_flows(plant, @solved_flows)
+    and every check in @checks { has_no_flow(plant, check.equation) }
+    and every values: Values { @allows(values) == is_possible(plant, dropped, values) }
+}
+
+spec fn Structure.allows(self, values: Values) -> Bool {
+  all_hold(@solved_flows, values) and every check in @checks { check.equation.holds(values) }
+}
+
+spec fn all_hold(solved_flows: Map<Int, Equation>, values: Values) -> Bool {
+  every _, equation in solved_flows { equation.holds(values) }
+}
+
+spec fn are_flows(plant: Plant, solved_flows: Map<Int, Equation>) -> Bool {
+  every flow, _ in solved_flows { flow >= plant.weighings.size }
+}
+
+// A solved flow is in its own equation, and in no other.
+spec fn are_apart(solved_flows: Map<Int, Equation>) -> Bool {
+  every flow, equation in solved_flows {
+    every other, _ in solved_flows { equation.mentions(other) == (other == flow) }
+  }
+}
+
+spec fn has_no_flow(plant: Plant, equation: Equation) -> Bool {
+  every unknown: Int {
+    if equation.mentions(unknown) { unknown < plant.weighings.size }
+  }
+}
+
+spec fn any_mentions(solved_flows: Map<Int, Equation>, unknown: Int) -> Bool {
+  any _, equation in solved_flows { equation.mentions(unknown) }
+}
 
 // A flow as a sum of basic weighings. If it isn't determined, that's just one of the values that it
 // could have: the one in which every free flow is 0.
 pub data Formula { shares: List<Share>, is_determined: Bool }
 
 pub fn Structure.new(plant: Plant, dropped: [Size] = []) -> Structure {
-  var structure = Structure {}
-  for machine in 0..plant.machines.size {
-    for material in 0..plant.material_count() {
-      // The only balance that says nothing new is the last one of a closed loop.
-      _ = structure.learn(plant, balance(plant, machine, material))
-    }
-  }
+  claim result.describes(plant, dropped)
 
+  var structure = Structure.of_layout(plant)
   indexes =
     List.filled_by(plant.weighings.size, index => index).filter(index => not dropped.has(index))
-  for index in indexes.sorted_by(index => plant.weighings[index].uncertainty) {
+  order = indexes.sorted_by(index => plant.weighings[index].uncertainty)
+  prove every index: Int {
+    order.has(index) == (0 <= index < plant.weighings.size and not dropped.has(index))
+  }
+
+  for at, index in order {
+    invariant are_flows(plant, structure.solved_flows)
+    invariant every check in structure.checks { has_no_flow(plant, check.equation) }
+    invariant every values: Values {
+      structure.allows(values)
+        == (every machine in 0..plant.machines.size { balances_at(plant, values, machine) }
+          and every done in order[..at] { is_weighed_right(plant, values, done) })
+    }
+
     weighing = plant.weighings[index]
     definition = define(plant, index, weighing.stream, weighing.part)
     if structure.learn(plant, definition) is some(equation) {
       structure.checks.push(Check { weighing: index, equation })
+    }
+  }
+
+  structure
+}
+
+fn Structure.of_layout(plant: Plant) -> Structure {
+  claim are_flows(plant, result.solved_flows) and result.checks.is_empty()
+  claim every values: Values {
+    all_hold(result.solved_flows, values)
+      == every machine in 0..plant.machines.size { balances_at(plant, values, machine) }
+  }
+
+  var structure = Structure {}
+  for machine in 0..plant.machines.size {
+    invariant are_flows(plant, structure.solved_flows) and structure.checks.is_empty()
+    invariant every unknown: Int {
+      if any_mentions(structure.solved_flows, unknown) { unknown >= plant.weighings.size }
+    }
+
+    invariant every values: Values {
+      all_hold(structure.solved_flows, values)
+        == every done in 0..machine { balances_at(plant, values, done) }
+    }
+
+    for material in 0..plant.material_count() {
+      invariant are_flows(plant, structure.solved_flows) and structure.checks.is_empty()
+      invariant every unknown: Int {
+        if any_mentions(structure.solved_flows, unknown) { unknown >= plant.weighings.size }
+      }
+
+      invariant every values: Values {
+        all_hold(structure.solved_flows, values)
+          == (every done in 0..machine { balances_at(plant, values, done) }
+            and every done in 0..material {
+              gain_in(plant, values, machine, done, plant.streams.size) == 0
+            })
+      }
+
+      // The only balance that says nothing new is the last one of a closed loop.
+      _ = structure.learn(plant, balance(plant, machine, material))
     }
   }
 
@@ -67,7 +154,36 @@ pub fn set_aside(edit checks: List<Check>, weighing: Size) -> Equation? {
 
 // Solves an equation for a flow that was free. If it has none, returns what it says of weighings.
 fn Structure.learn(edit self, plant: Plant, equation: Equation) -> Equation? {
+  proved require are_flows(plant, @solved_flows)
+  claim are_flows(plant, @solved_flows) and identical(@checks, old @checks)
+  claim if result is some(left) { has_no_flow(plant, left) }
+
+  // It keeps all that's said, and adds nothing.
+  claim every values: Values {
+    (all_hold(@solved_flows, values) and if result is some(left) { left.holds(values) })
+      == (all_hold(old @solved_flows, values) and equation.holds(values))
+  }
+
+  claim every unknown: Int {
+    if any_mentions(@solved_flows, unknown) {
+      any_mentions(old @solved_flows, unknown) or equation.mentions(unknown)
+    }
+  }
+
+  claim if result is not none {
+    any unknown: Int {
+      unknown < plant.weighings.size
+        and (any_mentions(old @solved_flows, unknown) or equation.mentions(unknown))
+    }
+  }
+
   reduced = @reduce(equation)
+  prove every values: Values {
+    if every unknown: Int { not reduced.mentions(unknown) } { reduced.holds(values) }
+  } by {
+    holds_at_zero(reduced, values)
+  }
+
   last = try reduced.last_unknown()
   if not is_flow(plant, last) { return reduced }
 
@@ -78,7 +194,33 @@ fn Structure.learn(edit self, plant: Plant, equation: Equation) -> Equation? {
 
 // Rewrites an equation so that its only flows are free ones.
 fn Structure.reduce(self, take equation: Equation) -> Equation {
-  for unknown in equation.unknowns() {
+  claim every flow, _ in @solved_flows { not result.mentions(flow) }
+  claim every values: Values {
+    if all_hold(@solved_flows, values) { result.holds(values) == (old equation).holds(values) }
+  }
+
+  claim every unknown: Int {
+    if result.mentions(unknown) {
+      any_mentions(@solved_flows, unknown) or (old equation).mentions(unknown)
+    }
+  }
+
+  unknowns = equation.unknowns()
+  for at, unknown in unknowns {
+    invariant every flow, _ in @solved_flows {
+      if equation.mentions(flow) { unknowns[at..].has(flow) }
+    }
+
+    invariant every values: Values {
+      if all_hold(@solved_flows, values) { equation.holds(values) == (old equation).holds(values) }
+    }
+
+    invariant every other: Int {
+      if equation.mentions(other) {
+        any_mentions(@solved_flows, other) or (old equation).mentions(other)
+      }
+    }
+
     if @solved_flows.get(unknown) is some(solved) { equation.eliminate(unknown, using: solved) }
   }
 
@@ -93,8 +235,22 @@ fn is_flow(plant: Plant, unknown: Int) -> Bool { unknown >= plant.weighings.size
 
 // What goes in, less what comes out, is 0.
 fn balance(plant: Plant, machine: Size, material: Size) -> Equation {
+  claim every values: Values {
+    result.sum(values) == gain_in(plant, values, machine, material, plant.streams.size)
+  }
+
+  claim every unknown: Int {
+    if result.mentions(unknown) { unknown >= plant.weighings.size }
+  }
+
   var terms = List<(Int, Int)>()
   for index, stream in plant.streams {
+    invariant every values: Values {
+      sum_of_pairs(terms, values) == gain_in(plant, values, machine, material, index)
+    }
+
+    invariant every term in terms { term.0 >= plant.weighings.size }
+
     if stream.target == :machine(machine) { terms.push((flow_unknown(plant, index, material), 1)) }
     if stream.source == :machine(machine) { terms.push((flow_unknown(plant, index, material), -1)) }
   }
@@ -104,7 +260,15 @@ fn balance(plant: Plant, machine: Size, material: Size) -> Equation {
 
 // Says that an unknown is this part of this stream.
 fn define(plant: Plant, unknown: Int, stream: Size, part: Part) -> Equation {
+  claim every values: Values {
+    result.sum(values) == flow_in(plant, values, stream, part) - values.of(unknown)
+  }
+
   var terms = plant.materials_in(part).map(material => (flow_unknown(plant, stream, material), 1))
+  prove every values: Values {
+    sum_of_pairs(terms, values) == flow_in(plant, values, stream, part)
+  }
+
   terms.push((unknown, -1))
   Equation(terms)
 }

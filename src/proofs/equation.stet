@@ -1,5 +1,26 @@
 part of equation
 
+// A sum only depends on the unknowns that it mentions.
+pub proof fn holds_at_zero(equation: Equation, values: Values) {
+  require every unknown: Int {
+    if equation.mentions(unknown) { values.of(unknown) == 0 }
+  }
+
+  claim equation.holds(values)
+
+  total_of_zeros(equation.terms, values)
+}
+
+proof fn total_of_zeros(terms: [Term], values: Values) {
+  require every term in terms { values.of(term.unknown) == 0 }
+  claim total(terms, values) == 0
+
+  if terms.size > 0 {
+    total_of_zeros(terms[..terms.size - 1], values)
+    total_of_prefix(terms, terms.size - 1, values)
+  }
+}
+
 // Just one unknown is 1, so a sum picks out its coefficient.
 proof fn picks_coefficient(terms: [Term], unknown: Int) {
   require are_tidy(terms)
