@@ -254,8 +254,9 @@ fn divide_by_common_factor(edit terms: [Term]) {
 
 // Returns an unknown as a sum of the others. A factor that's too large for a float is infinite.
 pub fn Equation.solve_for(self, unknown: Int) -> List<Share> {
+  claim every share in result { share.unknown != unknown and @mentions(share.unknown) }
   claim every other: Int {
-    result.any(share => share.unknown == other) == (other != unknown and @mentions(other))
+    if other != unknown and @mentions(other) { result.any(share => share.unknown == other) }
   }
 
   divisor = @coefficient(unknown).neg()

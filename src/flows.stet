@@ -2,6 +2,7 @@
 import math
 import ./fit { Fit, RoundingTrouble }
 import ./plant { Part, Plant }
+import ./possible
 import ./structure { Structure }
 
 // An undetermined flow holds no number, so there's none to print by mistake.
@@ -19,6 +20,27 @@ pub type Flows {
 
 // The same amounts as in `by_stream`, with a value for each flow that's undetermined.
 data Amounts { rows: List<List<F64>> }
+
+// A flow has a number exactly when the weighings that are kept determine it.
+pub spec fn Flows.are_known_where_determined(self, plant: Plant, dropped: [Size]) -> Bool {
+  @by_stream.size == plant.streams.size and every stream, flows in @by_stream {
+    are_known_where_determined(flows, plant, dropped, stream)
+  }
+}
+
+spec fn are_known_where_determined(
+  flows: [Flow],
+  plant: Plant,
+  dropped: [Size],
+  stream: Int,
+) -> Bool {
+  flows.size == plant.materials.size + 1
+    and (flows[0] is :known(_, _)) == possible.is_determined(plant, dropped, stream, :total)
+    and every material in 0..plant.materials.size {
+      (flows[material + 1] is :known(_, _))
+        == possible.is_determined(plant, dropped, stream, :material(material))
+    }
+}
 
 // The flows that have a number are part of a set of amounts that balances the plant.
 pub spec fn Flows.balance(self, plant: Plant) -> Bool {
@@ -52,10 +74,9 @@ spec fn balances(plant: Plant, amounts: [List<F64>]) -> Bool {
 }
 
 pub fn Flows.new(plant: Plant, structure: Structure, fit: Fit) -> Flows fails RoundingTrouble {
-  // A flow gets a number exactly when the structure determines it.
-  claim if succeeds {
-    result.by_stream.size == plant.streams.size and every stream, flows in result.by_stream {
-      follows_structure(flows, plant, structure, stream)
+  claim every dropped: List<Size> {
+    if succeeds and structure.describes(plant, dropped) {
+      result.are_known_where_determined(plant, dropped)
     }
   }
 
@@ -63,10 +84,27 @@ pub fn Flows.new(plant: Plant, structure: Structure, fit: Fit) -> Flows fails Ro
 
   // `amounts` fills in the undetermined flows with one choice of the values that they could have,
   // so that every machine's balance can be checked.
+  parts = plant.parts()
   var by_stream = List<List<Flow>>(), amounts = List<List<F64>>()
   for stream in 0..plant.streams.size {
+    invariant by_stream.size == stream
+    invariant every dropped: List<Size> {
+      if structure.describes(plant, dropped) {
+        every done, flows in by_stream { are_known_where_determined(flows, plant, dropped, done) }
+      }
+    }
+
     var flows = List<Flow>(), row = List<F64>()
-    for part in plant.parts() {
+    for at, part in parts {
+      invariant flows.size == at
+      invariant every dropped: List<Size> {
+        if structure.describes(plant, dropped) {
+          every done, flow in flows {
+            (flow is :known(_, _)) == possible.is_determined(plant, dropped, stream, parts[done])
+          }
+        }
+      }
+
       formula = structure.formula(plant, stream, part)
       amount = fit.value_of(formula.shares)
       flows.push(flow_of(formula.is_determined, amount, fit.uncertainty_of(formula.shares)))
@@ -79,12 +117,6 @@ pub fn Flows.new(plant: Plant, structure: Structure, fit: Fit) -> Flows fails Ro
 
   if not is_balanced(plant, amounts) { fail RoundingTrouble {} }
   Flows { by_stream, filled_in: proof_only(Amounts { rows: amounts }) }
-}
-
-spec fn follows_structure(flows: [Flow], plant: Plant, structure: Structure, stream: Size) -> Bool {
-  flows.size == plant.parts().size and every index, part in plant.parts() {
-    (flows[index] is :known(_, _)) == structure.formula(plant, stream, part).is_determined
-  }
 }
 
 pub fn Flows.get(self, stream: Size, part: Part) -> Flow {

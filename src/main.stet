@@ -53,6 +53,7 @@ fn run(options: Options) -> Exit fails Failure {
       io.printed() == text
         and read_plant returned plant
         and outcome.flows.balance(plant)
+        and outcome.flows.are_known_where_determined(plant, outcome.dropped)
         and outcome.diagnosis.threshold == options.threshold
         and result == if outcome.diagnosis.findings.is_empty() { :clean } else { :suspects_found }
     }

@@ -8,6 +8,7 @@ import ./plant { Part, Plant }
 
 // The weighings that are kept *determine* a flow if it can't change without showing on one of them.
 pub spec fn is_determined(plant: Plant, dropped: [Size], stream: Int, part: Part) -> Bool {
+  opaque
   every change: Values {
     if is_possible(plant, dropped, change) and is_unseen(plant, change) {
       flow_in(plant, change, stream, part) == 0

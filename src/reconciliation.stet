@@ -19,9 +19,13 @@ pub fn Reconciliation.new(
   threshold: Threshold,
   drop_suspects: Bool = false,
 ) -> Reconciliation {
+  claim if succeeds { result.flows.balance(plant) }
   claim if succeeds {
-    result.flows.balance(plant) and result.diagnosis.threshold == threshold
+    result.flows.are_known_where_determined(plant, result.dropped)
   }
+
+  claim if succeeds { result.diagnosis.threshold == threshold }
+  claim if succeeds and not drop_suspects { result.dropped.is_empty() }
 
   var structure = Structure(plant), dropped = List<Size>()
   diagnosis = Diagnosis(plant.weighings, structure.checks, threshold)

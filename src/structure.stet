@@ -7,9 +7,13 @@
 // conditioned later, however far apart the uncertainties are.
 //
 // In the equations, unknown i is the true value of weighing i. The flows come after the weighings.
-import ./equation { Equation, Share, Values, holds_at_zero, sum_of_pairs }
+import ./equation { Equation, Share, Values, holds_at_zero, only, sum_is_linear, sum_of_pairs }
 import ./plant { Part, Plant }
-import ./possible { amount_in, balances_at, flow_in, gain_in, is_possible, is_weighed_right }
+import ./possible {
+  balances_at, flow_in, gain_in, is_determined, is_possible, is_unseen, is_weighed_right,
+}
+
+part proofs/structure
 
 // Ties a redundant weighing to basic ones.
 pub data Check { weighing: Size, equation: Equation }
@@ -135,8 +139,24 @@ fn Structure.of_layout(plant: Plant) -> Structure {
 }
 
 pub fn Structure.formula(self, plant: Plant, stream: Size, part: Part) -> Formula {
+  claim every dropped: List<Size> {
+    if @describes(plant, dropped) {
+      result.is_determined == is_determined(plant, dropped, stream, part)
+    }
+  }
+
   wanted = -1  // This unknown is neither a weighing nor a flow.
-  shares = @reduce(define(plant, wanted, stream, part)).solve_for(wanted)
+  reduced = @reduce(define(plant, wanted, stream, part))
+  prove every dropped: List<Size> {
+    if @describes(plant, dropped) {
+      has_no_flow(plant, reduced) == is_determined(plant, dropped, stream, part)
+    }
+  } by {
+    decides(self, plant, dropped, reduced, stream, part)
+  }
+
+  shares = reduced.solve_for(wanted)
+  prove has_no_flow(plant, reduced) == not shares.any(share => is_flow(plant, share.unknown))
   Formula {
     shares: shares.filter(share => not is_flow(plant, share.unknown)),
     is_determined: not shares.any(share => is_flow(plant, share.unknown)),

@@ -11,6 +11,34 @@ pub proof fn holds_at_zero(equation: Equation, values: Values) {
   total_of_zeros(equation.terms, values)
 }
 
+pub proof fn sum_is_linear(
+  equation: Equation,
+  values: Values,
+  factor: Int,
+  unknown: Int,
+  amount: Int,
+) {
+  claim equation.sum(:plus(:times(values, factor), unknown, amount))
+    == factor * equation.sum(values) + amount * equation.sum(only(unknown))
+  claim (equation.sum(only(unknown)) != 0) == equation.mentions(unknown)
+
+  total_is_linear(equation.terms, values, factor, unknown, amount)
+  picks_coefficient(equation.terms, unknown)
+}
+
+proof fn total_is_linear(terms: [Term], values: Values, factor: Int, unknown: Int, amount: Int) {
+  claim total(terms, :plus(:times(values, factor), unknown, amount))
+    == factor * total(terms, values) + amount * total(terms, only(unknown))
+
+  if terms.size > 0 {
+    last = terms.size - 1
+    total_is_linear(terms[..last], values, factor, unknown, amount)
+    total_of_prefix(terms, last, values)
+    total_of_prefix(terms, last, only(unknown))
+    total_of_prefix(terms, last, :plus(:times(values, factor), unknown, amount))
+  }
+}
+
 proof fn total_of_zeros(terms: [Term], values: Values) {
   require every term in terms { values.of(term.unknown) == 0 }
   claim total(terms, values) == 0
