@@ -9,9 +9,9 @@ fn diagnose(plant: Plant, threshold: Threshold = 3.0) -> Diagnosis {
 }
 
 // Treats a plant as if it were too large to try any sets.
-fn diagnose_as_large(plant: Plant) -> Diagnosis {
+fn diagnose_as_large(plant: Plant, threshold: Threshold = 3.0) -> Diagnosis {
   start = Trial(plant.weighings, Structure(plant).checks)
-  Diagnosis.of(start, Search(start, 3.0, max_faults: 0), 3.0)
+  Diagnosis.of(start, Search(start, threshold, max_faults: 0), threshold)
 }
 
 // Lists the findings as in "1 of [0, 2]; 1 of [3]".
@@ -125,6 +125,17 @@ test "a search that stops short keeps unrelated faults apart" {
     "weigh return total 20 +- 1",
   ])
   expect summary(diagnose_as_large(plant)) == "1 of [0, 2]; 1 of [1, 3]"
+}
+
+// The last reading's disagreement is worked out in one way while it's kept, and in another once
+// it's set aside. At one of these thresholds, rounding puts only the first over it.
+test "a weighing on the very edge of the threshold is named or agrees, and never vanishes" {
+  sound = List.filled_by(14, _ => "100 +- 1")
+  faults = List.filled_by(6, index => "{200 + 100 * index} +- 1")
+  threshold = F64.from_bits(3.960976306664132.bits() - 3 + u64(each(0..7)))
+  diagnosis = diagnose_as_large(repeated(sound + faults + ["104.1 +- 1"]), threshold)
+  expect named(diagnosis).first_items(6) == [14, 15, 16, 17, 18, 19]
+  expect diagnosis.standing(20) is :agrees(shown) | :suspect(shown) and shown.is_near(3.961, 0.001)
 }
 
 // The feed has some faulty weighings, and two that agree. The rest are on streams that nothing

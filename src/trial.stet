@@ -14,6 +14,10 @@ pub fn exceeds(disagreement: F64, threshold: Threshold) -> Bool {
 
 pub data Score { weighing: Size, disagreement: F64 }
 
+pub spec fn are_over(scores: [Score], threshold: F64) -> Bool {
+  every score in scores { score.disagreement > threshold }
+}
+
 pub fn weighings_of(scores: [Score]) -> List<Size> { scores.map(score => score.weighing) }
 
 pub type Trial {
@@ -100,22 +104,27 @@ pub fn Trial.agrees(self, threshold: Threshold) -> Bool {
 // at first, so a fault that has come to agree is put back. A trusted weighing is never set aside,
 // and may be left disagreeing.
 pub fn Trial.settle(edit self, threshold: Threshold, trusted: [Size] = []) {
-  var tried = Set<List<Size>>()
+  claim if succeeds { are_over(@faults, threshold) }
+
+  var tried = Set<List<Size>>(), spared = copy trusted
   loop {
-    candidates = @kept.filter(score => not trusted.has(score.weighing))
+    candidates = @kept.filter(score => not spared.has(score.weighing))
     worst = candidates.max_by(score => score.disagreement)
     if worst is some(score) and exceeds(score.disagreement, threshold) {
       @set_aside(score.weighing)
       continue
     }
 
-    mildest = @faults.min_by(score => score.disagreement) else return
-    if exceeds(mildest.disagreement, threshold) { return }
+    mildest = @faults
+        .filter(score => not exceeds(score.disagreement, threshold))
+        .min_by(score => score.disagreement)
+      else return
 
     // Each step lowers chi-square plus the threshold squared for each fault. So the search can only
-    // come back to the same faults through rounding at the threshold.
+    // come back to the same faults through rounding at the threshold. The weighing then gets the
+    // benefit of the doubt, and is kept for good.
     faults = weighings_of(@faults).sorted()
-    if tried.has(faults) { return }
+    if tried.has(faults) { spared.push(mildest.weighing) }
     tried.add(faults)
     @put_back(mildest.weighing)
   }
