@@ -93,11 +93,14 @@ pub fn Fit.uncertainty_of(self, shares: [Share]) -> F64 {
   (raw_variance - @factor.inverse_form(overlap)).sqrt()
 }
 
+// Do the other weighings say anything about this one?
+pub fn Fit.is_checked(self, weighing: Size) -> Bool { not @columns[weighing].entries.is_empty() }
+
 // Returns how many standard deviations a reading is from what all the other weighings say that it
 // should be, or none if they say nothing about it. For a sound scale, it's the size of a standard
 // normal variable.
 pub fn Fit.disagreement(self, weighing: Size) -> F64? fails RoundingTrouble {
-  if @columns[weighing].entries.is_empty() { return none }
+  if not @is_checked(weighing) { return none }
 
   disagreement = @steps[weighing].abs() / @factor.inverse_form(@full_column(weighing)).sqrt()
   if not disagreement.is_finite() { fail RoundingTrouble {} }

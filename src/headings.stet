@@ -1,6 +1,6 @@
 // Decides which suspects share a heading in the report.
+import ./scores { weighings_of }
 import ./search { Search }
-import ./trial { weighings_of }
 
 // Some weighings.
 type Group = List<Size>

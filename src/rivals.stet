@@ -1,7 +1,8 @@
 // A fault's *rivals* are the weighings that are over the threshold, and would clear it if they were
 // set aside in its place.
+import ./scores { Score, weighings_of }
 import ./screen { Screen }
-import ./trial { Score, Threshold, Trial, exceeds, weighings_of }
+import ./trial { Threshold, Trial, exceeds }
 
 // Returns some faults that the trial has put back, and the rivals of any of them.
 pub fn with_rivals(restored: Trial, faults: [Score], threshold: Threshold) -> List<Score> {

@@ -2,7 +2,8 @@
 // which saves a new fit for most of them. It only ever rules a weighing out, and a fit decides on
 // the others.
 import math
-import ./trial { Score, Threshold, Trial, exceeds }
+import ./scores { Score }
+import ./trial { Threshold, Trial, exceeds }
 
 // A fit keeps about six digits at worst, so it's off by less than this fraction of √chi-square.
 const rounding = 1e-5

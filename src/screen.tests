@@ -1,8 +1,8 @@
 import random
 import ./plant { Plant }
 import ./samples { extreme_plant, plant_with_faults, repeated }
+import ./scores { weighings_of }
 import ./structure { Structure }
-import ./trial { weighings_of }
 
 fn start_of(plant: Plant) -> Trial { Trial(plant.weighings, Structure(plant).checks) }
 

@@ -1,8 +1,9 @@
 // Finds the smallest explanations of the data. An *explanation* is a set of faults without which
 // the other weighings agree, and each of which disagrees with those by more than the threshold.
 import ./rivals { with_rivals }
+import ./scores { Score, weighings_of }
 import ./screen { Screen }
-import ./trial { Score, Threshold, Trial, weighings_of }
+import ./trial { Threshold, Trial }
 
 // The chi-square is that of the weighings that it keeps.
 pub data Explanation { faults: List<Score>, chi_square: F64 }

@@ -2,9 +2,10 @@
 import ./headings
 import ./plant { Weighing }
 import ./rivals { with_rivals }
+import ./scores { Score, are_over, weighings_of }
 import ./search { Search }
 import ./structure { Check }
-import ./trial { Score, Threshold, Trial, exceeds, weighings_of }
+import ./trial { Threshold, Trial, exceeds }
 
 // Suspects that the data can't tell apart, and how many of them have to be set aside. Each one's
 // disagreement is measured with the other faults set aside.
@@ -21,11 +22,7 @@ pub type Diagnosis {
   pub readonly is_complete: Bool,
 }
   // No scale is called faulty unless its disagreement exceeds the threshold.
-  claim every finding in @findings { are_all_over(finding.suspects, @threshold) }
-
-spec fn are_all_over(suspects: [Score], threshold: F64) -> Bool {
-  every suspect in suspects { suspect.disagreement > threshold }
-}
+  claim every finding in @findings { are_over(finding.suspects, @threshold) }
 
 pub fn Diagnosis.new(weighings: [Weighing], checks: [Check], threshold: Threshold) -> Diagnosis {
   claim if succeeds { result.threshold == threshold }
@@ -100,20 +97,18 @@ fn faults_by_others(found: Search) -> Map<List<Size>, List<Score>> {
 // explanation or, if it's in none, as a rival.
 fn scores_to_show(found: Search, rival_groups: [List<Score>]) -> List<Score> {
   var shown = largest(rival_groups.flat_map(group => group))
-  for weighing, disagreement in largest(found.explanations.flat_map(each => each.faults)) {
-    shown[weighing] = disagreement
+  for weighing, score in largest(found.explanations.flat_map(each => each.faults)) {
+    shown[weighing] = score
   }
 
-  shown
-    .map((weighing, disagreement) => Score { weighing, disagreement })
-    .sorted_by(score => score.weighing)
+  shown.values().sorted_by(score => score.weighing)
 }
 
-fn largest(scores: [Score]) -> Map<Size, F64> {
-  var by_weighing = Map<Size, F64>()
+fn largest(scores: [Score]) -> Map<Size, Score> {
+  var by_weighing = Map<Size, Score>()
   for score in scores {
-    edit so_far = by_weighing.get_or_insert(score.weighing, score.disagreement)
-    so_far = max(so_far, score.disagreement)
+    edit so_far = by_weighing.get_or_insert(score.weighing, score)
+    if score.disagreement > so_far.disagreement { so_far = score }
   }
 
   by_weighing

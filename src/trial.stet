@@ -2,6 +2,7 @@
 // data.
 import ./fit { Fit }
 import ./plant { Weighing }
+import ./scores { Score, are_over, weighings_of }
 import ./structure { Check }
 
 // A number of standard deviations.
@@ -11,14 +12,6 @@ pub type Threshold = F64 where it > 0.0, "must be above 0"
 pub fn exceeds(disagreement: F64, threshold: Threshold) -> Bool {
   disagreement > threshold and not disagreement.is_near(threshold, 1e-9 * max(threshold, 1.0))
 }
-
-pub data Score { weighing: Size, disagreement: F64 }
-
-pub spec fn are_over(scores: [Score], threshold: F64) -> Bool {
-  every score in scores { score.disagreement > threshold }
-}
-
-pub fn weighings_of(scores: [Score]) -> List<Size> { scores.map(score => score.weighing) }
 
 pub type Trial {
   // Trials are copied often, and all share these.
@@ -73,9 +66,7 @@ pub fn Trial.try_each(self, candidates: [Score], visit: fn([Score], Trial)) {
   for candidate in candidates {
     if tried.has(candidate.weighing) { continue }
     rest = @without([candidate.weighing])
-    twins = @kept
-      .filter(score => rest.disagreement(score.weighing) is none)
-      .map(twin => Score { ..twin, disagreement: candidate.disagreement })
+    twins = @kept.filter_map(score => candidate.shared_with(score.weighing, rest.fit))
     for twin in twins { tried.add(twin.weighing) }
     visit(twins, rest)
   }
@@ -145,13 +136,8 @@ fn Trial.refit(edit self) {
 fn Trial.score(edit self) {
   @kept.clear()
   for weighing in 0..@weighings.size {
-    if @fit.disagreement(weighing) is some(disagreement) {
-      @kept.push(Score { weighing, disagreement })
-    }
+    if Score.of_kept(@fit, weighing) is some(score) { @kept.push(score) }
   }
 
-  @faults = @ties.map(tie => Score {
-    weighing: tie.weighing,
-    disagreement: @fit.disagreement_of_outsider(tie),
-  })
+  @faults = @ties.map(tie => Score.of_outsider(@fit, tie))
 }
