@@ -2,7 +2,7 @@
 // which saves a new fit for most of them. It only ever rules a weighing out, and a fit decides on
 // the others.
 import math
-import ./scores { Score }
+import ./scores { Score, are_over }
 import ./trial { Threshold, Trial, exceeds }
 
 // A fit keeps about six digits at worst, so it's off by less than this fraction of √chi-square.
@@ -13,11 +13,14 @@ type Accused { score: Score, direction: List<F64> }
 pub type Screen {
   // The weighings that are over the threshold. The worst is first, as it's the hardest to clear.
   accused: List<Accused>,
-  threshold: Threshold,
+  pub readonly threshold: Threshold,
   slack: F64,
 }
+  claim every each in @accused { each.score.disagreement > @threshold }
 
 pub fn Screen.new(trial: Trial, threshold: Threshold) -> Screen {
+  claim if succeeds { identical(result.threshold, threshold) }
+
   Screen {
     accused: trial.kept
       .filter(score => exceeds(score.disagreement, threshold))
@@ -30,6 +33,8 @@ pub fn Screen.new(trial: Trial, threshold: Threshold) -> Screen {
 
 // Returns the weighings that are over the threshold, and might make all the others agree.
 pub fn Screen.might_clear_all(self) -> List<Score> {
+  claim are_over(result, @threshold)
+
   @accused
     .filter(rival => @accused.all(accused => @might_clear(rival, accused)))
     .map(rival => rival.score)
@@ -37,6 +42,8 @@ pub fn Screen.might_clear_all(self) -> List<Score> {
 
 // Returns the weighings that are over the threshold, and might make one of these agree.
 pub fn Screen.might_clear_any(self, weighings: [Size]) -> List<Score> {
+  claim are_over(result, @threshold)
+
   targets = @accused.filter(accused => weighings.has(accused.score.weighing))
   @accused
     .filter(rival => targets.any(accused => @might_clear(rival, accused)))

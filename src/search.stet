@@ -1,7 +1,7 @@
 // Finds the smallest explanations of the data. An *explanation* is a set of faults without which
 // the other weighings agree, and each of which disagrees with those by more than the threshold.
 import ./rivals { with_rivals }
-import ./scores { Score, weighings_of }
+import ./scores { Score, are_over, weighings_of }
 import ./screen { Screen }
 import ./trial { Threshold, Trial }
 
@@ -10,6 +10,10 @@ pub data Explanation { faults: List<Score>, chi_square: F64 }
 
 // If it isn't complete, these are the smallest that were found, and there may be others or smaller.
 pub data Search { explanations: List<Explanation>, is_complete: Bool }
+
+pub spec fn all_are_over(explanations: [Explanation], threshold: F64) -> Bool {
+  every explanation in explanations { are_over(explanation.faults, threshold) }
+}
 
 // Every set of up to this many weighings is tried, which takes a few seconds at most.
 pub table max_faults_for(weighing_count: Size) -> Size {
@@ -22,6 +26,18 @@ pub table max_faults_for(weighing_count: Size) -> Size {
 }
 
 pub fn Search.new(start: Trial, threshold: Threshold, max_faults: Size) -> Search {
+  proved require start.faults.is_empty() and start.is_scored()
+  claim if succeeds {
+    not result.explanations.is_empty() and all_are_over(result.explanations, threshold)
+  }
+
+  // It's only called complete if every set of that size or less was tried, and it only stops short
+  // once it has tried every set up to the limit.
+  claim if succeeds {
+    largest = if result.is_complete { result.explanations[0].faults.size } else { max_faults }
+    every size in 1..=largest { tried_every_set(start, size) }
+  }
+
   if start.agrees(threshold) {
     return Search { explanations: [Explanation.of(start)], is_complete: true }
   }
@@ -41,49 +57,124 @@ fn Explanation.of(trial: Trial) -> Explanation {
 // Returns every explanation that has this many faults.
 fn every_explanation(start: Trial, size: Size, threshold: Threshold) -> List<Explanation> {
   require size > 0
+  proved require start.is_scored()
+  claim if succeeds {
+    every explanation in result { explanation.faults.size == size }
+  }
 
-  // A set is reached once for each member that disagrees with the weighings outside it. Its fit is
-  // the same each time, so it's only fitted again to find a member's twins.
-  var agreeing = Map<List<Size>, Explanation>(), twinless = Set<List<Size>>()
-  for_each_set(start, size - 1, trial => {
-    var untried = List<Score>()
-    for candidate in Screen(trial, threshold).might_clear_all() {
-      set = faults_with(trial, candidate)
-      if twinless.has(set) { agreeing[set].faults.push(candidate) } else { untried.push(candidate) }
+  claim if succeeds { all_are_over(result, threshold) }
+  claim if succeeds { tried_every_set(start, size) }
+
+  var tally = Tally { size, threshold, checked_count: start.kept.size }
+  tally.try_sets(start)
+  tally.agreeing.values().filter(explanation => explanation.faults.size == size)
+}
+
+// Each way to set aside all but one member of a set has been tried for a last member.
+spec fn tried_every_set(start: Trial, size: Int) -> Bool {
+  every others: List<Size> {
+    if start.faults.size + others.size == size - 1 and can_set_aside(start, others) {
+      was_tried(weighings_of(start.faults) + others)
+    }
+  }
+}
+
+spec fn was_tried(faults: [Size]) -> Bool {
+  any Tally.try_last_members(_, trial) returned _ { weighings_of(trial.faults) == faults }
+}
+
+// The weighings are in order, and something still checks each one when its turn comes. One that
+// nothing checks can't disagree, so no explanation has it.
+spec fn can_set_aside(trial: Trial, weighings: [Size]) -> Bool {
+  first = weighings.first() else return true
+  trial.faults.all(fault => fault.weighing < first)
+    and trial.kept.any(score => score.weighing == first)
+    and trial.without([first]) returns rest
+    and can_set_aside(rest, weighings[1..])
+}
+
+// The sets of one size without which the other weighings agree, and the members of each that have
+// been seen to disagree. A set is reached once for each such member. Its fit is the same each time,
+// so it's only fitted again to find a member's twins.
+type Tally {
+  size: Size,
+  threshold: Threshold,
+  checked_count: Size,  // with nothing set aside
+  agreeing: Map<List<Size>, Explanation> = Map(),
+  twinless: Set<List<Size>> = Set(),
+}
+  claim every _, explanation in @agreeing { are_over(explanation.faults, @threshold) }
+  claim every method { @size == old @size and identical(@threshold, old @threshold) }
+
+// Tries each set that begins with the trial's faults.
+fn Tally.try_sets(edit self, trial: Trial) {
+  proved require trial.is_scored()
+  claim if succeeds { tried_every_set(trial, @size) }
+
+  if trial.faults.size == @size - 1 { return @try_last_members(trial) }
+  for at, next in trial.kept {
+    invariant @size == old @size and identical(@threshold, old @threshold)
+    invariant every others: List<Size> {
+      if trial.faults.size + others.size == @size - 1
+          and can_set_aside(trial, others)
+          and trial.kept[..at].any(done => others.first() == done.weighing) {
+        was_tried(weighings_of(trial.faults) + others)
+      }
     }
 
-    trial.try_each(untried, (twins, rest) => {
-      if not rest.agrees(threshold) { return }
-      chi_square = rest.fit.chi_square()
-      for twin in twins {
-        set = faults_with(trial, twin)
-        agreeing.get_or_insert(set, Explanation { faults: [], chi_square }).faults.push(twin)
-        if rest.kept.size + size == start.kept.size { twinless.add(set) }
+    if trial.faults.all(fault => fault.weighing < next.weighing) {
+      rest = trial.without([next.weighing])
+      @try_sets(rest)
+      prove every others: List<Size> {
+        if trial.faults.size + others.size == @size - 1
+            and can_set_aside(trial, others)
+            and others.first() == next.weighing {
+          was_tried(weighings_of(trial.faults) + others)
+        }
+      } by {
+        prove can_set_aside(rest, others[1..])
+        prove rest.faults.size == trial.faults.size + 1
+        prove weighings_of(rest.faults) + others[1..] == weighings_of(trial.faults) + others
+        prove was_tried(weighings_of(rest.faults) + others[1..])
       }
-    })
-  })
+    }
+  }
+}
 
-  agreeing.values().filter(explanation => explanation.faults.size == size)
+fn Tally.try_last_members(edit self, trial: Trial) {
+  var untried = List<Score>()
+  for candidate in Screen(trial, @threshold).might_clear_all() {
+    set = faults_with(trial, candidate)
+    if @twinless.has(set) { @agreeing[set].faults.push(candidate) } else { untried.push(candidate) }
+  }
+
+  prove are_over(untried, @threshold)
+  trial.try_each(untried, (twins, rest) => {
+    if rest.agrees(@threshold) { @add_last_members(trial, twins, rest) }
+  })
+}
+
+// Any one of the twins makes a set with the trial's faults, and `rest` is what that set leaves.
+fn Tally.add_last_members(edit self, trial: Trial, twins: [Score], rest: Trial) {
+  proved require are_over(twins, @threshold)
+
+  chi_square = rest.fit.chi_square()
+  for twin in twins {
+    set = faults_with(trial, twin)
+    @agreeing.get_or_insert(set, Explanation { faults: [], chi_square }).faults.push(twin)
+    if rest.kept.size + @size == @checked_count { @twinless.add(set) }
+  }
 }
 
 fn faults_with(trial: Trial, added: Score) -> List<Size> {
   (weighings_of(trial.faults) + [added.weighing]).sorted()
 }
 
-// Visits each way to set aside this many weighings. One that nothing checks any more can't
-// disagree, so no explanation has it.
-fn for_each_set<E>(trial: Trial, size: Size, visit: fn(Trial) fails E) {
-  if trial.faults.size == size { return visit(trial) }
-  for next in trial.kept {
-    if trial.faults.all(fault => fault.weighing < next.weighing) {
-      for_each_set(trial.without([next.weighing]), size, visit)
-    }
-  }
-}
-
 // Settles on one explanation, and replaces it for as long as a smaller one turns up. Returns it
 // first, and then the others of its size that were found by doing without one of its faults.
 fn likely_explanations(start: Trial, threshold: Threshold) -> List<Explanation> {
+  claim if succeeds { not result.is_empty() and all_are_over(result, threshold) }
+
   var best = copy start
   best.settle(threshold)
 
@@ -108,6 +199,10 @@ fn likely_explanations(start: Trial, threshold: Threshold) -> List<Explanation> 
 // Returns explanations that do without one of a trial's faults. Trusting just that weighing tends
 // to pass the blame to a rival, so this also tries trusting them all.
 fn explain_otherwise(trial: Trial, fault: Score, threshold: Threshold) -> List<Trial> {
+  claim if succeeds {
+    every other in result { are_over(other.faults, threshold) }
+  }
+
   var restored = copy trial
   restored.put_back(fault.weighing)
   var choices: List<List<Size>> = [[fault.weighing]]

@@ -31,7 +31,14 @@ pub type Trial {
   pub readonly fit: Frozen<Fit>,
 }
 
+// There's a score for each weighing that's been set aside.
+pub spec fn Trial.is_scored(self) -> Bool { weighings_of(@faults) == @set_aside_weighings() }
+
+spec fn Trial.set_aside_weighings(self) -> [Size] { @ties.map(tie => tie.weighing) }
+
 pub fn Trial.new(weighings: [Weighing], checks: [Check]) -> Trial {
+  claim if succeeds { result.faults.is_empty() and result.is_scored() }
+
   var trial = Trial {
     weighings: Frozen.of(copy weighings),
     all_checks: Frozen.of(copy checks),
@@ -51,8 +58,18 @@ fn Trial.set_aside(edit self, weighing: Size) {
 
 // Returns the trial with some more weighings set aside.
 pub fn Trial.without(self, weighings: [Size]) -> Trial {
+  claim if succeeds and @is_scored() {
+    result.is_scored() and weighings_of(result.faults) == weighings_of(@faults) + weighings
+  }
+
   var trial = copy self
-  for weighing in weighings { trial.detach(weighing) }
+  for at, weighing in weighings {
+    invariant trial.set_aside_weighings() == @set_aside_weighings() + weighings[..at]
+    invariant at > 0 or identical(trial, self)
+
+    trial.detach(weighing)
+  }
+
   if not weighings.is_empty() { trial.refit() }
   trial
 }
@@ -66,10 +83,16 @@ pub fn Trial.try_each(self, candidates: [Score], visit: fn([Score], Trial)) {
   for candidate in candidates {
     if tried.has(candidate.weighing) { continue }
     rest = @without([candidate.weighing])
-    twins = @kept.filter_map(score => candidate.shared_with(score.weighing, rest.fit))
+    twins = @twins_of(candidate, rest)
     for twin in twins { tried.add(twin.weighing) }
     visit(twins, rest)
   }
+}
+
+fn Trial.twins_of(self, candidate: Score, rest: Trial) -> List<Score> {
+  claim every twin in result { identical(twin.disagreement, candidate.disagreement) }
+
+  @kept.filter_map(score => candidate.shared_with(score.weighing, rest.fit))
 }
 
 pub fn Trial.put_back(edit self, fault: Size) {
@@ -122,6 +145,8 @@ pub fn Trial.settle(edit self, threshold: Threshold, trusted: [Size] = []) {
 }
 
 fn Trial.detach(edit self, weighing: Size) {
+  claim @set_aside_weighings() == (old self).set_aside_weighings() + [weighing]
+
   equation = structure.set_aside(edit @checks, weighing)
     else panic("only a weighing that's checked is set aside")
   for edit tie in @ties { tie.equation.eliminate(weighing, using: equation) }
@@ -129,11 +154,15 @@ fn Trial.detach(edit self, weighing: Size) {
 }
 
 fn Trial.refit(edit self) {
+  claim if succeeds { @is_scored() and identical(@ties, old @ties) }
+
   @fit = Frozen.of(Fit(@weighings, @checks))
   @score()
 }
 
 fn Trial.score(edit self) {
+  claim if succeeds { @is_scored() and identical(@ties, old @ties) }
+
   @kept.clear()
   for weighing in 0..@weighings.size {
     if Score.of_kept(@fit, weighing) is some(score) { @kept.push(score) }
