@@ -1,11 +1,17 @@
 // A fault's *rivals* are the weighings that are over the threshold, and would clear it if they were
 // set aside in its place.
-import ./scores { Score, weighings_of }
+import ./scores { Score, are_over, has_score, weighings_of }
 import ./screen { Screen }
 import ./trial { Threshold, Trial, exceeds }
 
 // Returns some faults that the trial has put back, and the rivals of any of them.
 pub fn with_rivals(restored: Trial, faults: [Score], threshold: Threshold) -> List<Score> {
+  claim if succeeds {
+    every fault in faults { has_score(result, fault.weighing) }
+  }
+
+  claim if succeeds and are_over(faults, threshold) { are_over(result, threshold) }
+
   known = weighings_of(faults)
   others = Screen(restored, threshold)
     .might_clear_any(known)

@@ -61,4 +61,8 @@ pub spec fn are_over(scores: [Score], threshold: F64) -> Bool {
   every score in scores { score.disagreement > threshold }
 }
 
+pub spec fn has_score(scores: [Score], weighing: Size) -> Bool {
+  any score in scores { score.weighing == weighing }
+}
+
 pub fn weighings_of(scores: [Score]) -> List<Size> { scores.map(score => score.weighing) }
