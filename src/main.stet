@@ -52,6 +52,7 @@ fn run(options: Options) -> Exit fails Failure {
     any report.write(plant, outcome, _) returned text {
       io.printed() == text
         and read_plant returned plant
+        and Reconciliation.new(plant, options.threshold, options.drop_suspects) returned outcome
         and outcome.flows.balance(plant)
         and outcome.flows.are_known_where_determined(plant, outcome.dropped)
         and outcome.diagnosis.threshold == options.threshold

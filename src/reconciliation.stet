@@ -25,7 +25,21 @@ pub fn Reconciliation.new(
   }
 
   claim if succeeds { result.diagnosis.threshold == threshold }
-  claim if succeeds and not drop_suspects { result.dropped.is_empty() }
+
+  // The diagnosis is of all the plant's weighings, and only its suspects are ever dropped.
+  claim if succeeds {
+    any Diagnosis.new(weighings, checks, _) returned diagnosis {
+      identical(diagnosis, result.diagnosis)
+        and identical(weighings, plant.weighings)
+        and identical(checks, Structure(plant).checks)
+    }
+  }
+
+  claim if succeeds {
+    every weighing: Size {
+      result.dropped.has(weighing) == (drop_suspects and result.diagnosis.names(weighing))
+    }
+  }
 
   var structure = Structure(plant), dropped = List<Size>()
   diagnosis = Diagnosis(plant.weighings, structure.checks, threshold)

@@ -1,40 +1,65 @@
 // Lays out the report.
 import unicode
 import ./figures { Decimals }
-import ./flows { Flow }
+import ./flows { Flow, Flows }
 import ./plant { Part, Plant, Weighing }
 import ./reconciliation { Reconciliation }
+import ./scores { Score }
 import ./suspects { Finding, Standing }
 
 // A flow that's this many standard deviations below 0 is hard to put down to noise.
 const clearly_negative = 3.0
 
 pub fn write(plant: Plant, outcome: Reconciliation, decimals: Decimals) -> Text {
-  var sections: List<Text> = [flow_section(plant, outcome, decimals)]
-  if not plant.weighings.is_empty() { sections.push(weighing_section(plant, outcome, decimals)) }
-  sections.push(suspect_section(plant, outcome))
-  sections.join("\n")
+  // A scale is only ever named as faulty in the last section.
+  claim never uses weighing_name except [suspect_line]
+  claim never uses suspect_line except [list_findings]
+  claim list_findings.calls.size == 1
+  claim result.bytes.ends_with(suspect_section(plant, outcome).bytes)
+
+  var text = flow_section(plant, outcome, decimals) + "\n"
+  if not plant.weighings.is_empty() { text.add(weighing_section(plant, outcome, decimals) + "\n") }
+  text + suspect_section(plant, outcome)
 }
 
 fn flow_section(plant: Plant, outcome: Reconciliation, decimals: Decimals) -> Text {
   var rows: List<List<Text>> = [["stream", "material", "flow", "+-"]]
-  for index, stream in plant.streams {
+  for stream in 0..plant.streams.size {
     for part in plant.parts() {
-      flow = outcome.flows.get(index, part)
-      (amount, uncertainty) = figures.flow(flow, decimals)
-      rows.push([
-        stream.name,
-        part_name(plant, part),
-        amount,
-        uncertainty,
-        sign_note(flow, decimals),
-      ])
+      rows.push(flow_row(plant, outcome.flows, stream, part, decimals))
     }
   }
 
   unit = if plant.unit is some(name) { " in {name}" } else { "" }
   "Corrected flows{unit}, with one standard deviation\n"
     + unicode.format_table(rows, [:left, :left, :right, :right])
+}
+
+fn flow_row(
+  plant: Plant,
+  flows: Flows,
+  stream: Size,
+  part: Part,
+  decimals: Decimals,
+) -> List<Text> {
+  // A row has the figures of the flow that it names, and none if that's undetermined.
+  claim result.size == 5 and result[0] == plant.streams[stream].name
+  claim result[1] == if part is :material(material) { plant.materials[material] } else { "total" }
+  claim match flows.by_stream[stream][if part is :material(material) { material + 1 } else { 0 }] {
+    :undetermined => result[2] == "undetermined" and result[3] == "" and result[4] == ""
+    :known(amount, uncertainty) => result[2] == figures.amount(amount, decimals)
+      and result[3] == figures.uncertainty(uncertainty, decimals)
+  }
+
+  flow = flows.get(stream, part)
+  (amount, uncertainty) = figures.flow(flow, decimals)
+  [
+    plant.streams[stream].name,
+    part_name(plant, part),
+    amount,
+    uncertainty,
+    sign_note(flow, decimals),
+  ]
 }
 
 // A negative flow is shown as it is, since raising it to 0 would unbalance its machines.
@@ -52,26 +77,38 @@ fn weighing_section(plant: Plant, outcome: Reconciliation, decimals: Decimals) -
   var rows: List<List<Text>> = [
     ["line", "scale", "stream", "material", "reading", "+-", "adjustment", "disagreement"],
   ]
-  for index, weighing in plant.weighings {
-    adjustment = figures.amount(outcome.fit.adjustment(index), decimals)
-    (disagreement, mark) = describe(outcome.diagnosis.standing(index))
-    rows.push([
-      "{weighing.line_number}",
-      weighing.scale else "-",
-      plant.streams[weighing.stream].name,
-      part_name(plant, weighing.part),
-      figures.amount(weighing.reading, decimals),
-      figures.uncertainty(weighing.uncertainty, decimals),
-      if outcome.dropped.has(index) { "dropped" } else { adjustment },
-      disagreement,
-      mark,
-    ])
-  }
+  for index in 0..plant.weighings.size { rows.push(weighing_row(plant, outcome, index, decimals)) }
 
   checks = outcome.fit.check_count.with_noun("independent check", "independent checks")
   "Weighings\n"
     + unicode.format_table(rows, [:right, :left, :left, :left, :right, :right, :right, :right])
     + "Chi-square is {outcome.fit.chi_square().to_fixed(2)}, from {checks}.\n"
+}
+
+fn weighing_row(
+  plant: Plant,
+  outcome: Reconciliation,
+  index: Size,
+  decimals: Decimals,
+) -> List<Text> {
+  // A weighing's line is marked exactly when it's under a heading.
+  claim result.size == 9 and result[0] == "{plant.weighings[index].line_number}"
+  claim result[8] == if outcome.diagnosis.names(index) { "suspect" } else { "" }
+
+  weighing = plant.weighings[index]
+  adjustment = figures.amount(outcome.fit.adjustment(index), decimals)
+  (disagreement, mark) = describe(outcome.diagnosis.standing(index))
+  [
+    "{weighing.line_number}",
+    weighing.scale else "-",
+    plant.streams[weighing.stream].name,
+    part_name(plant, weighing.part),
+    figures.amount(weighing.reading, decimals),
+    figures.uncertainty(weighing.uncertainty, decimals),
+    if outcome.dropped.has(index) { "dropped" } else { adjustment },
+    disagreement,
+    mark,
+  ]
 }
 
 // Returns a weighing's disagreement, and the mark beside it.
@@ -84,24 +121,70 @@ fn describe(standing: Standing) -> (Text, Text) {
 }
 
 fn suspect_section(plant: Plant, outcome: Reconciliation) -> Text {
+  claim result.bytes
+    == title(outcome.diagnosis.threshold).bytes
+      + list_findings(plant, outcome.diagnosis.findings).bytes
+      + closing_notes(plant, outcome).bytes
+
+  title(outcome.diagnosis.threshold)
+    + list_findings(plant, outcome.diagnosis.findings)
+    + closing_notes(plant, outcome)
+}
+
+fn title(threshold: F64) -> Text {
+  "Suspect scales, at a threshold of {threshold} standard deviations\n"
+}
+
+fn list_findings(plant: Plant, findings: [Finding]) -> Text {
+  // Each heading is followed by a line for each of its suspects, and there's nothing else.
+  claim result.bytes == findings.flat_map(finding => finding_text(plant, finding).bytes)
+
+  var text = ""
+  for finding in findings { text.add(finding_text(plant, finding)) }
+  text
+}
+
+fn finding_text(plant: Plant, finding: Finding) -> Text {
+  claim result.bytes
+    == heading(finding).bytes
+      + finding.suspects.flat_map(suspect => suspect_line(plant, suspect).bytes)
+
+  var text = heading(finding)
+  for suspect in finding.suspects { text.add(suspect_line(plant, suspect)) }
+  text
+}
+
+fn heading(finding: Finding) -> Text {
+  claim (result == "Faulty:\n") == (finding.suspects.size == 1)
+
+  if finding.suspects.size == 1 { return "Faulty:\n" }
+  verb = if finding.fault_count == 1 { "is" } else { "are" }
+  "The data can't tell which {finding.fault_count} of these {finding.suspects.size} {verb} faulty:\n"
+}
+
+fn suspect_line(plant: Plant, suspect: Score) -> Text {
+  // It gives the suspect's own line of the input, and its own disagreement.
+  spec line_number = plant.weighings[suspect.weighing].line_number
+  claim result.bytes.ends_with(
+    "line {line_number}) disagrees by {suspect.disagreement.to_fixed(2)}\n".bytes
+  )
+
+  name = weighing_name(plant, plant.weighings[suspect.weighing])
+  "  {name} disagrees by {suspect.disagreement.to_fixed(2)}\n"
+}
+
+const not_all_tried = "Not every set of scales was tried, so others may explain the data as well.\n"
+
+fn closing_notes(plant: Plant, outcome: Reconciliation) -> Text {
+  claim if not outcome.diagnosis.is_complete { result.bytes.starts_with(not_all_tried.bytes) }
+
   diagnosis = outcome.diagnosis
-  var text = "Suspect scales, at a threshold of {diagnosis.threshold} standard deviations\n"
+  var text = ""
+  if not diagnosis.is_complete { text.add(not_all_tried) }
   if diagnosis.findings.is_empty() {
     unchecked = plant.weighings.size - diagnosis.kept.size
     if unchecked == 0 { return text + "None.\n" }
     return text + "None, but nothing checks {unchecked.with_noun("weighing", "weighings")}.\n"
-  }
-
-  for finding in diagnosis.findings {
-    text.add(heading(finding))
-    for suspect in finding.suspects {
-      name = weighing_name(plant, plant.weighings[suspect.weighing])
-      text.add("  {name} disagrees by {suspect.disagreement.to_fixed(2)}\n")
-    }
-  }
-
-  if not diagnosis.is_complete {
-    text.add("Not every set of scales was tried, so others may explain the data as well.\n")
   }
 
   text.add("Each disagreement above is measured with the other faults set aside.\n")
@@ -110,12 +193,6 @@ fn suspect_section(plant: Plant, outcome: Reconciliation) -> Text {
   }
 
   text + "The corrected flows still use the suspects. To leave them out, pass --drop-suspects.\n"
-}
-
-fn heading(finding: Finding) -> Text {
-  if finding.suspects.size == 1 { return "Faulty:\n" }
-  verb = if finding.fault_count == 1 { "is" } else { "are" }
-  "The data can't tell which {finding.fault_count} of these {finding.suspects.size} {verb} faulty:\n"
 }
 
 fn weighing_name(plant: Plant, weighing: Weighing) -> Text {
