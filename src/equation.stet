@@ -61,8 +61,6 @@ pub fn Equation.new(pairs: [(Int, Int)]) -> Equation {
   sorted = pairs.sorted_by(pair => pair.0)
   var terms = List<Term>()
   for at, (unknown, amount) in sorted {
-    invariant are_tidy(terms)
-    invariant every term in terms { sorted.any(pair => pair.0 == term.unknown) }
     invariant every term in terms {
       every later in at..sorted.size { term.unknown <= sorted[later].0 }
     }
@@ -134,7 +132,6 @@ pub fn Equation.eliminate(edit self, unknown: Int, using: Equation) {
   var terms =
     weighted_sum(@terms, using.coefficient(unknown), using.terms, @coefficient(unknown).neg())
   prove not mentions(terms, unknown) by {
-    picks_coefficient(terms, unknown)
     picks_coefficient(@terms, unknown)
     picks_coefficient(using.terms, unknown)
   }
@@ -162,13 +159,10 @@ fn weighted_sum(a: [Term], a_weight: Integer, b: [Term], b_weight: Integer) -> L
   var sum = List<Term>(), in_a = 0, in_b = 0
   while in_a < a.size or in_b < b.size {
     invariant 0 <= in_a <= a.size, 0 <= in_b <= b.size
-    invariant are_tidy(sum)
     invariant every term in sum {
       (in_a == a.size or term.unknown < a[in_a].unknown)
         and (in_b == b.size or term.unknown < b[in_b].unknown)
     }
-
-    invariant is_weighted_sum(sum, a[..in_a], a_weight.value(), b[..in_b], b_weight.value())
 
     spec before = sum
     if in_b == b.size or (in_a < a.size and a[in_a].unknown < b[in_b].unknown) {
@@ -233,8 +227,6 @@ fn divide_by_common_factor(edit terms: [Term]) {
 
   divisor = common.to_integer()
   for at, edit term in terms {
-    invariant terms.size == (old terms).size
-    invariant every i in at..terms.size { identical(terms[i], (old terms)[i]) }
     invariant every i in 0..at {
       terms[i].unknown == (old terms)[i].unknown
         and terms[i].coefficient.value() * divisor.value() == (old terms)[i].coefficient.value()

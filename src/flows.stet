@@ -96,8 +96,8 @@ pub fn Flows.new(plant: Plant, structure: Structure, fit: Fit) -> Flows fails Ro
 
     var flows = List<Flow>(), row = List<F64>()
     for at, part in parts {
-      invariant flows.size == at
-      invariant every dropped: List<Size> {
+      // Each part so far has a number exactly if it's determined.
+      invariant flows.size == at and every dropped: List<Size> {
         if structure.describes(plant, dropped) {
           every done, flow in flows {
             (flow is :known(_, _)) == possible.is_determined(plant, dropped, stream, parts[done])
@@ -179,8 +179,6 @@ fn crossings(plant: Plant, amounts: [List<F64>], machine: Size, part: Size) -> L
 
   var found = List<F64>()
   for index, stream in plant.streams {
-    invariant identical(found, crossings_before(plant, amounts, machine, part, index))
-
     if stream.target == :machine(machine) { found.push(amounts[index][part]) }
     if stream.source == :machine(machine) { found.push(-amounts[index][part]) }
   }

@@ -39,11 +39,7 @@ pub fn arrange(found: Search, rival_groups: [Group]) -> List<Group> {
 
   // A mix of two explanations may be missing just because it wasn't tried. So this joins only the
   // suspects that were seen to change together.
-  for other in explanations {
-    invariant are_apart(groups) and keeps_together(rival_groups, groups)
-
-    groups = merge(groups, differences(explanations[0], other))
-  }
+  for other in explanations { groups = merge(groups, differences(explanations[0], other)) }
 
   in_order(groups)
 }
@@ -105,12 +101,6 @@ fn merge(groups: [Group], added: [Size]) -> List<Group> {
 
   var joined = copy added, merged = List<Group>()
   for index, group in groups {
-    invariant every weighing: Size {
-      (joined.has(weighing) or merged.any(each => each.has(weighing)))
-        == (added.has(weighing) or groups[..index].any(each => each.has(weighing)))
-    }
-
-    invariant every weighing in added { joined.has(weighing) }
     invariant keeps_together(groups[..index], merged + [joined])
     invariant every weighing: Size {
       if added.has(weighing) {

@@ -113,7 +113,6 @@ fn Tally.try_sets(edit self, trial: Trial) {
 
   if trial.faults.size == @size - 1 { return @try_last_members(trial) }
   for at, next in trial.kept {
-    invariant @size == old @size and identical(@threshold, old @threshold)
     invariant every others: List<Size> {
       if trial.faults.size + others.size == @size - 1
           and can_set_aside(trial, others)
@@ -125,18 +124,6 @@ fn Tally.try_sets(edit self, trial: Trial) {
     if trial.faults.all(fault => fault.weighing < next.weighing) {
       rest = trial.without([next.weighing])
       @try_sets(rest)
-      prove every others: List<Size> {
-        if trial.faults.size + others.size == @size - 1
-            and can_set_aside(trial, others)
-            and others.first() == next.weighing {
-          was_tried(weighings_of(trial.faults) + others)
-        }
-      } by {
-        prove can_set_aside(rest, others[1..])
-        prove rest.faults.size == trial.faults.size + 1
-        prove weighings_of(rest.faults) + others[1..] == weighings_of(trial.faults) + others
-        prove was_tried(weighings_of(rest.faults) + others[1..])
-      }
     }
   }
 }

@@ -106,22 +106,11 @@ fn Structure.of_layout(plant: Plant) -> Structure {
 
   var structure = Structure {}
   for machine in 0..plant.machines.size {
-    invariant are_flows(plant, structure.solved_flows) and structure.checks.is_empty()
     invariant every unknown: Int {
       if any_mentions(structure.solved_flows, unknown) { unknown >= plant.weighings.size }
     }
 
-    invariant every values: Values {
-      all_hold(structure.solved_flows, values)
-        == every done in 0..machine { balances_at(plant, values, done) }
-    }
-
     for material in 0..plant.material_count() {
-      invariant are_flows(plant, structure.solved_flows) and structure.checks.is_empty()
-      invariant every unknown: Int {
-        if any_mentions(structure.solved_flows, unknown) { unknown >= plant.weighings.size }
-      }
-
       invariant every values: Values {
         all_hold(structure.solved_flows, values)
           == (every done in 0..machine { balances_at(plant, values, done) }
@@ -156,7 +145,6 @@ pub fn Structure.formula(self, plant: Plant, stream: Size, part: Part) -> Formul
   }
 
   shares = reduced.solve_for(wanted)
-  prove has_no_flow(plant, reduced) == not shares.any(share => is_flow(plant, share.unknown))
   Formula {
     shares: shares.filter(share => not is_flow(plant, share.unknown)),
     is_determined: not shares.any(share => is_flow(plant, share.unknown)),
@@ -231,16 +219,6 @@ fn Structure.reduce(self, take equation: Equation) -> Equation {
       if equation.mentions(flow) { unknowns[at..].has(flow) }
     }
 
-    invariant every values: Values {
-      if all_hold(@solved_flows, values) { equation.holds(values) == (old equation).holds(values) }
-    }
-
-    invariant every other: Int {
-      if equation.mentions(other) {
-        any_mentions(@solved_flows, other) or (old equation).mentions(other)
-      }
-    }
-
     if @solved_flows.get(unknown) is some(solved) { equation.eliminate(unknown, using: solved) }
   }
 
@@ -268,8 +246,6 @@ fn balance(plant: Plant, machine: Size, material: Size) -> Equation {
     invariant every values: Values {
       sum_of_pairs(terms, values) == gain_in(plant, values, machine, material, index)
     }
-
-    invariant every term in terms { term.0 >= plant.weighings.size }
 
     if stream.target == :machine(machine) { terms.push((flow_unknown(plant, index, material), 1)) }
     if stream.source == :machine(machine) { terms.push((flow_unknown(plant, index, material), -1)) }

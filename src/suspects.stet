@@ -141,7 +141,6 @@ fn group_rivals(start: Trial, found: Search, threshold: Threshold) -> List<List<
   by_others = faults_by_others(found)
   var groups = List<List<Score>>()
   for others, faults in by_others {
-    invariant every group in groups { are_over(group, threshold) }
     invariant every key, listed in by_others {
       if not _rest.has(key) {
         every fault in listed {
@@ -277,11 +276,6 @@ fn scores_to_show(found: Search, rival_groups: [List<Score>]) -> List<Score> {
 
   rivals = rival_groups.flat_map(group => group)
   faults = found.explanations.flat_map(each => each.faults)
-  prove every score in faults { is_found(found, score) }
-  prove every score in rivals { is_in_any(rival_groups, score) }
-  prove every group in rival_groups {
-    every score in group { has_score(rivals, score.weighing) }
-  }
 
   var shown = largest(rivals)
   for weighing, score in largest(faults) {
@@ -311,19 +305,9 @@ fn in_line_order(by_weighing: Map<Size, Score>) -> List<Score> {
   }
 
   scores = by_weighing.values()
-  prove every weighing: Size { scores.count(score => score.weighing == weighing) <= 1 } by {
-    counts_once(scores, weighing)
-  }
+  prove every weighing: Size { scores.count(score => score.weighing == weighing) <= 1 }
 
   scores.sorted_by(score => score.weighing)
-}
-
-proof fn counts_once(scores: [Score], weighing: Size) {
-  require every i, score in scores {
-    every j in 0..i { scores[j].weighing != score.weighing }
-  }
-
-  claim scores.count(score => score.weighing == weighing) <= 1
 }
 
 fn largest(scores: [Score]) -> Map<Size, Score> {

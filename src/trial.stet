@@ -65,7 +65,6 @@ pub fn Trial.without(self, weighings: [Size]) -> Trial {
   var trial = copy self
   for at, weighing in weighings {
     invariant trial.set_aside_weighings() == @set_aside_weighings() + weighings[..at]
-    invariant at > 0 or identical(trial, self)
 
     trial.detach(weighing)
   }

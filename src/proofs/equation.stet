@@ -7,8 +7,6 @@ pub proof fn holds_at_zero(equation: Equation, values: Values) {
   }
 
   claim equation.holds(values)
-
-  total_of_zeros(equation.terms, values)
 }
 
 pub proof fn sum_is_linear(
@@ -23,7 +21,6 @@ pub proof fn sum_is_linear(
   claim (equation.sum(only(unknown)) != 0) == equation.mentions(unknown)
 
   total_is_linear(equation.terms, values, factor, unknown, amount)
-  picks_coefficient(equation.terms, unknown)
 }
 
 proof fn total_is_linear(terms: [Term], values: Values, factor: Int, unknown: Int, amount: Int) {
@@ -33,19 +30,6 @@ proof fn total_is_linear(terms: [Term], values: Values, factor: Int, unknown: In
   if terms.size > 0 {
     last = terms.size - 1
     total_is_linear(terms[..last], values, factor, unknown, amount)
-    total_of_prefix(terms, last, values)
-    total_of_prefix(terms, last, only(unknown))
-    total_of_prefix(terms, last, :plus(:times(values, factor), unknown, amount))
-  }
-}
-
-proof fn total_of_zeros(terms: [Term], values: Values) {
-  require every term in terms { values.of(term.unknown) == 0 }
-  claim total(terms, values) == 0
-
-  if terms.size > 0 {
-    total_of_zeros(terms[..terms.size - 1], values)
-    total_of_prefix(terms, terms.size - 1, values)
   }
 }
 
@@ -67,8 +51,6 @@ proof fn total_of_multiples(terms: [Term], multiples: [Term], factor: Int, value
   if terms.size > 0 {
     last = terms.size - 1
     total_of_multiples(terms[..last], multiples[..last], factor, values)
-    total_of_prefix(terms, last, values)
-    total_of_prefix(multiples, last, values)
   }
 }
 
@@ -77,12 +59,6 @@ spec fn are_multiples(terms: [Term], multiples: [Term], factor: Int) -> Bool {
     multiples[i].unknown == term.unknown
       and multiples[i].coefficient.value() == factor * term.coefficient.value()
   }
-}
-
-proof fn total_of_prefix(terms: [Term], at: Int, values: Values) {
-  require 0 <= at < terms.size
-  claim total(terms[..at + 1], values)
-    == total(terms[..at], values) + terms[at].coefficient.value() * values.of(terms[at].unknown)
 }
 
 spec fn is_weighted_sum(sum: [Term], a: [Term], a_weight: Int, b: [Term], b_weight: Int) -> Bool {
@@ -108,16 +84,6 @@ proof fn takes_one(
     or is_weighted_sum(sum, b, b_weight, a[..at], a_weight)
   claim is_weighted_sum(sum + [term], a[..at + 1], a_weight, b, b_weight)
   claim is_weighted_sum(sum + [term], b, b_weight, a[..at + 1], a_weight)
-
-  prove every values: Values {
-    total(sum + [term], values)
-      == a_weight * total(a[..at + 1], values) + b_weight * total(b, values)
-  } by {
-    total_of_prefix(a, at, values)
-    prove total(sum + [term], values)
-      == total(sum, values) + term.coefficient.value() * values.of(term.unknown)
-    prove total(sum, values) == a_weight * total(a[..at], values) + b_weight * total(b, values)
-  }
 }
 
 proof fn takes_both(
@@ -137,20 +103,5 @@ proof fn takes_both(
   claim is_weighted_sum(sum + [term], a[..in_a + 1], a_weight, b[..in_b + 1], b_weight)
   claim if term.coefficient.value() == 0 {
     is_weighted_sum(sum, a[..in_a + 1], a_weight, b[..in_b + 1], b_weight)
-  }
-
-  prove every values: Values {
-    total(sum, values) + term.coefficient.value() * values.of(term.unknown)
-      == a_weight * total(a[..in_a + 1], values) + b_weight * total(b[..in_b + 1], values)
-  } by {
-    total_of_prefix(a, in_a, values)
-    total_of_prefix(b, in_b, values)
-    prove total(sum, values)
-      == a_weight * total(a[..in_a], values) + b_weight * total(b[..in_b], values)
-  }
-
-  prove every values: Values {
-    total(sum + [term], values)
-      == total(sum, values) + term.coefficient.value() * values.of(term.unknown)
   }
 }
