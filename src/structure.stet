@@ -35,7 +35,11 @@ pub spec fn Structure.describes(self, plant: Plant, dropped: [Size]) -> Bool {
 }
 
 spec fn Structure.allows(self, values: Values) -> Bool {
-  all_hold(@solved_flows, values) and every check in @checks { check.equation.holds(values) }
+  all_hold(@solved_flows, values) and all_pass(@checks, values)
+}
+
+spec fn all_pass(checks: [Check], values: Values) -> Bool {
+  every check in checks { check.equation.holds(values) }
 }
 
 spec fn all_hold(solved_flows: Map<Int, Equation>, values: Values) -> Bool {
@@ -155,6 +159,15 @@ pub fn Structure.formula(self, plant: Plant, stream: Size, part: Part) -> Formul
 // precise weighing that was checked against it becomes basic in its place. Returns the equation
 // that ties it to the basic weighings, or none if nothing checked it.
 pub fn set_aside(edit checks: List<Check>, weighing: Size) -> Equation? {
+  claim every check in checks { not check.equation.mentions(weighing) }
+  claim checks.size == (old checks).size - if result is none { 0 } else { 1 }
+
+  // With the tie, the checks that are left say just what they all said before.
+  claim every values: Values {
+    (all_pass(checks, values) and if result is some(tie) { tie.holds(values) })
+      == all_pass(old checks, values)
+  }
+
   spent = checks.remove(try checks.find_where(check => check.equation.has(weighing)))
   for edit check in checks { check.equation.eliminate(weighing, using: spent.equation) }
   spent.equation
