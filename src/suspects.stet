@@ -5,7 +5,7 @@ import ./rivals { with_rivals }
 import ./scores { Score, are_over, has_score, weighings_of }
 import ./search { Search, all_are_over }
 import ./structure { Check }
-import ./trial { Threshold, Trial, exceeds }
+import ./trial { Threshold, Trial }
 
 // Suspects that the data can't tell apart, and how many of them have to be set aside. Each one's
 // disagreement is measured with the other faults set aside.
@@ -104,15 +104,8 @@ fn Diagnosis.of(start: Trial, found: Search, threshold: Threshold) -> Diagnosis 
 
   rival_groups = group_rivals(start, found, threshold)
   findings = findings_of(found, rival_groups, faults, threshold)
-  if found.is_complete {
-    for finding in findings {
-      [alone] = finding.suspects else continue
-      if not found.explanations.all(
-        each => each.faults.any(fault => fault.weighing == alone.weighing)
-      ) {
-        panic("a suspect only stands alone if every explanation has it")
-      }
-    }
+  if found.is_complete and findings.any(finding => is_surer_than_the_data(finding, found)) {
+    panic("a suspect only stands alone if every explanation has it")
   }
 
   Diagnosis {
@@ -121,6 +114,11 @@ fn Diagnosis.of(start: Trial, found: Search, threshold: Threshold) -> Diagnosis 
     kept: start.without(faults).kept,
     is_complete: found.is_complete,
   }
+}
+
+fn is_surer_than_the_data(finding: Finding, found: Search) -> Bool {
+  [alone] = finding.suspects else return false
+  not found.explanations.all(each => weighings_of(each.faults).has(alone.weighing))
 }
 
 // Each group has some faults that can stand in for each other, and their rivals.
@@ -135,6 +133,13 @@ fn group_rivals(start: Trial, found: Search, threshold: Threshold) -> List<List<
       every fault in explanation.faults {
         any group in result { has_score(group, fault.weighing) }
       }
+    }
+  }
+
+  // Every rival that's found is passed on.
+  claim if succeeds {
+    every with_rivals(_, _, _) returned rivals {
+      any group in result { identical(group, rivals) }
     }
   }
 

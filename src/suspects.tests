@@ -2,6 +2,7 @@ import ./fit { Fit }
 import ./plant { Plant, Stream }
 import ./samples { loop_plant, plant_with_faults, random_sample, repeated, small_plants }
 import ./structure { Structure }
+import ./trial { exceeds }
 import ./verdict_model as model
 
 fn diagnose(plant: Plant, threshold: Threshold = 3.0) -> Diagnosis {
@@ -218,6 +219,14 @@ test "a scale stands alone only if every smallest explanation has it" (seed: Int
       expect explanations.all(explanation => explanation.has(alone.weighing))
     }
   }
+}
+
+test "the check on every run objects to a lone suspect that some explanation keeps" {
+  plant = repeated(["100 +- 1", "120 +- 1", "999 +- 1"])
+  start = Trial(plant.weighings, Structure(plant).checks)
+  found = Search(start, 3.0, max_faults: 2)
+  expect is_surer_than_the_data(Finding { suspects: [start.kept[2]], fault_count: 1 }, found)
+  expect not is_surer_than_the_data(Finding { suspects: start.kept, fault_count: 2 }, found)
 }
 
 test "each weighing shows the disagreement that the explanations give it" (seed: Int) {
