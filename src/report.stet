@@ -23,6 +23,16 @@ pub fn write(plant: Plant, outcome: Reconciliation, decimals: Decimals) -> Text 
 }
 
 fn flow_section(plant: Plant, outcome: Reconciliation, decimals: Decimals) -> Text {
+  // The table has a row for each part of each stream, and no others.
+  claim before unicode.format_table(rows, _) {
+    rows.size == 1 + plant.streams.size * (plant.materials.size + 1)
+      and every stream in 0..plant.streams.size {
+        every part in plant.parts() {
+          rows.has(flow_row(plant, outcome.flows, stream, part, decimals))
+        }
+      }
+  }
+
   var rows: List<List<Text>> = [["stream", "material", "flow", "+-"]]
   for stream in 0..plant.streams.size {
     for part in plant.parts() {
@@ -74,6 +84,13 @@ fn sign_note(flow: Flow, decimals: Decimals) -> Text {
 }
 
 fn weighing_section(plant: Plant, outcome: Reconciliation, decimals: Decimals) -> Text {
+  // The table has a row for each weighing, in order.
+  claim before unicode.format_table(rows, _) {
+    rows.size == 1 + plant.weighings.size and every index in 0..plant.weighings.size {
+      rows[index + 1] == weighing_row(plant, outcome, index, decimals)
+    }
+  }
+
   var rows: List<List<Text>> = [
     ["line", "scale", "stream", "material", "reading", "+-", "adjustment", "disagreement"],
   ]
