@@ -23,6 +23,15 @@ test "a stream that wasn't weighed is worked out around the loop" {
   expect flows.get(returned, :total).is_near(30.0, 1.0)
 }
 
+test "a flow that's the sum of many weighings has the uncertainty of them all" {
+  var text = "machines bin\nstream out bin -> outside\n"
+  for index in 0..100 {
+    text.add("stream in{index} outside -> bin\nweigh in{index} total 5 +- 0.5\n")
+  }
+
+  expect flows_of(plant_file.parse(text)).get(0, :total).is_near(500.0, 5.0)
+}
+
 test "a total and its materials correct each other" {
   flows = flows_of(loop_plant([
     "materials paper pet",

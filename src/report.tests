@@ -21,6 +21,18 @@ test "a negative flow is shown and marked" {
   expect not report_of([feed, "weigh unders total 100.001 +- 4"]).contains("negative")
 }
 
+test "a negative flow could be 0 up to three standard deviations, whatever the threshold" {
+  threshold = each(1.0, 9.0)
+  for (unders, mark) in [("114.9", "negative, but could be 0"), ("115.1", "negative: check")] {
+    plant = loop_plant(["weigh feed total 100 +- 3", "weigh unders total {unders} +- 4"])
+    expect write(plant, Reconciliation(plant, threshold), 1).count(mark) == 1
+  }
+}
+
+test "neither table shows an uncertainty as 0" {
+  expect report_of(["weigh feed total 100 +- 0.01"]).count(" 100.0  <0.1") == 2
+}
+
 test "a weighing that nothing checks isn't passed as sound" {
   report = report_of(["weigh feed total 100 +- 3"])
   expect report.contains(" 0.0     unchecked\n")

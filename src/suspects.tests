@@ -139,6 +139,31 @@ test "a weighing on the very edge of the threshold is named or agrees, and never
   expect diagnosis.standing(20) is :agrees(shown) | :suspect(shown) and shown.is_near(3.961, 0.001)
 }
 
+// The three disagreements are equal but for their last bits, so some of these thresholds fall
+// between them.
+test "twins are named together or not at all, even on the very edge of the threshold" {
+  plant = loop_plant([
+    "weigh feed total {each("130.1", "127.3", "141.7")} +- 0.7",
+    "weigh unders total 40 +- 3.1",
+    "weigh product total 60 +- 1.3",
+  ])
+  edge = worst_disagreement(plant) / (1.0 + 1e-9)
+  is_large = each(false, true)
+  var counts = Set<Size>()
+  for bits in edge.bits() - 8..edge.bits() + 8 {
+    threshold = F64.from_bits(bits)
+    diagnosis = if is_large {
+      diagnose_as_large(plant, threshold)
+    } else {
+      diagnose(plant, threshold)
+    }
+
+    counts.add(named(diagnosis).size)
+  }
+
+  expect counts.keys().sorted() == [0, 3]
+}
+
 // The feed has some faulty weighings, and two that agree. The rest are on streams that nothing
 // checks, so they count toward the plant's size and cost the search little.
 fn padded_plant(weighing_count: Size, fault_count: Size) -> Plant {
