@@ -81,6 +81,8 @@ fn run(options: Options) -> Exit fails Failure {
 
 fn main() -> u8 {
   claim if Reconciliation.new failed _ { result == 4 and io.with_stdout never called }
+  claim if run returned :clean { result == 0 }
+  claim if run returned :suspects_found { result == 1 }
 
   options = cli.read<Options>("reconcile") catch e { return cli.report(e) }
   exit = run(options) catch failure {

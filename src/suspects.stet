@@ -75,8 +75,9 @@ spec fn share_a_heading(findings: [Finding], group: [Score]) -> Bool {
 pub fn Diagnosis.new(weighings: [Weighing], checks: [Check], threshold: Threshold) -> Diagnosis {
   claim if succeeds { result.threshold == threshold }
   claim if succeeds {
-    any Search.new(_, limit, max_faults) returned found {
-      limit == threshold
+    any Search.new(start, limit, max_faults) returned found {
+      Trial.new(weighings, checks) returned start
+        and limit == threshold
         and max_faults == search.max_faults_for(weighings.size)
         and result.follows(found)
     }
