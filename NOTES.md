@@ -22,6 +22,10 @@
 ## Other rules
 - Where the search stops short, the suspects and their disagreements come from the explanations that
   it found, and suspects share a heading if they were seen to change together.
+- Weighings that are only ever checked together show the same disagreement, so rounding at the
+  threshold names all of them or none.
+- Where the search stops short, a weighing that rounding puts over the threshold while it's kept,
+  but not once it's set aside, is kept and isn't named as a fault.
 - A negative flow is printed as it is, and marked. Within three standard deviations of 0 the mark
   says that it could be 0, whatever the threshold. It doesn't change the exit code.
 - An uncertainty that would round to 0 is printed as, for example, `<0.01`.
