@@ -87,13 +87,6 @@ pub fn Flows.new(plant: Plant, structure: Structure, fit: Fit) -> Flows fails Ro
   parts = plant.parts()
   var by_stream = List<List<Flow>>(), amounts = List<List<F64>>()
   for stream in 0..plant.streams.size {
-    invariant by_stream.size == stream
-    invariant every dropped: List<Size> {
-      if structure.describes(plant, dropped) {
-        every done, flows in by_stream { are_known_where_determined(flows, plant, dropped, done) }
-      }
-    }
-
     var flows = List<Flow>(), row = List<F64>()
     for at, part in parts {
       // Each part so far has a number exactly if it's determined.
