@@ -36,6 +36,12 @@ test "a percentage of a negative reading is a positive uncertainty" {
   expect parse(layout + "weigh feed pet -50 +/- 10%").weighings[0].uncertainty == 5.0
 }
 
+test "a # inside a name doesn't start a comment" {
+  plant = parse(layout + "materials hdpe#2 pp#5\nweigh feed total 1 +- 1 scale belt#3")
+  expect plant.materials == ["paper", "pet", "hdpe#2", "pp#5"]
+  expect plant.weighings[0].scale == "belt#3"
+}
+
 // Returns the complaint about a line that's added to the layout.
 fn complaint(line: Str) -> Text {
   _ = parse(layout + line) catch mistake {
