@@ -42,6 +42,39 @@ test "a # inside a name doesn't start a comment" {
   expect plant.weighings[0].scale == "belt#3"
 }
 
+// Numbered things are named like this, with any mark that can be typed before the number.
+type Mark = u8 where '!' <= it <= '~'
+type Marks = List<Mark> where it.size <= 3
+
+test "every name is read whole, and no comment is read at all" (marks: Marks, mark: Mark) {
+  number = "{marks.map(each => "{Char(each)}").join("")}{Char(mark)}1"
+  comment = each("", " #", " # a{number} b", "\t#{number} b", "# b", "## b")
+  lines = [
+    "unit t{number}",
+    "materials a{number} b{number}",
+    "machines c{number} d{number}",
+    "stream e{number} d{number} -> d{number}",
+    "weigh e{number} b{number} 1 +- 1 scale f{number}",
+    "",
+  ]
+  expect parse(lines.map(line => line + comment).join("\n")) == Plant {
+    unit: "t{number}",
+    materials: ["a{number}", "b{number}"],
+    machines: ["c{number}", "d{number}"],
+    streams: [Stream { name: "e{number}", source: :machine(1), target: :machine(1) }],
+    weighings: [
+      Weighing {
+        stream: 0,
+        part: :material(1),
+        reading: 1.0,
+        uncertainty: 1.0,
+        scale: "f{number}",
+        line_number: 5,
+      },
+    ],
+  }
+}
+
 // Returns the complaint about a line that's added to the layout.
 fn complaint(line: Str) -> Text {
   _ = parse(layout + line) catch mistake {
