@@ -16,7 +16,7 @@ pub fn parse(text: Str) -> Plant fails Mistake {
   var plant = Plant {}, stream_lines = List<Int>()
   for index, line in text.lines() {
     line_number = index + 1
-    read_line(edit plant, line.cut('#').0, line_number) catch bad {
+    read_line(edit plant, line, line_number) catch bad {
       fail Mistake { line_number, message: bad.message }
     }
 
@@ -41,7 +41,7 @@ pub fn parse(text: Str) -> Plant fails Mistake {
 fn reject(message: Str) -> never fails BadLine { fail BadLine { message } }
 
 fn read_line(edit plant: Plant, line: Str, line_number: Int) {
-  words = line.words().list()
+  words = words_before_comment(line)
   if words.any(word => word.chars.any(char => char.is_unsafe_to_print())) {
     reject("the line has a control character")
   }
@@ -71,6 +71,18 @@ fn read_line(edit plant: Plant, line: Str, line_number: Int) {
     ["stream", ..] => reject("expected: stream NAME FROM -> TO")
     [other, ..] => reject("expected unit, materials, machines, stream or weigh, and not '{other}'")
   }
+}
+
+// A # starts a comment, unless it's inside a word, as in belt#2.
+fn words_before_comment(line: Str) -> List<Str> {
+  var words = List<Str>()
+  for word in line.words() {
+    if word.starts_with("#") { break }
+    words.push(word.trim_chars("#"))
+    if word.ends_with("#") { break }
+  }
+
+  words
 }
 
 fn declare(edit declared: List<Text>, names: [Str], kind: Str, reserved: Str) {
