@@ -115,6 +115,11 @@ test "a mistake in a weighing is refused with its line" {
   expect complaint("weigh feed pet 0 +- {each("1e-51", "1e51")}").ends_with("1e-50 and 1e50")
 }
 
+test "weighings whose lines end with a bare CR don't vanish into a comment" {
+  expect complaint("# Monday\rweigh feed total 10 +- 1\rweigh overs total 90 +- 1\r")
+    == "lines have to end with LF or CR LF"
+}
+
 test "a stream into a loop that has no way out is refused, and a closed loop isn't" {
   closed = layout + "machines a b\nstream there a -> b\nstream back b -> a\n"
   expect parse(closed).streams.size == 4
