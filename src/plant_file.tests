@@ -120,6 +120,18 @@ test "weighings whose lines end with a bare CR don't vanish into a comment" {
     == "lines have to end with LF or CR LF"
 }
 
+test "two lines are never read as one, whichever of Unicode's line breaks parts them" {
+  first = each("# note", "materials tin", "weigh feed pet 1 +- 1 # note")
+  second = each("materials glass", "weigh overs pet 2 +- 1")
+  line_break = each("\r\n", "\r", "\u{b}", "\u{c}", "\u{85}", "\u{2028}", "\u{2029}")
+  plant = parse(layout + first + line_break + second) catch mistake {
+    expect mistake.line_number == 7 and line_break != "\r\n"
+    return
+  }
+
+  expect plant == parse(layout + first + "\n" + second)
+}
+
 test "a stream into a loop that has no way out is refused, and a closed loop isn't" {
   closed = layout + "machines a b\nstream there a -> b\nstream back b -> a\n"
   expect parse(closed).streams.size == 4
