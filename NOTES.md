@@ -20,6 +20,7 @@
 8. Unless it says so, a scale stands alone under "Faulty:" only if every smallest explanation has it.
 
 ## Other rules
+- Lines end with LF or CR LF. Another kind of line break inside a line is refused, even in a comment.
 - Where the search stops short, the suspects and their disagreements come from the explanations that
   it found, and suspects share a heading if they were seen to change together.
 - Weighings that are only ever checked together show the same disagreement, so rounding at the

@@ -41,6 +41,11 @@ pub fn parse(text: Str) -> Plant fails Mistake {
 fn reject(message: Str) -> never fails BadLine { fail BadLine { message } }
 
 fn read_line(edit plant: Plant, line: Str, line_number: Int) {
+  // What follows one of these looks like a new line, so it mustn't pass for more of this one.
+  if line.trim().chars.any(char => is_line_break(char)) {
+    reject("lines have to end with LF or CR LF")
+  }
+
   words = words_before_comment(line)
   if words.any(word => word.chars.any(char => char.is_unsafe_to_print())) {
     reject("the line has a control character")
@@ -71,6 +76,10 @@ fn read_line(edit plant: Plant, line: Str, line_number: Int) {
     ["stream", ..] => reject("expected: stream NAME FROM -> TO")
     [other, ..] => reject("expected unit, materials, machines, stream or weigh, and not '{other}'")
   }
+}
+
+fn is_line_break(char: Char) -> Bool {
+  char is '\r' | '\u{b}' | '\u{c}' | '\u{85}' | '\u{2028}' | '\u{2029}'
 }
 
 // A # starts a comment, unless it's inside a word, as in belt#2.
