@@ -1,5 +1,7 @@
 #!/usr/bin/env python3
 """Runs the built program on plants whose streams are weighed thousands of times."""
+import itertools
+import math
 import os
 import random
 import resource
@@ -36,4 +38,45 @@ def check_log_of_sound_scales():
     assert 2 < sum(row[-1] == "suspect" for row in weighings) < 30
 
 
+def check_random_plant(rng):
+    """However thousands of weighings are spread over a few flows, the run is quick, and the flows
+    are those that each one's weighted mean would give. Some readings are faulty, and are dropped.
+    """
+    stops = ["outside"] + rng.choices("abc", k=rng.randint(1, 4))
+    layout = ["materials paper pet", "machines a b c"]
+    layout += [f"stream {at} {stop} -> {stops[at - 1]}" for at, stop in enumerate(stops)]
+    truth = {"total": 50, "paper": 30, "pet": 20}
+    flows = rng.sample(list(itertools.product(range(len(stops)), truth)), rng.randint(1, 6))
+    weighings = []
+    for stream, part in rng.choices(flows, [rng.random() ** 3 for _ in flows], k=3000):
+        uncertainty = 10 ** rng.uniform(-1, 1)
+        error = rng.uniform(-1, 1) + (50 if rng.random() < 0.003 else 0)
+        weighings.append((stream, part, truth[part] + error * uncertainty, uncertainty))
+
+    def run(weighings):
+        lines = layout + ["weigh {} {} {} +- {}".format(*weighing) for weighing in weighings]
+        return report(lines, "--drop-suspects", "--decimals", "12")
+
+    flow_rows, weighing_rows = run(weighings)
+    kept = []
+    for (stream, part, reading, uncertainty), row in zip(weighings, weighing_rows):
+        assert ("dropped" in row) == (reading - truth[part] > 40 * uncertainty)
+        if "dropped" not in row:
+            kept.append(((stream, part), reading, uncertainty ** -2))
+
+    means = []
+    for flow, repeats in itertools.groupby(sorted(kept), key=lambda each: each[0]):
+        _, readings, weights = zip(*repeats)
+        mean = sum(reading * weight for reading, weight in zip(readings, weights)) / sum(weights)
+        means.append((*flow, mean, sum(weights) ** -0.5))
+    for row, expected in zip(flow_rows, run(means)[0], strict=True):
+        for shown, right in zip(row, expected, strict=True):
+            assert shown == right or math.isclose(float(shown), float(right), abs_tol=1e-9)
+
+
+for seed in range(8):
+    try:
+        check_random_plant(random.Random(seed))
+    except AssertionError as error:
+        raise AssertionError(f"the plant from seed {seed} failed") from error
 check_log_of_sound_scales()
