@@ -1,14 +1,19 @@
 // Finds the smallest weighted adjustment of the readings that passes every check.
 //
-// Everything is counted in standard deviations, so the readings' errors all have variance 1. Let A
-// have a row for each check, and let d be how far the readings miss the checks. Then the shortest
-// adjustment is -Aᵀ (A Aᵀ)⁻¹ d. Each row is scaled by the uncertainty of its redundant weighing,
-// which is the largest in that row. So A Aᵀ is the identity plus a term whose size depends on the
-// layout alone, and a very trusted reading can't swamp the others.
+// Repeated weighings of a flow are first moved to their pool's mean, and then the means are
+// adjusted.
+//
+// Everything is counted in standard deviations, so the means' errors all have variance 1. Let A
+// have a row for each check between pools, and let d be how far the means miss those checks. Then
+// the shortest adjustment is -Aᵀ (A Aᵀ)⁻¹ d. Each row is scaled by the uncertainty of its redundant
+// pool, whose leader's is the largest in that row. So A Aᵀ is the identity plus a term whose size
+// depends only on the layout and the pools' sizes, and a very trusted reading can't swamp the
+// others.
 import math
 import ./equation { Share }
 import ./matrix { Cholesky, Entry, Symmetric }
 import ./plant { Weighing }
+import ./pools { Member }
 import ./structure { Check }
 
 // Floats can't give a trustworthy answer for this plant.
@@ -18,12 +23,13 @@ pub data RoundingTrouble {}
 // of a float's 16 digits survive.
 const max_trace = 1e10
 
-// A weighing, and its column of A.
-type Column { reading: F64, uncertainty: F64, entries: List<Entry> = [] }
-
 pub type Fit {
   pub readonly check_count: Size,
-  columns: List<Column>,
+  members: List<Member>,
+
+  // A has a column for each weighing, which is empty unless it leads a pool.
+  columns: List<List<Entry>>,
+  row_count: Size,
   factor: Cholesky,
 
   // Each weighing's adjustment, in its own standard deviations.
@@ -31,38 +37,45 @@ pub type Fit {
 }
 
 pub fn Fit.new(weighings: [Weighing], checks: [Check]) -> Fit fails RoundingTrouble {
-  var columns =
-    weighings.map(each => Column { reading: each.reading, uncertainty: each.uncertainty })
-  var misses = List<F64>()
-  for index, check in checks {
-    checked = weighings[check.weighing]
-    columns[check.weighing].entries.push(Entry { index, value: 1.0 })
+  members = pools.members_of(weighings, checks)
+  var columns = List.filled(weighings.size, List<Entry>()), misses = List<F64>()
+  for check in checks {
+    checked = members[check.weighing]
+    if checked.leader != check.weighing { continue }
+    index = misses.size
+    columns[check.weighing].push(Entry { index, value: 1.0 })
     var miss = math.ExactSum.new()
     miss.add(checked.reading)
+    miss.add(checked.to_mean)
     for share in check.equation.solve_for(check.weighing) {
-      basic = weighings[share.unknown]
-      value = -share.factor * basic.uncertainty / checked.uncertainty
-      columns[share.unknown].entries.push(Entry { index, value })
+      basic = members[share.unknown]
+      value = -share.factor * basic.mean_uncertainty / checked.mean_uncertainty
+      columns[share.unknown].push(Entry { index, value })
       miss.add_product(-share.factor, basic.reading)
+      miss.add_product(-share.factor, basic.to_mean)
     }
 
-    misses.push(miss.value() / checked.uncertainty)
+    misses.push(miss.value() / checked.mean_uncertainty)
   }
 
-  var covariance = Symmetric.zero(checks.size)
-  for column in columns { covariance.add_outer_product(column.entries) }
+  row_count = misses.size
+  var covariance = Symmetric.zero(row_count)
+  for column in columns { covariance.add_outer_product(column) }
   if not (covariance.trace() <= max_trace) { fail RoundingTrouble {} }
   factor = covariance.factor() else fail RoundingTrouble {}
 
   multipliers = factor.solve(misses)
-  steps =
-    columns.map(column => -column.entries.sum(entry => entry.value * multipliers[entry.index]))
-  Fit { check_count: checks.size, columns, factor, steps }
+  mean_steps = columns.map(column => -column.sum(entry => entry.value * multipliers[entry.index]))
+  steps = members.map(member => {
+    member.to_mean / member.uncertainty + member.part_in_mean() * mean_steps[member.leader]
+  })
+
+  Fit { check_count: checks.size, members, columns, row_count, factor, steps }
 }
 
 // Returns what's added to a weighing's reading.
 pub fn Fit.adjustment(self, weighing: Size) -> F64 {
-  @steps[weighing] * @columns[weighing].uncertainty
+  @steps[weighing] * @members[weighing].uncertainty
 }
 
 // The sum that the fit makes least. If every scale is sound, it averages `check_count`.
@@ -72,29 +85,31 @@ pub fn Fit.chi_square(self) -> F64 { math.dot(@steps, @steps) }
 pub fn Fit.value_of(self, shares: [Share]) -> F64 {
   var sum = math.ExactSum.new()
   for share in shares {
-    sum.add_product(share.factor, @columns[share.unknown].reading)
+    sum.add_product(share.factor, @members[share.unknown].reading)
     sum.add_product(share.factor, @adjustment(share.unknown))
   }
 
   sum.value()
 }
 
-// Returns the standard deviation of a sum of adjusted readings. Its variance is that of the same
-// sum of raw readings, less the part that the checks reveal.
+// Returns the standard deviation of a sum of adjusted readings, which are of different flows. Its
+// variance is that of the same sum of their pools' means, less the part that the checks reveal.
 pub fn Fit.uncertainty_of(self, shares: [Share]) -> F64 {
-  var raw_variance = 0.0, overlap = List.filled(@check_count, 0.0)
+  var raw_variance = 0.0, overlap = List.filled(@row_count, 0.0)
   for share in shares {
-    column = @columns[share.unknown]
-    spread = share.factor * column.uncertainty
+    member = @members[share.unknown]
+    spread = share.factor * member.mean_uncertainty
     raw_variance += spread * spread
-    for entry in column.entries { overlap[entry.index] += spread * entry.value }
+    for entry in @columns[member.leader] { overlap[entry.index] += spread * entry.value }
   }
 
   (raw_variance - @factor.inverse_form(overlap)).sqrt()
 }
 
 // Do the other weighings say anything about this one?
-pub fn Fit.is_checked(self, weighing: Size) -> Bool { not @columns[weighing].entries.is_empty() }
+pub fn Fit.is_checked(self, weighing: Size) -> Bool {
+  @members[weighing].others_weight > 0.0 or not @columns[weighing].is_empty()
+}
 
 // Returns how many standard deviations a reading is from what all the other weighings say that it
 // should be, or none if they say nothing about it. For a sound scale, it's the size of a standard
@@ -102,34 +117,54 @@ pub fn Fit.is_checked(self, weighing: Size) -> Bool { not @columns[weighing].ent
 pub fn Fit.disagreement(self, weighing: Size) -> F64? fails RoundingTrouble {
   if not @is_checked(weighing) { return none }
 
-  disagreement = @steps[weighing].abs() / @factor.inverse_form(@full_column(weighing)).sqrt()
+  variance = @members[weighing].others_weight + @factor.inverse_form(@full_column(weighing))
+  disagreement = @steps[weighing].abs() / variance.sqrt()
   if not disagreement.is_finite() { fail RoundingTrouble {} }
   disagreement
 }
 
-// Returns a unit vector for a weighing that's checked. The dot product of two of them is the
-// correlation between those weighings' disagreements.
-pub fn Fit.direction(self, weighing: Size) -> List<F64> {
-  var direction = @full_column(weighing)
-  @factor.solve_lower(edit direction)
-  length = math.dot(direction, direction).sqrt()
-  divisor = if @steps[weighing] < 0.0 { -length } else { length }
-  direction.map(entry => entry / divisor)
+// How a weighing's step depends on the readings' errors: by way of the checks between pools, and
+// by its place in its own pool. Its disagreement is the step over the divisor.
+pub type Direction { weighing: Size, member: Member, between_pools: List<F64>, divisor: F64 }
+
+// The weighing has to be one that's checked.
+pub fn Fit.direction(self, weighing: Size) -> Direction {
+  member = @members[weighing]
+  var between_pools = @full_column(weighing)
+  @factor.solve_lower(edit between_pools)
+  deviation = (member.others_weight + math.dot(between_pools, between_pools)).sqrt()
+  divisor = if @steps[weighing] < 0.0 { -deviation } else { deviation }
+  Direction { weighing, member, between_pools, divisor }
 }
 
+// Returns the correlation between two weighings' disagreements.
+pub fn Direction.correlation(self, other: Direction) -> F64 {
+  if @weighing == other.weighing { return 1.0 }
+
+  var covariance = math.dot(@between_pools, other.between_pools)
+  if @member.leader == other.member.leader {
+    covariance -= @member.part_in_mean() * other.member.part_in_mean()
+  }
+
+  covariance / @divisor / other.divisor
+}
+
+// Returns a weighing's part of its pool's column.
 fn Fit.full_column(self, weighing: Size) -> List<F64> {
-  var column = List.filled(@check_count, 0.0)
-  for entry in @columns[weighing].entries { column[entry.index] = entry.value }
+  member = @members[weighing]
+  part = member.part_in_mean()
+  var column = List.filled(@row_count, 0.0)
+  for entry in @columns[member.leader] { column[entry.index] = part * entry.value }
   column
 }
 
 // Returns the disagreement of a weighing that's been set aside, from the equation that ties it to
 // the rest. It's what `disagreement` would be if the weighing were put back.
 pub fn Fit.disagreement_of_outsider(self, outsider: Check) -> F64 fails RoundingTrouble {
-  column = @columns[outsider.weighing]
+  member = @members[outsider.weighing]
   shares = outsider.equation.solve_for(outsider.weighing)
-  gap = column.reading - @value_of(shares)
-  disagreement = gap.abs() / column.uncertainty.hypot(@uncertainty_of(shares))
+  gap = member.reading - @value_of(shares)
+  disagreement = gap.abs() / member.uncertainty.hypot(@uncertainty_of(shares))
   if not disagreement.is_finite() { fail RoundingTrouble {} }
   disagreement
 }

@@ -86,3 +86,27 @@ test "leaving a weighing out lowers chi-square by its disagreement squared" (see
     }
   }
 }
+
+// The screen relies on this to rule a rival out without a new fit.
+test "a correlation gives a disagreement with the other weighing left out" (seed: Int) {
+  plant = random_sample(seed).plant
+  fit = fit_of(plant)
+  for one in 0..plant.weighings.size {
+    its_disagreement = fit.disagreement(one) else continue
+    without = Fit(plant.weighings, Structure(plant, [one]).checks)
+    for other in 0..plant.weighings.size {
+      before = fit.disagreement(other) else continue
+      correlation = fit.direction(one).correlation(fit.direction(other))
+      match without.disagreement(other) {
+        none => expect correlation.abs().is_near(1.0, 1e-9)
+        some(after) => expect (before - correlation * its_disagreement).abs()
+          .is_near(after * (1.0 - correlation * correlation).sqrt(), 1e-9)
+      }
+    }
+  }
+}
+
+test "a very rough repeat still checks a very fine weighing" {
+  fit = fit_of(loop_plant(["weigh feed total 0 +- 1e-50", "weigh feed total 2e49 +- 1e49"]))
+  expect fit.disagreement(each(0, 1)) is some(found) and found.is_near(2.0, 1e-12)
+}

@@ -1,14 +1,14 @@
 // A quick test of whether setting one weighing aside could bring another within the threshold,
 // which saves a new fit for most of them. It only ever rules a weighing out, and a fit decides on
 // the others.
-import math
+import ./fit { Direction }
 import ./scores { Score, are_over }
 import ./trial { Threshold, Trial, exceeds }
 
 // A fit keeps about six digits at worst, so it's off by less than this fraction of √chi-square.
 const rounding = 1e-5
 
-type Accused { score: Score, direction: List<F64> }
+type Accused { score: Score, direction: Direction }
 
 pub type Screen {
   // The weighings that are over the threshold. The worst is first, as it's the hardest to clear.
@@ -53,7 +53,7 @@ pub fn Screen.might_clear_any(self, weighings: [Size]) -> List<Score> {
 // With the rival set aside, the accused would disagree by |left| / √(1 - correlation²). That root
 // can be all rounding, but it's at most 1, so leaving it out errs on the safe side.
 fn Screen.might_clear(self, rival: Accused, accused: Accused) -> Bool {
-  correlation = math.dot(rival.direction, accused.direction)
+  correlation = rival.direction.correlation(accused.direction)
   left = accused.score.disagreement - correlation * rival.score.disagreement
   not exceeds(left.abs() - @slack, @threshold)
 }
