@@ -41,6 +41,17 @@ pub fn Reconciliation.new(
     }
   }
 
+  // The flows come from a fit of just the weighings that aren't dropped.
+  claim if succeeds {
+    any Flows.new(_, analysis, used) returned reported {
+      identical(reported, result.flows)
+        and identical(used, result.fit)
+        and identical(analysis, Structure(plant, result.dropped))
+        and Fit(plant.weighings, analysis.checks) returns expected
+        and identical(used, expected)
+    }
+  }
+
   var structure = Structure(plant), dropped = List<Size>()
   diagnosis = Diagnosis(plant.weighings, structure.checks, threshold)
   if drop_suspects and not diagnosis.findings.is_empty() {
