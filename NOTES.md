@@ -6,6 +6,12 @@
 - **Where does a rival go, if it's in no smallest explanation?** Under its fault's heading, with the
   largest disagreement that it has as a rival. It isn't counted as a choice when headings are split,
   but a weighing that belongs under two headings joins them, so that it's named once.
+- **Should undetermined flows that can't all be 0 or more be marked?** They aren't. Only a flow that
+  has a number is marked as negative.
+- **Should `--drop-suspects` test the weighings that are left again?** It doesn't, and dropping the
+  rivals as well as the faults can leave some of them over the threshold.
+
+REVIEWS.md has an example of the last two, and some limits for the owner to accept or not.
 
 ## Rules that must always hold
 1. Every material balances at every machine, including around loops.
@@ -20,7 +26,7 @@
 8. Unless it says so, a scale stands alone under "Faulty:" only if every smallest explanation has it.
 
 ## Other rules
-- Lines end with LF or CR LF. Another kind of line break inside a line is refused, even in a comment.
+- Lines end with LF or CR LF. Any other line break inside a line is refused, even in a comment.
 - Where the search stops short, the suspects and their disagreements come from the explanations that
   it found, and suspects share a heading if they were seen to change together.
 - Weighings that are only ever checked together show the same disagreement, so rounding at the
@@ -31,4 +37,5 @@
   says that it could be 0, whatever the threshold. It doesn't change the exit code.
 - An uncertainty that would round to 0 is printed as, for example, `<0.01`.
 - A disagreement has to pass the threshold by a billionth of it, and by at least 1e-9, so that
-  rounding doesn't accuse a scale that's exactly on it.
+  rounding doesn't accuse a scale that's exactly on it. That margin can be too small where an
+  uncertainty is under about a millionth of its reading.
