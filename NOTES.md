@@ -1,17 +1,8 @@
 # Notes
 
 ## Open questions
-- **Whose rivals are named?** Those of the faults in every smallest explanation, and not just in the
-  one that fits best.
-- **Where does a rival go, if it's in no smallest explanation?** Under its fault's heading, with the
-  largest disagreement that it has as a rival. It isn't counted as a choice when headings are split,
-  but a weighing that belongs under two headings joins them, so that it's named once.
 - **Should undetermined flows that can't all be 0 or more be marked?** They aren't. Only a flow that
   has a number is marked as negative.
-- **Should `--drop-suspects` test the weighings that are left again?** It doesn't, and dropping the
-  rivals as well as the faults can leave some of them over the threshold.
-
-REVIEWS.md has an example of the last two, and some limits for the owner to accept or not.
 
 ## Rules that must always hold
 1. Every material balances at every machine, including around loops.
@@ -27,6 +18,10 @@ REVIEWS.md has an example of the last two, and some limits for the owner to acce
 
 ## Other rules
 - Lines end with LF or CR LF. Any other line break inside a line is refused, even in a comment.
+- Rivals are named for the faults of every smallest explanation, and not just the one that fits best.
+- A rival that's in no smallest explanation goes under its fault's heading, with the largest
+  disagreement that it has as a rival. It isn't counted as a choice when headings are split, but a
+  weighing that belongs under two headings joins them, so that it's named once.
 - Where the search stops short, the suspects and their disagreements come from the explanations that
   it found, and suspects share a heading if they were seen to change together.
 - Weighings that are only ever checked together show the same disagreement, so rounding at the

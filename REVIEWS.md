@@ -24,6 +24,9 @@ full search never gave a wrong answer on those plants.
   a set's last member. README.md says so, and tests cover each.
 
 ### For the owner to decide
+The owner has since settled them all. 3 and 6 are faults to mend, and the rest stay as they are.
+README.md and NOTES.md have today's rules.
+
 1. **Is the search good enough where it stops short?** Above 300 weighings, that's whenever there
    are two faults. I forced it on 998 plants of 40 weighings with three planted faults. It left out
    one of the full search's suspects in 16, and in 15 a scale stood under "Faulty:" that the full
