@@ -87,6 +87,46 @@ test "bad input exits with 2 and prints no report" with scenarios {
   })
 }
 
+test "a pasted space parts two words, as an ordinary one does" with scenarios {
+  pasted = """
+    materials paper pet\u{a0}hdpe
+    machines\u{2009}baler
+    stream feed outside -> baler
+    stream bales baler -> outside
+    weigh feed total 10\u{202f}+-\u{a0}0.1\u{a0}# belt
+    weigh feed paper 4 +- 0.1\u{3000}scale\u{a0}bench
+
+    """
+  expected = """
+    Corrected flows, with one standard deviation
+    stream  material          flow    +-
+    feed    total            10.00  0.10
+    feed    paper             4.00  0.10
+    feed    pet       undetermined
+    feed    hdpe      undetermined
+    bales   total            10.00  0.10
+    bales   paper             4.00  0.10
+    bales   pet       undetermined
+    bales   hdpe      undetermined
+
+    Weighings
+    line  scale  stream  material  reading    +-  adjustment  disagreement
+       5  -      feed    total       10.00  0.10        0.00     unchecked
+       6  bench  feed    paper        4.00  0.10        0.00     unchecked
+    Chi-square is 0.00, from 0 independent checks.
+
+    Suspect scales, at a threshold of 3 standard deviations
+    None, but nothing checks 2 weighings.
+
+    """
+  with_tool(() => {
+    expect run_command("", input: pasted) == CommandResult { stdout: expected }
+    expect run_command("", input: belt + "weigh feed total 1\u{a0}200 +- 20") == refusal(
+      "line 6: expected: weigh STREAM MATERIAL|total READING +- UNCERTAINTY [scale NAME]"
+    )
+  })
+}
+
 const spoiled = CommandResult {
   exit_code: 4,
   stderr: "reconcile: rounding would spoil the answer for this plant, so there's no report\n",

@@ -42,6 +42,10 @@ test "a # inside a name doesn't start a comment" {
   expect plant.weighings[0].scale == "belt#3"
 }
 
+test "a no-break space doesn't join two names" {
+  expect parse(layout + "materials hdpe\u{a0}pp").materials == ["paper", "pet", "hdpe", "pp"]
+}
+
 // Numbered things are named like this, with any mark that can be typed before the number.
 type Mark = u8 where '!' <= it <= '~'
 type Marks = List<Mark> where it.size <= 3
