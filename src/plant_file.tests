@@ -1,3 +1,5 @@
+import random
+
 const layout = """
   unit t / h  # Comments and blank lines are skipped.
 
@@ -134,6 +136,36 @@ test "two lines are never read as one, whichever of Unicode's line breaks parts 
   }
 
   expect plant == parse(layout + first + "\n" + second)
+}
+
+// All of Unicode's category Zs.
+const spaces = " \u{a0}\u{1680}\u{2000}\u{2001}\u{2002}\u{2003}\u{2004}\u{2005}\u{2006}\u{2007}"
+  + "\u{2008}\u{2009}\u{200a}\u{202f}\u{205f}\u{3000}"
+
+type Answer = accepted(Plant) | refused(Mistake)
+
+fn answer(text: Str) -> Answer {
+  plant = parse(text) catch mistake { return :refused(mistake) }
+  :accepted(plant)
+}
+
+test "swapping spaces for other kinds changes neither a plant nor a complaint" (seed: Int) {
+  var rng = random.new(seed), text = copy layout
+  text.add("materials tin\nweigh feed tin 1200 +- 2% scale belt#2 # note\n")
+
+  // A few more spaces go anywhere, some of them beside a # or a line break.
+  extras = [" ", "  ", " #", "# ", " \t", "\r ", " \r", "\u{c} \n", "\n \r", " \u{2028}"]
+  for _ in 0..rng.below(4) {
+    text.insert(rng.below(text.size + 1), extras[rng.below(extras.size)])
+  }
+
+  kinds = spaces.char_list()
+  var swapped = ""
+  for char in text.chars {
+    swapped.push_char(if char == ' ' { kinds[rng.below(kinds.size)] } else { char })
+  }
+
+  expect answer(swapped) == answer(text)
 }
 
 test "a stream into a loop that has no way out is refused, and a closed loop isn't" {
