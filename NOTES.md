@@ -15,6 +15,7 @@
 7. Unless the report says that not every set was tried, every scale in a smallest explanation is
    named.
 8. Unless it says so, a scale stands alone under "Faulty:" only if every smallest explanation has it.
+9. Swapping an ordinary space for another kind of space never changes the answer.
 
 ## Other rules
 - Lines end with LF or CR LF. Any other line break inside a line is refused, even in a comment.

@@ -1,4 +1,5 @@
 // Reads the text that describes a plant. README.md gives the format.
+import unicode
 import ./plant { Part, Place, Plant, Reading, Stream, Uncertainty, Weighing }
 
 pub data Mistake { line_number: Int?, message: Text }
@@ -14,7 +15,7 @@ const weigh_usage = "weigh STREAM MATERIAL|total READING +- UNCERTAINTY [scale N
 
 pub fn parse(text: Str) -> Plant fails Mistake {
   var plant = Plant {}, stream_lines = List<Int>()
-  for index, line in text.lines() {
+  for index, line in with_ordinary_spaces(text).lines() {
     line_number = index + 1
     read_line(edit plant, line, line_number) catch bad {
       fail Mistake { line_number, message: bad.message }
@@ -36,6 +37,16 @@ pub fn parse(text: Str) -> Plant fails Mistake {
   }
 
   plant
+}
+
+// Text that's pasted from a document can have no-break spaces, thin ones and so on.
+fn with_ordinary_spaces(text: Str) -> Text {
+  var plain = ""
+  for char in text.chars {
+    plain.push_char(if unicode.category(char) is :space_separator { ' ' } else { char })
+  }
+
+  plain
 }
 
 fn reject(message: Str) -> never fails BadLine { fail BadLine { message } }
