@@ -87,6 +87,42 @@ test "bad input exits with 2 and prints no report" with scenarios {
   })
 }
 
+test "flows with a negative sum are marked, get no number and exit with 0" with scenarios {
+  plant = """
+    materials paper pet hdpe
+    machines baler
+    stream feed outside -> baler
+    stream bales baler -> outside
+    weigh feed total 10 +- 0.1
+    weigh feed paper 15 +- 0.1
+    """
+  expected = """
+    Corrected flows, with one standard deviation
+    stream  material          flow    +-
+    feed    total            10.00  0.10
+    feed    paper            15.00  0.10
+    feed    pet       undetermined        negative in sum: check the layout and the scales
+    feed    hdpe      undetermined        negative in sum: check the layout and the scales
+    bales   total            10.00  0.10
+    bales   paper            15.00  0.10
+    bales   pet       undetermined        negative in sum: check the layout and the scales
+    bales   hdpe      undetermined        negative in sum: check the layout and the scales
+
+    Weighings
+    line  scale  stream  material  reading    +-  adjustment  disagreement
+       5  -      feed    total       10.00  0.10        0.00     unchecked
+       6  -      feed    paper       15.00  0.10        0.00     unchecked
+    Chi-square is 0.00, from 0 independent checks.
+
+    Suspect scales, at a threshold of 3 standard deviations
+    None, but nothing checks 2 weighings.
+
+    """
+  with_tool(() => {
+    expect run_command("", input: plant) == CommandResult { stdout: expected }
+  })
+}
+
 test "a pasted space parts two words, as an ordinary one does" with scenarios {
   pasted = """
     materials paper pet\u{a0}hdpe
