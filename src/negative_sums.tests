@@ -1,7 +1,9 @@
-import ./plant { Plant }
+import random
+import ./plant { Plant, Weighing }
 import ./plant_file
 import ./reconciliation { Reconciliation }
 import ./report
+import ./samples { plant_with_faults, random_sample }
 
 // Returns the flows that the report marks as part of a negative sum.
 fn marked(plant: Plant, threshold: F64 = 3.0, drop_suspects: Bool = false) -> List<Text> {
@@ -117,4 +119,39 @@ test "dropping a suspect can add a mark" {
   )
   expect marked(plant).is_empty()
   expect marked(plant, drop_suspects: true) == all_plastics
+}
+
+test "rounding doesn't mark a sum that's exactly three standard deviations below 0" {
+  total = each(1..60)
+  plant = plant_file.parse("""
+    materials paper pet hdpe
+    stream feed outside -> outside
+    weigh feed total {total} +- 0.03
+    weigh feed paper {total}.15 +- 0.04
+    """)
+  expect marked(plant).is_empty()
+}
+
+test "true readings of a real plant are never marked" (seed: Int) {
+  var sample = random_sample(seed)
+  sample.plant.weighings = sample.plant.weighings.map(each => Weighing {
+    ..each,
+    reading: sample.true_flow(each.stream, each.part),
+  })
+
+  expect marked(sample.plant).is_empty()
+}
+
+test "the marks are those of the weighings in use, whatever the threshold" (seed: Int) {
+  var plant = plant_with_faults(seed), rng = random.stream(seed, 2)
+  for edit weighing in plant.weighings {
+    if rng.chance(0.2) { weighing.reading *= 10.0 }
+  }
+
+  expect marked(plant, 1e9) == marked(plant)
+
+  var rest = copy plant
+  dropped = Reconciliation(plant, 3.0, drop_suspects: true).dropped
+  for index in reverse dropped.sorted() { _ = rest.weighings.remove(index) }
+  expect marked(plant, drop_suspects: true) == marked(rest)
 }

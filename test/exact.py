@@ -79,14 +79,41 @@ class Model:
 
     def estimate(self, stream, part):
         """Returns a flow and its variance, or None if it differs from one solution to another."""
-        row = self.selector(stream, part)
-        row += [0] * (self.width + len(self.readings) - len(row))
+        return self.estimate_sum([(1, (stream, part))])
+
+    def estimate_sum(self, terms):
+        """The same, for a sum of (sign, flow) terms."""
+        row = [0] * (self.width + len(self.readings))
+        for sign, flow in terms:
+            for column, entry in enumerate(self.selector(*flow)):
+                row[column] += sign * entry
         for pivot, other in self.reduced.items():
             row = subtract(row, row[pivot], other)
         if any(row[: self.width]):
             return None
         weights = [-entry for entry in row[self.width :]]
         return dot(weights, self.readings), dot([w * w for w in weights], self.variances)
+
+
+def determined_sums(model, materials, machines, streams):
+    """Yields the undetermined flows of each balance that has them all on one side, with their sum
+    and its variance. Those come from the balance's other flows.
+    """
+    balances = [
+        [(1, (at, "total"))] + [(-1, (at, material)) for material in materials]
+        for at in range(len(streams))
+    ]
+    for machine in machines:
+        signs = [(target == machine) - (source == machine) for source, target in streams]
+        for part in ["total"] + materials:
+            balances.append([(sign, (at, part)) for at, sign in enumerate(signs) if sign])
+
+    for balance in balances:
+        unknown = {flow: sign for sign, flow in balance if model.estimate(*flow) is None}
+        if len(set(unknown.values())) == 1:
+            [side] = set(unknown.values())
+            others = [(-side * sign, flow) for sign, flow in balance if flow not in unknown]
+            yield set(unknown), *model.estimate_sum(others)
 
 
 def run_program(materials, machines, streams, weighings):
@@ -126,8 +153,46 @@ def compare(plant):
             assert row[-1] == "unchecked"
 
 
+def compare_marks(plant):
+    """Scaling the readings scales each sum, but not its uncertainty. So besides the plant as it is,
+    this tries each sum just short of three standard deviations below 0, and just beyond.
+    Returns how many of those plants had a mark.
+    """
+    *layout, weighings = plant
+    sums = list(determined_sums(Model(*plant), *layout))
+    scales = {1} | {
+        Fraction(-deviations * math.sqrt(variance) / amount)
+        for _, amount, variance in sums if amount
+        for deviations in (2.99, 3.01)
+    }
+    mark = "undetermined negative in sum: check the layout and the scales"
+    marked_count = 0
+    for scale in scales:
+        scaled = [(*flow, float(scale * reading), spread) for *flow, reading, spread in weighings]
+        if any(float(spread) < 1e-12 * abs(reading) for *_, reading, spread in scaled):
+            continue  # README.md rules these out.
+        expected = {
+            flow
+            for flows, amount, variance in sums
+            if scale * amount < 0 and (scale * amount) ** 2 > 9 * variance
+            for flow in flows
+        }
+        for stream, part, *rest in run_program(*layout, scaled)[0]:
+            if (int(stream), part) in expected:
+                assert " ".join(rest) == mark, f"{stream} {part} isn't marked"
+            else:
+                assert rest == ["undetermined"] or not {"undetermined", "sum:"} & set(rest)
+        marked_count += bool(expected)
+    return marked_count
+
+
+marked_count = 0
 for seed in range(400):
     try:
-        compare(random_plant(random.Random(seed)))
+        plant = random_plant(random.Random(seed))
+        compare(plant)
+        marked_count += compare_marks(plant)
     except AssertionError as error:
         raise AssertionError(f"the plant from seed {seed} differs") from error
+print(f"{marked_count} plants had a negative sum")
+assert marked_count > 100
