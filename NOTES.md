@@ -1,14 +1,14 @@
 # Notes
 
 ## Open questions
-- **Should undetermined flows that can't all be 0 or more be marked?** They aren't. Only a flow that
-  has a number is marked as negative.
+None.
 
 ## Rules that must always hold
 1. Every material balances at every machine, including around loops.
 2. The corrected flows are the smallest overall adjustment that balances the plant, so the readings
    I trust most move least.
-3. A flow that my weighings can't determine never gets a number, and one that they can always does.
+3. A flow that my weighings can't determine never gets a number, marked or not, and one that they
+   can always does.
 4. The uncertainty beside a flow is what my scales' uncertainties really imply.
 5. No scale is called faulty unless its disagreement exceeds my threshold.
 6. If the data can't tell two suspects apart, both are named.
@@ -16,6 +16,8 @@
    named.
 8. Unless it says so, a scale stands alone under "Faulty:" only if every smallest explanation has it.
 9. Swapping an ordinary space for another kind of space never changes the answer.
+10. An undetermined flow is marked exactly when one balance shows that it's part of a negative sum,
+    by the rule in README.md.
 
 ## Other rules
 - Lines end with LF or CR LF. Any other line break inside a line is refused, even in a comment.
@@ -35,3 +37,5 @@
 - A disagreement has to pass the threshold by a billionth of it, and by at least 1e-9, so that
   rounding doesn't accuse a scale that's exactly on it. That margin can be too small where an
   uncertainty is under about a millionth of its reading.
+- A negative sum has to pass three standard deviations by the same margin, so that rounding doesn't
+  mark one that's exactly on the limit.

@@ -14,6 +14,8 @@ pub data Stream { name: Text, source: Place, target: Place }
 // The part of a stream that's weighed or reported. The total is the sum of all the materials.
 pub type Part = total | material(Size)
 
+pub data FlowId { stream: Size, part: Part }
+
 pub data Weighing {
   stream: Size,
   part: Part,

@@ -1,7 +1,8 @@
 // Takes a plant through every step, from its weighings to what's reported.
 import ./fit { Fit }
 import ./flows { Flows }
-import ./plant { Plant }
+import ./negative_sums
+import ./plant { FlowId, Plant }
 import ./structure { Structure }
 import ./suspects { Diagnosis }
 import ./trial { Threshold }
@@ -11,6 +12,7 @@ pub data Reconciliation {
   dropped: List<Size>,  // the weighings that the fit and the flows don't use
   fit: Fit,
   flows: Flows,
+  in_negative_sums: Set<FlowId>,
 }
 
 // Rivals are all dropped together, since keeping one would pick a side that the data can't pick.
@@ -52,6 +54,17 @@ pub fn Reconciliation.new(
     }
   }
 
+  // The negative sums go by the same weighings and the same fit as the flows.
+  claim if succeeds {
+    any negative_sums.find(layout, analysis, used, reported) returned found {
+      identical(found, result.in_negative_sums)
+        and identical(layout, plant)
+        and identical(analysis, Structure(plant, result.dropped))
+        and identical(used, result.fit)
+        and identical(reported, result.flows)
+    }
+  }
+
   var structure = Structure(plant), dropped = List<Size>()
   diagnosis = Diagnosis(plant.weighings, structure.checks, threshold)
   if drop_suspects and not diagnosis.findings.is_empty() {
@@ -61,5 +74,6 @@ pub fn Reconciliation.new(
 
   fit = Fit(plant.weighings, structure.checks)
   flows = Flows(plant, structure, fit)
-  Reconciliation { diagnosis, dropped, fit, flows }
+  in_negative_sums = negative_sums.find(plant, structure, fit, flows)
+  Reconciliation { diagnosis, dropped, fit, flows, in_negative_sums }
 }

@@ -1,14 +1,13 @@
 // Lays out the report.
 import unicode
 import ./figures { Decimals }
-import ./flows { Flow, Flows }
-import ./plant { Part, Plant, Weighing }
+import ./flows { Flow, clearly_negative }
+import ./plant { FlowId, Part, Plant, Weighing }
 import ./reconciliation { Reconciliation }
 import ./scores { Score }
 import ./suspects { Finding, Standing }
 
-// A flow that's this many standard deviations below 0 is hard to put down to noise.
-const clearly_negative = 3.0
+const negative_in_sum = "negative in sum: check the layout and the scales"
 
 pub fn write(plant: Plant, outcome: Reconciliation, decimals: Decimals) -> Text {
   // A scale is only ever named as faulty in the last section.
@@ -27,17 +26,13 @@ fn flow_section(plant: Plant, outcome: Reconciliation, decimals: Decimals) -> Te
   claim before unicode.format_table(rows, _) {
     rows.size == 1 + plant.streams.size * (plant.materials.size + 1)
       and every stream in 0..plant.streams.size {
-        every part in plant.parts() {
-          rows.has(flow_row(plant, outcome.flows, stream, part, decimals))
-        }
+        every part in plant.parts() { rows.has(flow_row(plant, outcome, stream, part, decimals)) }
       }
   }
 
   var rows: List<List<Text>> = [["stream", "material", "flow", "+-"]]
   for stream in 0..plant.streams.size {
-    for part in plant.parts() {
-      rows.push(flow_row(plant, outcome.flows, stream, part, decimals))
-    }
+    for part in plant.parts() { rows.push(flow_row(plant, outcome, stream, part, decimals)) }
   }
 
   unit = if plant.unit is some(name) { " in {name}" } else { "" }
@@ -47,7 +42,7 @@ fn flow_section(plant: Plant, outcome: Reconciliation, decimals: Decimals) -> Te
 
 fn flow_row(
   plant: Plant,
-  flows: Flows,
+  outcome: Reconciliation,
   stream: Size,
   part: Part,
   decimals: Decimals,
@@ -55,26 +50,33 @@ fn flow_row(
   // A row has the figures of the flow that it names, and none if that's undetermined.
   claim result.size == 5 and result[0] == plant.streams[stream].name
   claim result[1] == if part is :material(material) { plant.materials[material] } else { "total" }
-  claim match flows.by_stream[stream][if part is :material(material) { material + 1 } else { 0 }] {
-    :undetermined => result[2] == "undetermined" and result[3] == "" and result[4] == ""
+  spec column = if part is :material(material) { material + 1 } else { 0 }
+  claim match outcome.flows.by_stream[stream][column] {
+    :undetermined => result[2] == "undetermined"
+      and result[3] == ""
+      and result[4]
+        == if outcome.in_negative_sums.has(FlowId { stream, part }) { negative_in_sum } else { "" }
     :known(amount, uncertainty) => result[2] == figures.amount(amount, decimals)
       and result[3] == figures.uncertainty(uncertainty, decimals)
   }
 
-  flow = flows.get(stream, part)
+  flow = outcome.flows.get(stream, part)
   (amount, uncertainty) = figures.flow(flow, decimals)
   [
     plant.streams[stream].name,
     part_name(plant, part),
     amount,
     uncertainty,
-    sign_note(flow, decimals),
+    sign_note(flow, outcome.in_negative_sums.has(FlowId { stream, part }), decimals),
   ]
 }
 
 // A negative flow is shown as it is, since raising it to 0 would unbalance its machines.
-fn sign_note(flow: Flow, decimals: Decimals) -> Text {
-  :known(amount, uncertainty) = flow else return ""
+fn sign_note(flow: Flow, is_in_negative_sum: Bool, decimals: Decimals) -> Text {
+  :known(amount, uncertainty) = flow else {
+    return if is_in_negative_sum { negative_in_sum } else { "" }
+  }
+
   if amount < -clearly_negative * uncertainty { return "negative: check the layout and the scales" }
   if amount < 0.0 and not figures.rounds_to_zero(amount, decimals) {
     return "negative, but could be 0"

@@ -8,7 +8,7 @@
 //
 // In the equations, unknown i is the true value of weighing i. The flows come after the weighings.
 import ./equation { Equation, Share, Values, holds_at_zero, only, sum_is_linear, sum_of_pairs }
-import ./plant { Part, Plant }
+import ./plant { FlowId, Part, Plant }
 import ./possible {
   balances_at, flow_in, gain_in, is_determined, is_possible, is_unseen, is_weighed_right,
 }
@@ -148,6 +148,17 @@ pub fn Structure.formula(self, plant: Plant, stream: Size, part: Part) -> Formul
     decides(self, plant, dropped, reduced, stream, part)
   }
 
+  formula_for(plant, wanted, reduced)
+}
+
+// The flows are added up before anything is rounded, so a weighing that cancels leaves no trace.
+pub fn Structure.formula_of_sum(self, plant: Plant, flows: [FlowId]) -> Formula {
+  wanted = -1
+  terms = flows.flat_map(flow => terms_of(plant, flow.stream, flow.part))
+  formula_for(plant, wanted, @reduce(Equation(terms + [(wanted, -1)])))
+}
+
+fn formula_for(plant: Plant, wanted: Int, reduced: Equation) -> Formula {
   shares = reduced.solve_for(wanted)
   Formula {
     shares: shares.filter(share => not is_flow(plant, share.unknown)),
@@ -273,11 +284,15 @@ fn define(plant: Plant, unknown: Int, stream: Size, part: Part) -> Equation {
     result.sum(values) == flow_in(plant, values, stream, part) - values.of(unknown)
   }
 
-  var terms = plant.materials_in(part).map(material => (flow_unknown(plant, stream, material), 1))
+  var terms = terms_of(plant, stream, part)
   prove every values: Values {
     sum_of_pairs(terms, values) == flow_in(plant, values, stream, part)
   }
 
   terms.push((unknown, -1))
   Equation(terms)
+}
+
+fn terms_of(plant: Plant, stream: Size, part: Part) -> List<(Int, Int)> {
+  plant.materials_in(part).map(material => (flow_unknown(plant, stream, material), 1))
 }
