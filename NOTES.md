@@ -21,7 +21,8 @@ None.
 
 ## Other rules
 - Lines end with LF or CR LF. Any other line break inside a line is refused, even in a comment.
-- Rivals are named for the faults of every smallest explanation, and not just the one that fits best.
+- Rivals are named for the faults of every smallest explanation, and not just the one that fits
+  best.
 - A rival that's in no smallest explanation goes under its fault's heading, with the largest
   disagreement that it has as a rival. It isn't counted as a choice when headings are split, but a
   weighing that belongs under two headings joins them, so that it's named once.
@@ -32,7 +33,8 @@ None.
 - Where the search stops short, a weighing that rounding puts over the threshold while it's kept,
   but not once it's set aside, is kept and isn't named as a fault.
 - A negative flow is printed as it is, and marked. Within three standard deviations of 0 the mark
-  says that it could be 0, whatever the threshold. It doesn't change the exit code.
+  says that it could be 0, whatever the threshold. It doesn't change the exit code. At exactly
+  three, rounding can give it either mark.
 - An uncertainty that would round to 0 is printed as, for example, `<0.01`.
 - A disagreement has to pass the threshold by a billionth of it, and by at least 1e-9, so that
   rounding doesn't accuse a scale that's exactly on it. That margin can be too small where an
