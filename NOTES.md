@@ -18,6 +18,10 @@ None.
 9. Swapping an ordinary space for another kind of space never changes the answer.
 10. An undetermined flow is marked exactly when one balance shows that it's part of a negative sum,
     by the rule in README.md.
+11. A purity or a recovery gets a number exactly when my weighings determine both its sums and its
+    bottom is clearly above 0.
+12. A figure's uncertainty allows for the errors that its flows share.
+13. No target is called met or missed unless it still would be with the suspects dropped.
 
 ## Other rules
 - Lines end with LF or CR LF. Any other line break inside a line is refused, even in a comment.
@@ -41,3 +45,9 @@ None.
   uncertainty is under about a millionth of its reading.
 - A negative sum has to pass three standard deviations by the same margin, so that rounding doesn't
   mark one that's exactly on the limit.
+- A figure and its bottom have to pass each of their limits by that margin too. A figure that the
+  balances fix exactly on its target is `too close to call`.
+- If `--drop-suspects` would exit with 4, it would give no verdict. So without it, a figure that
+  would be judged against its target `depends on the suspects`, and the report is still printed.
+- In a purity or a recovery, a word's place decides whether it's a name, so even `+` can be one. The
+  `%` has to follow P with no space.
