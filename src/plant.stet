@@ -25,12 +25,28 @@ pub data Weighing {
   line_number: Int = 0,
 }
 
+pub type FigureKind = purity | recovery
+pub type Side = at_least | at_most
+
+pub data Target { side: Side, percent: F64, wording: Text = "" }
+
+// A ratio that the report is to give: the sum of the top flows over the sum of the bottom ones.
+pub data Figure {
+  kind: FigureKind,
+  top: List<FlowId>,
+  bottom: List<FlowId>,
+  target: Target? = none,
+  wording: Text = "",  // the line's words, up to the target
+  line_number: Int = 0,
+}
+
 pub data Plant {
   unit: Text? = none,
   materials: List<Text> = [],
   machines: List<Text> = [],
   streams: List<Stream> = [],
   weighings: List<Weighing> = [],
+  figures: List<Figure> = [],
 }
 
 // A plant that declares no materials carries one, which is only weighed and reported as the total.

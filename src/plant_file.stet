@@ -1,6 +1,8 @@
 // Reads the text that describes a plant. README.md gives the format.
 import unicode
-import ./plant { Part, Place, Plant, Reading, Stream, Uncertainty, Weighing }
+import ./plant {
+  Figure, FlowId, Part, Place, Plant, Reading, Side, Stream, Target, Uncertainty, Weighing,
+}
 
 pub data Mistake { line_number: Int?, message: Text }
 
@@ -12,6 +14,8 @@ type BadLine { message: Text }
 const finest_relative_uncertainty = 1e-12
 
 const weigh_usage = "weigh STREAM MATERIAL|total READING +- UNCERTAINTY [scale NAME]"
+const purity_usage = "purity MATERIALS in STREAMS [at least|at most P%]"
+const recovery_usage = "recovery MATERIALS from STREAMS to STREAMS [at least|at most P%]"
 
 pub fn parse(text: Str) -> Plant fails Mistake {
   var plant = Plant {}, stream_lines = List<Int>()
@@ -82,10 +86,14 @@ fn read_line(edit plant: Plant, line: Str, line_number: Int) {
       })
     }
     ["weigh", ..] => plant.weighings.push(read_weighing(plant, words[1..], line_number))
+    ["purity", ..] => plant.figures.push(read_purity(plant, words, line_number))
+    ["recovery", ..] => plant.figures.push(read_recovery(plant, words, line_number))
     ["unit"] => reject("expected: unit NAME")
     ["materials" | "machines"] => reject("expected: {words[0]} NAME...")
     ["stream", ..] => reject("expected: stream NAME FROM -> TO")
-    [other, ..] => reject("expected unit, materials, machines, stream or weigh, and not '{other}'")
+    [other, ..] => reject(
+      "expected unit, materials, machines, stream, weigh, purity or recovery, and not '{other}'"
+    )
   }
 }
 
@@ -118,6 +126,11 @@ fn find_place(plant: Plant, name: Str) -> Place {
   :machine(plant.machines.find(name) else reject("no machine named '{name}' is declared above"))
 }
 
+fn find_stream(plant: Plant, name: Str) -> Size {
+  plant.streams.find_where(stream => stream.name == name)
+    else reject("no stream named '{name}' is declared above")
+}
+
 fn find_part(plant: Plant, name: Str) -> Part {
   if name == "total" { return :total }
   :material(plant.materials.find(name) else reject("no material named '{name}' is declared above"))
@@ -132,8 +145,7 @@ fn read_weighing(plant: Plant, words: [Str], line_number: Int) -> Weighing {
     else => reject("expected: {weigh_usage}")
   }
 
-  stream = plant.streams.find_where(each => each.name == stream_name)
-    else reject("no stream named '{stream_name}' is declared above")
+  stream = find_stream(plant, stream_name)
   part = find_part(plant, part_name)
   reading =
     Reading.of(read_number(reading_word)) else reject("a reading has to be between -1e50 and 1e50")
@@ -156,5 +168,84 @@ fn read_uncertainty(word: Str, reading: Reading) -> Uncertainty {
 
   Uncertainty.of(amount) else reject("an uncertainty has to be between 1e-50 and 1e50")
 }
+
+fn read_purity(plant: Plant, words: [Str], line_number: Int) -> Figure {
+  var line = FigureLine { words, usage: purity_usage }
+  material_names = line.list_after("purity")
+  stream_names = line.list_after("in")
+  target = line.target()
+  if target is some(wanted) and wanted.percent > 100.0 { reject("a purity can't be over 100%") }
+  if material_names.has("total") { reject("a purity is of materials, and not of 'total'") }
+
+  Figure {
+    kind: :purity,
+    top: find_flows(plant, material_names, stream_names),
+    bottom: find_flows(plant, ["total"], stream_names),
+    target,
+    wording: line.text_so_far(),
+    line_number,
+  }
+}
+
+fn read_recovery(plant: Plant, words: [Str], line_number: Int) -> Figure {
+  var line = FigureLine { words, usage: recovery_usage }
+  part_names = line.list_after("recovery")
+  from_names = line.list_after("from")
+  to_names = line.list_after("to")
+  target = line.target()
+  if part_names.has("total") and part_names.size > 1 {
+    reject("'total' can't be listed beside a material")
+  }
+
+  Figure {
+    kind: :recovery,
+    top: find_flows(plant, part_names, to_names),
+    bottom: find_flows(plant, part_names, from_names),
+    target,
+    wording: line.text_so_far(),
+    line_number,
+  }
+}
+
+fn find_flows(plant: Plant, part_names: [Text], stream_names: [Text]) -> List<FlowId> {
+  parts = part_names.map(name => find_part(plant, name))
+  streams = stream_names.map(name => find_stream(plant, name))
+  streams.flat_map(stream => parts.map(part => FlowId { stream, part }))
+}
+
+// Reads a purity or a recovery from left to right. A word's place decides whether it's a name, so
+// that none is reserved.
+type FigureLine { words: [Str], usage: Str, position: Size = 0 }
+
+// Reads a keyword, and then names with + between them.
+fn FigureLine.list_after(edit self, keyword: Str) -> List<Text> {
+  var names = List<Text>()
+  while @words[@position..] is [lead, name, ..] {
+    if lead != (if names.is_empty() { keyword } else { "+" }) { break }
+    if names.has(name) { reject("'{name}' is in one list twice") }
+    names.push(name)
+    @position += 2
+  }
+
+  if names.is_empty() { reject("expected: {@usage}") }
+  names
+}
+
+// The rest of the line has to be a target, or nothing.
+fn FigureLine.target(self) -> Target? {
+  rest = @words[@position..]
+  side: Side = match rest {
+    [] => return none
+    ["at", "least", _] => :at_least
+    ["at", "most", _] => :at_most
+    else => reject("expected: {@usage}")
+  }
+
+  percent = read_number(rest[2].strip_suffix("%") else reject("expected: {@usage}"))
+  if percent < 0.0 { reject("a target can't be below 0%") }
+  Target { side, percent, wording: rest.join(" ") }
+}
+
+fn FigureLine.text_so_far(self) -> Text { @words[..@position].join(" ") }
 
 fn read_number(word: Str) -> F64 { word.to_float() else reject("'{word}' isn't a number") }

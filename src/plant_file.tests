@@ -121,6 +121,97 @@ test "a mistake in a weighing is refused with its line" {
   expect complaint("weigh feed pet 0 +- {each("1e-51", "1e51")}").ends_with("1e-50 and 1e50")
 }
 
+test "a purity is some materials over their streams' totals" {
+  expect parse(layout + "purity  pet\tin feed + overs  at  least 90.0% # note").figures == [
+    Figure {
+      kind: :purity,
+      top: [FlowId { stream: 0, part: :material(1) }, FlowId { stream: 1, part: :material(1) }],
+      bottom: [FlowId { stream: 0, part: :total }, FlowId { stream: 1, part: :total }],
+      target: Target { side: :at_least, percent: 90.0, wording: "at least 90.0%" },
+      wording: "purity pet in feed + overs",
+      line_number: 7,
+    },
+  ]
+}
+
+test "a recovery is what arrives over what set out" {
+  expect parse(layout + "recovery pet + paper from feed to overs").figures == [
+    Figure {
+      kind: :recovery,
+      top: [FlowId { stream: 1, part: :material(1) }, FlowId { stream: 1, part: :material(0) }],
+      bottom: [FlowId { stream: 0, part: :material(1) }, FlowId { stream: 0, part: :material(0) }],
+      wording: "recovery pet + paper from feed to overs",
+      line_number: 7,
+    },
+  ]
+}
+
+test "a figure reserves no name" {
+  name = each("+", "in", "from", "to", "at", "least", "most", "5%", "purity", "recovery")
+  text = layout + """
+    materials X
+    stream X outside -> screen
+    purity X in X
+    purity X + pet in feed + X at least 5%
+    recovery pet + X from X + feed to X at most 5%
+    """
+  expect parse(text.replace("X", name)).figures.map(each => (each.top, each.bottom, each.target))
+    == parse(text).figures.map(each => (each.top, each.bottom, each.target))
+}
+
+test "a figure in any other form is refused" {
+  for line in [
+    "purity",
+    "purity pet",
+    "purity pet in",
+    "purity pet paper in feed",
+    "purity pet + in feed",
+    "purity pet in feed +",
+    "purity pet in feed overs",
+    "purity pet from feed to overs",
+    "purity pet in feed at least",
+    "purity pet in feed at least 5",
+    "purity pet in feed at least 5 %",
+    "purity pet in feed at best 5%",
+    "purity pet in feed at least 5% at most 9%",
+  ] {
+    expect complaint(line) == "expected: {purity_usage}"
+  }
+
+  for rest in ["", "pet in feed", "pet from feed", "pet from feed to", "pet to feed from overs"] {
+    expect complaint("recovery {rest}") == "expected: {recovery_usage}"
+  }
+}
+
+test "a mistake in a figure's names is refused with its line" {
+  expect complaint("purity tin in feed\nmaterials tin")
+    == "no material named 'tin' is declared above"
+  expect complaint("recovery pet from feed to bin") == "no stream named 'bin' is declared above"
+  expect complaint("purity pet + pet in feed") == "'pet' is in one list twice"
+  expect complaint("recovery pet from feed to overs + feed + overs")
+    == "'overs' is in one list twice"
+  expect complaint("recovery total from feed to feed") == "none"
+  expect complaint("purity {each("total", "pet + total")} in feed")
+    == "a purity is of materials, and not of 'total'"
+  expect complaint("recovery {each("total + pet", "pet + total")} from feed to overs")
+    == "'total' can't be listed beside a material"
+}
+
+test "a target is a finite number of 0 or more, and at most 100 for a purity" {
+  for percent in ["0", "100", "1e-3"] {
+    expect complaint("purity pet in feed at least {percent}%") == "none"
+  }
+
+  expect complaint("purity pet in feed at most 100.01%") == "a purity can't be over 100%"
+
+  recovery = "recovery pet from feed to overs at most"
+  expect complaint("{recovery} 1e308%") == "none"
+  expect complaint("{recovery} -0.1%") == "a target can't be below 0%"
+  for bad in ["nan", "inf", "1e999", "", "5%"] {
+    expect complaint("{recovery} {bad}%") == "'{bad}' isn't a number"
+  }
+}
+
 test "weighings whose lines end with a bare CR don't vanish into a comment" {
   expect complaint("# Monday\rweigh feed total 10 +- 1\rweigh overs total 90 +- 1\r")
     == "lines have to end with LF or CR LF"
