@@ -1,4 +1,5 @@
 // How the report writes its numbers.
+import ./assessment { Estimate }
 import ./flows { Flow }
 import ./plant { Weighing }
 
@@ -30,6 +31,15 @@ pub fn flow(shown: Flow, decimals: Decimals) -> (Text, Text) {
   match shown {
     :undetermined => ("undetermined", "")
     :known(value, spread) => (amount(value, decimals), uncertainty(spread, decimals))
+  }
+}
+
+// Returns a purity's or a recovery's percentage and its uncertainty.
+pub fn estimate(shown: Estimate, decimals: Decimals) -> (Text, Text) {
+  match shown {
+    :undetermined => ("undetermined", "")
+    :too_little_flow => ("too little flow", "")
+    :known(percent, spread) => (amount(percent, decimals), uncertainty(spread, decimals))
   }
 }
 

@@ -15,7 +15,7 @@ data Options {
   file: cli.FileOrDash?,  // the plant's layout and weighings, or standard input if there's none
   threshold: Threshold = 3.0,  // suspect a scale that disagrees by more standard deviations
   drop_suspects: Bool,  // work out the flows without the suspect weighings
-  decimals: figures.Decimals?,  // how many to print, or else enough for the finest uncertainty
+  decimals: figures.Decimals?,  // how many to print, or else as the scales need, and 2 for a %
 }
 
 Options is cli.Cli { file as "FILE", threshold as "-t --threshold Z" }
@@ -70,8 +70,7 @@ fn run(options: Options) -> Exit fails Failure {
     }
   }
 
-  decimals = options.decimals else figures.decimals_for(plant.weighings)
-  output = report.write(plant, outcome, decimals)
+  output = report.write(plant, outcome, options.decimals)
   io.with_stdout(print => print(output)) catch e {
     fail Failure { exit: :output_lost, message: "the report is incomplete: {e}" }
   }

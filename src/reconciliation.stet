@@ -1,4 +1,5 @@
 // Takes a plant through every step, from its weighings to what's reported.
+import ./assessment { Assessment }
 import ./fit { Fit }
 import ./flows { Flows }
 import ./negative_sums
@@ -13,6 +14,7 @@ pub data Reconciliation {
   fit: Fit,
   flows: Flows,
   in_negative_sums: Set<FlowId>,
+  assessments: List<Assessment>,  // one for each of the plant's figures
 }
 
 // Rivals are all dropped together, since keeping one would pick a side that the data can't pick.
@@ -75,5 +77,6 @@ pub fn Reconciliation.new(
   fit = Fit(plant.weighings, structure.checks)
   flows = Flows(plant, structure, fit)
   in_negative_sums = negative_sums.find(plant, structure, fit, flows)
-  Reconciliation { diagnosis, dropped, fit, flows, in_negative_sums }
+  assessments = plant.figures.map(figure => Assessment(plant, structure, fit, figure))
+  Reconciliation { diagnosis, dropped, fit, flows, in_negative_sums, assessments }
 }

@@ -1,22 +1,29 @@
 // Lays out the report.
 import unicode
+import ./assessment { Assessment }
 import ./figures { Decimals }
 import ./flows { Flow, clearly_negative }
-import ./plant { FlowId, Part, Plant, Weighing }
+import ./plant { Figure, FlowId, Part, Plant, Weighing }
 import ./reconciliation { Reconciliation }
 import ./scores { Score }
 import ./suspects { Finding, Standing }
 
 const negative_in_sum = "negative in sum: check the layout and the scales"
+const percent_decimals = 2
 
-pub fn write(plant: Plant, outcome: Reconciliation, decimals: Decimals) -> Text {
+pub fn write(plant: Plant, outcome: Reconciliation, chosen_decimals: Decimals?) -> Text {
   // A scale is only ever named as faulty in the last section.
   claim never uses weighing_name except [suspect_line]
   claim never uses suspect_line except [list_findings]
   claim list_findings.calls.size == 1
   claim result.bytes.ends_with(suspect_section(plant, outcome).bytes)
 
+  decimals = chosen_decimals else figures.decimals_for(plant.weighings)
   var text = flow_section(plant, outcome, decimals) + "\n"
+  if not plant.figures.is_empty() {
+    text.add(figure_section(plant, outcome, chosen_decimals else percent_decimals) + "\n")
+  }
+
   if not plant.weighings.is_empty() { text.add(weighing_section(plant, outcome, decimals) + "\n") }
   text + suspect_section(plant, outcome)
 }
@@ -83,6 +90,21 @@ fn sign_note(flow: Flow, is_in_negative_sum: Bool, decimals: Decimals) -> Text {
   }
 
   ""
+}
+
+fn figure_section(plant: Plant, outcome: Reconciliation, decimals: Decimals) -> Text {
+  var rows: List<List<Text>> = [["line", "figure", "percent", "+-", "target"]]
+  for index, figure in plant.figures {
+    rows.push(figure_row(figure, outcome.assessments[index], decimals))
+  }
+
+  "Purity and recovery, with one standard deviation\n"
+    + unicode.format_table(rows, [:right, :left, :right, :right])
+}
+
+fn figure_row(figure: Figure, assessment: Assessment, decimals: Decimals) -> List<Text> {
+  (percent, uncertainty) = figures.estimate(assessment.estimate, decimals)
+  ["{figure.line_number}", figure.wording, percent, uncertainty, figure.target?.wording else ""]
 }
 
 fn weighing_section(plant: Plant, outcome: Reconciliation, decimals: Decimals) -> Text {
