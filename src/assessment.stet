@@ -1,16 +1,20 @@
-// Works out a purity or a recovery.
+// Works out a purity or a recovery, and whether it meets its target.
 import ./fit { Fit }
-import ./plant { Figure, Plant }
+import ./plant { Figure, FigureKind, Plant, Side }
 import ./ratio { Ratio }
 import ./structure { Formula, Structure }
 import ./trial { exceeds }
 
-// A bottom has to be more than this many standard deviations above 0.
+// These are in standard deviations, and don't depend on the user's threshold.
 const clearly_positive = 3.0
+const clearly_impossible = 3.0
+const clearly_off_target = 2.0
 
 pub type Estimate = undetermined | too_little_flow | known(percent: F64, uncertainty: F64)
 
-pub data Assessment { estimate: Estimate }
+pub type Verdict = impossible | met | missed | too_close
+
+pub data Assessment { estimate: Estimate, verdict: Verdict? = none }
 
 pub fn Assessment.new(plant: Plant, structure: Structure, fit: Fit, figure: Figure) -> Assessment {
   top = structure.formula_of_sum(plant, figure.top)
@@ -22,9 +26,33 @@ pub fn Assessment.new(plant: Plant, structure: Structure, fit: Fit, figure: Figu
   if not is_clearly_positive(fit, bottom) { return Assessment { estimate: :too_little_flow } }
 
   ratio = Ratio(top.shares, bottom.shares)
-  Assessment { estimate: :known(100.0 * ratio.value(fit), 100.0 * ratio.uncertainty(fit)) }
+  Assessment {
+    estimate: :known(100.0 * ratio.value(fit), 100.0 * ratio.uncertainty(fit)),
+    verdict: verdict_on(figure, ratio, fit),
+  }
 }
 
 fn is_clearly_positive(fit: Fit, sum: Formula) -> Bool {
   exceeds(fit.value_of(sum.shares) / fit.uncertainty_of(sum.shares), clearly_positive)
+}
+
+fn verdict_on(figure: Figure, ratio: Ratio, fit: Fit) -> Verdict? {
+  if is_impossible(figure.kind, ratio, fit) { return :impossible }
+  target = try figure.target
+  against_target(target.side, ratio.deviations_above(fit, target.percent / 100.0))
+}
+
+fn is_impossible(kind: FigureKind, ratio: Ratio, fit: Fit) -> Bool {
+  exceeds(-ratio.deviations_above(fit, 0.0), clearly_impossible)
+    or (kind is :purity and exceeds(ratio.deviations_above(fit, 1.0), clearly_impossible))
+}
+
+fn against_target(side: Side, deviations_above: F64) -> Verdict {
+  margin = match side {
+    :at_least => deviations_above
+    :at_most => -deviations_above
+  }
+
+  if exceeds(margin, clearly_off_target) { return :met }
+  if exceeds(-margin, clearly_off_target) { :missed } else { :too_close }
 }

@@ -76,3 +76,80 @@ test "a figure goes by the same weighings as the flows" {
   expect shown(plant, "purity pet in s") == "50.00 0.58"
   expect shown(plant, "purity pet in s", drop_suspects: true) == "40.00 0.71"
 }
+
+fn verdict(layout: Str, line: Str, drop_suspects: Bool = false) -> Verdict? {
+  Reconciliation(plant_file.parse("{layout}\n{line}"), 3.0, drop_suspects).assessments[0].verdict
+}
+
+// The purity is 50 ± 2.5 at every size.
+test "a target is met or missed beyond two standard deviations, and not at exactly two" {
+  size = each(1..20)
+  plant = bale(["total {size}e-1 +- 4%", "pet {5 * size}e-2 +- 3%"])
+  expect verdict(plant, "purity pet in s at least 44.9999%") == :met
+  expect verdict(plant, "purity pet in s at most 44.9999%") == :missed
+  expect verdict(plant, "purity pet in s at least 55.0001%") == :missed
+  expect verdict(plant, "purity pet in s at most 55.0001%") == :met
+  for target in ["least 45", "most 45", "least 50", "least 55", "most 55"] {
+    expect verdict(plant, "purity pet in s at {target}%") == :too_close
+  }
+}
+
+test "a target can be as large or as small as a number can" {
+  plant = bale(["total 1e50 +- 4%", "pet 5e49 +- 3%"])
+  expect verdict(plant, "recovery pet from s to s at least 1.7e308%") == :missed
+  expect verdict(plant, "recovery pet from s to s at most 1.7e308%") == :met
+  expect verdict(plant, "purity pet in s at least {each("0", "5e-324")}%") == :met
+}
+
+// The pet is -100 ± 33.3, and so the paper is 200 ± 33.3.
+test "a figure is impossible beyond three standard deviations, and not at exactly three" {
+  size = each(1..20)
+  line = each("purity pet in s", "purity paper in s")
+  total = "total {15 * size}e-2 +- {3 * size}e-2"
+  expect verdict(bale([total, "pet -{15 * size}e-2 +- {4 * size}e-2"]), line) is none
+
+  beyond = bale([total, "pet -{15 * size}.001e-2 +- {4 * size}e-2"])
+  expect verdict(beyond, line) == :impossible
+  expect verdict(beyond, line + " at least 50%") == :impossible
+}
+
+test "a recovery can be over 100, but not under 0" {
+  plant = bale(["total 10 +- 0.1"]) + "\nstream t outside -> outside\nweigh t total "
+  expect verdict(plant + "30 +- 0.1", "recovery total from s to t") is none
+  expect verdict(plant + "-1 +- 0.1", "recovery total from s to t") == :impossible
+}
+
+test "a trace that's lost in rounding beside the rest still decides the verdict" {
+  exponent = each(6, 9, 15, 16, 17, 40)
+  (reading, expected) = each(
+    ("-3.1", Verdict.impossible),
+    ("-3", Verdict.missed),
+    ("-2", Verdict.too_close),
+    ("0", Verdict.too_close),
+    ("2.1", Verdict.met),
+  )
+  plant = bale(["paper 10.1 +- 1e-5", "pet {reading}e-{exponent} +- 1e-{exponent}"])
+  expect verdict(plant, "purity paper in s at most 100%") == expected
+}
+
+// Every stream on a ring has the same flow, so the ratio is that of the lists' lengths.
+test "a figure that the balances fix is only too close to call when it's on its target" {
+  var plant = "machines " + List.filled_by(25, at => "m{at}").join(" ") + "\n"
+  for at in 0..25 { plant.add("stream s{at} m{at} -> m{(at + 1) % 25}\n") }
+  plant.add("weigh s0 total 0.7 +- 0.03\nweigh s1 total 0.73 +- 0.07")
+
+  (from_count, to_count) = (each(1, 5, 25), each(1, 3, 7, 14, 25))
+  names = List.filled_by(25, at => "s{at}")
+  line =
+    "recovery total from {names[..from_count].join(" + ")} to {names[25 - to_count..].join(" + ")}"
+  percent = 100 * to_count / from_count
+  expect shown(plant, "{line} at least {percent}%")
+    == "{percent}.00 <0.01 at least {percent}% too close to call"
+  expect verdict(plant, "{line} at least {percent}.000000001%") == :missed
+  expect verdict(plant, "{line} at most {percent}.000000001%") == :met
+}
+
+test "equal sums give exactly 100, which is never impossible" {
+  plant = bale(["total 1.{each(0..30)} +- 0.3", "paper 0.7 +- 0.11", "pet 0.6 +- 0.07"])
+  expect shown(plant, "purity pet + paper in s", 30) == "100.{"0".repeat(30)} <0.{"0".repeat(29)}1"
+}

@@ -163,6 +163,129 @@ test "a pasted space parts two words, as an ordinary one does" with scenarios {
   })
 }
 
+// The table comes after the flows, and the rest is as it would be without the figures' lines.
+fn expect_figures(plant: Str, options: Str, expected: Str) {
+  commented_out = plant.replace("\npurity", "\n#").replace("\nrecovery", "\n#")
+  with_tool(() => {
+    plain = run_command(options, input: commented_out)
+    (flows, some(rest)) = plain.stdout.cut_text("\n\n") else panic("there's a report")
+    expect run_command(options, input: plant)
+      == CommandResult { exit_code: plain.exit_code, stdout: "{flows}\n\n{expected}\n\n{rest}" }
+  })
+}
+
+test "purity and recovery get a table after the flows" with scenarios {
+  plant = """
+    unit t/h
+    materials paper pet other
+    machines screen optical qc
+    stream feed outside -> screen
+    stream fiber screen -> outside
+    stream unders screen -> optical
+    stream bottles optical -> outside
+    stream rest optical -> qc
+    stream return qc -> screen
+    stream residue qc -> outside
+    weigh feed total 22.042 +- 0.44
+    weigh fiber total 14.200 +- 0.28
+    weigh fiber pet 0.131 +- 0.02
+    weigh fiber other 0.330 +- 0.03
+    weigh bottles total 4.774 +- 0.1
+    weigh bottles paper 0.055 +- 0.02
+    weigh bottles other 0.128 +- 0.02
+    weigh return total 1.305 +- 0.03
+    weigh residue total 3.347 +- 0.07
+    weigh residue paper 0.576 +- 0.05
+    weigh residue pet 0.223 +- 0.02
+    purity pet in bottles at least 95%
+    purity pet + other in fiber at most 2%
+    recovery pet from feed to bottles at least 93.5%
+    recovery total from feed to fiber + bottles
+    recovery pet from feed to unders
+    recovery total from feed to fiber + bottles + residue at least 99.9%
+    purity paper + pet + other in feed
+    """
+  expected = """
+    Purity and recovery, with one standard deviation
+    line  figure                                                      percent     +-  target          verdict
+      22  purity pet in bottles                                         96.16   0.60  at least 95%    too close to call
+      23  purity pet + other in fiber                                    3.26   0.26  at most 2%      missed
+      24  recovery pet from feed to bottles                             92.83   0.55  at least 93.5%  too close to call
+      25  recovery total from feed to fiber + bottles                   84.97   0.33
+      26  recovery pet from feed to unders                       undetermined
+      27  recovery total from feed to fiber + bottles + residue        100.00  <0.01  at least 99.9%  met
+      28  purity paper + pet + other in feed                           100.00  <0.01
+    """
+  expect_figures(plant, "", expected)
+}
+
+test "a figure can come before its weighings, and keeps its target if it's undetermined"
+    with scenarios {
+  plant = """
+    materials pet hdpe film
+    machines optical
+    stream feed outside -> optical
+    stream left optical -> outside
+    stream right optical -> outside
+    stream rest optical -> outside
+    purity   pet + hdpe  in left + right  at least 90.0%  # the two bunkers together
+    weigh feed total 10 +- 0.2
+    weigh feed film 2 +- 0.05
+    weigh rest total 2.5 +- 0.1
+    weigh rest film 1.8 +- 0.05
+    recovery pet + hdpe from feed to left + right
+    recovery pet from feed to left + right at least 80%
+    purity film in left at most 5%
+    recovery pet from feed to left + right + rest
+    """
+  expected = """
+    Purity and recovery, with one standard deviation
+    line  figure                                              percent    +-  target          verdict
+       7  purity pet + hdpe in left + right                     97.33  0.95  at least 90.0%  met
+      12  recovery pet + hdpe from feed to left + right         91.25  1.42
+      13  recovery pet from feed to left + right         undetermined        at least 80%
+      14  purity film in left                            undetermined        at most 5%
+      15  recovery pet from feed to left + right + rest  undetermined
+    """
+  expect_figures(plant, "", expected)
+}
+
+test "a figure is never clamped, and is flagged if it's impossible" with scenarios {
+  plant = """
+    materials paper pet
+    machines screen
+    stream feed outside -> screen
+    stream fiber screen -> outside
+    stream fines screen -> outside
+    stream spill screen -> outside
+    weigh fiber total 10 +- 0.1
+    weigh fiber paper 15 +- 0.1
+    weigh fines total 30 +- 0.1
+    weigh fines paper 30.1 +- 0.1
+    weigh spill total 0.2 +- 0.1
+    weigh spill pet 0.1 +- 0.1
+    purity paper in fiber at least 95%
+    purity pet in fiber
+    purity paper in fines at least 95%
+    purity pet in fines at most 1%
+    purity pet in spill at most 10%
+    recovery paper from spill to fiber
+    recovery total from fiber to fines
+    """
+  expected = """
+    Purity and recovery, with one standard deviation
+    line  figure                                      percent    +-  target        verdict
+      13  purity paper in fiber                        150.00  1.80  at least 95%  impossible: check the layout and the scales
+      14  purity pet in fiber                          -50.00  1.80                impossible: check the layout and the scales
+      15  purity paper in fines                        100.33  0.47  at least 95%  met
+      16  purity pet in fines                           -0.33  0.47  at most 1%    met
+      17  purity pet in spill                 too little flow        at most 10%
+      18  recovery paper from spill to fiber  too little flow
+      19  recovery total from fiber to fines           300.00  3.16
+    """
+  expect_figures(plant, "", expected)
+}
+
 const spoiled = CommandResult {
   exit_code: 4,
   stderr: "reconcile: rounding would spoil the answer for this plant, so there's no report\n",

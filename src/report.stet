@@ -1,6 +1,6 @@
 // Lays out the report.
 import unicode
-import ./assessment { Assessment }
+import ./assessment { Assessment, Verdict }
 import ./figures { Decimals }
 import ./flows { Flow, clearly_negative }
 import ./plant { Figure, FlowId, Part, Plant, Weighing }
@@ -93,7 +93,7 @@ fn sign_note(flow: Flow, is_in_negative_sum: Bool, decimals: Decimals) -> Text {
 }
 
 fn figure_section(plant: Plant, outcome: Reconciliation, decimals: Decimals) -> Text {
-  var rows: List<List<Text>> = [["line", "figure", "percent", "+-", "target"]]
+  var rows: List<List<Text>> = [["line", "figure", "percent", "+-", "target", "verdict"]]
   for index, figure in plant.figures {
     rows.push(figure_row(figure, outcome.assessments[index], decimals))
   }
@@ -104,7 +104,16 @@ fn figure_section(plant: Plant, outcome: Reconciliation, decimals: Decimals) -> 
 
 fn figure_row(figure: Figure, assessment: Assessment, decimals: Decimals) -> List<Text> {
   (percent, uncertainty) = figures.estimate(assessment.estimate, decimals)
-  ["{figure.line_number}", figure.wording, percent, uncertainty, figure.target?.wording else ""]
+  target = figure.target?.wording else ""
+  verdict = assessment.verdict.map(verdict_text) else ""
+  ["{figure.line_number}", figure.wording, percent, uncertainty, target, verdict]
+}
+
+table verdict_text(verdict: Verdict) -> Str {
+  :impossible => "impossible: check the layout and the scales"
+  :met        => "met"
+  :missed     => "missed"
+  :too_close  => "too close to call"
 }
 
 fn weighing_section(plant: Plant, outcome: Reconciliation, decimals: Decimals) -> Text {
