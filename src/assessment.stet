@@ -12,7 +12,7 @@ const clearly_off_target = 2.0
 
 pub type Estimate = undetermined | too_little_flow | known(percent: F64, uncertainty: F64)
 
-pub type Verdict = impossible | met | missed | too_close
+pub type Verdict = impossible | depends_on_suspects | met | missed | too_close
 
 pub data Assessment { estimate: Estimate, verdict: Verdict? = none }
 
@@ -30,6 +30,14 @@ pub fn Assessment.new(plant: Plant, structure: Structure, fit: Fit, figure: Figu
     estimate: :known(100.0 * ratio.value(fit), 100.0 * ratio.uncertainty(fit)),
     verdict: verdict_on(figure, ratio, fit),
   }
+}
+
+// Is the verdict one that compares the figure with its target?
+pub fn Assessment.is_about_target(self) -> Bool { @verdict is some(:met | :missed | :too_close) }
+
+// Such a verdict only stands if it would be the same without the suspects.
+pub fn Assessment.allow_for_suspects(edit self, verdict_without: Verdict?) {
+  if @is_about_target() and @verdict != verdict_without { @verdict = :depends_on_suspects }
 }
 
 fn is_clearly_positive(fit: Fit, sum: Formula) -> Bool {

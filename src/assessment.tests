@@ -2,6 +2,7 @@ import ./figures { Decimals }
 import ./plant_file
 import ./reconciliation { Reconciliation }
 import ./report
+import ./samples { plant_with_faults, with_figures }
 
 // Returns what the report says of a plant's one figure, with single spaces.
 fn shown(layout: Str, line: Str, decimals: Decimals? = none, drop_suspects: Bool = false) -> Text {
@@ -152,4 +153,44 @@ test "a figure that the balances fix is only too close to call when it's on its 
 test "equal sums give exactly 100, which is never impossible" {
   plant = bale(["total 1.{each(0..30)} +- 0.3", "paper 0.7 +- 0.11", "pet 0.6 +- 0.07"])
   expect shown(plant, "purity pet + paper in s", 30) == "100.{"0".repeat(30)} <0.{"0".repeat(29)}1"
+}
+
+// The pet is weighed twice by a sound scale, and once by a faulty one.
+fn faulty_bale(sound: Int, faulty: Int) -> Text {
+  bale(["total 100 +- 0.001", "pet {sound} +- 1", "pet {sound} +- 1", "pet {faulty} +- 1"])
+}
+
+test "any other verdict without the suspects, or none, makes a target depend on them" {
+  (plant, without) = each<(Text, Verdict?)>(
+    (faulty_bale(40, 100), :missed),
+    (faulty_bale(40, 70), :missed),
+    (faulty_bale(60, 0), :met),
+    (faulty_bale(50, 80), :too_close),
+    (faulty_bale(110, 50), :impossible),
+    (bale(["total 100 +- 1", "pet 80 +- 1", "pet 90 +- 1"]), none),
+    (bale(["pet 1 +- 1", "total 2 +- 1", "total 2 +- 1", "total 90 +- 1"]), none),
+  )
+  expect verdict(plant, "purity pet in s at least 50%", drop_suspects: true) == without
+  expect verdict(plant, "purity pet in s at least 50%") == :depends_on_suspects
+  expect verdict(plant, "purity pet in s") is none
+}
+
+test "a figure that's impossible or has no number doesn't depend on the suspects" {
+  lines = "purity pet in s at least 50%\nrecovery pet from s to s at least 50%"
+  expect verdict(faulty_bale(90, 200), lines) == :impossible
+
+  no_flow = bale(["pet 90 +- 1", "total 100 +- 1", "total 100 +- 1", "total -200 +- 1"])
+  expect verdict(no_flow, lines) is none
+  expect verdict(no_flow, lines, drop_suspects: true) == :met
+}
+
+test "no target is met or missed unless it still is without the suspects" (seed: Int) {
+  plant = with_figures(plant_with_faults(seed), seed)
+  without = Reconciliation(plant, 3.0, drop_suspects: true).assessments
+  for index, assessment in Reconciliation(plant, 3.0).assessments {
+    expect without[index].verdict != :depends_on_suspects
+    if assessment.verdict is some(:met | :missed) {
+      expect without[index].verdict == assessment.verdict
+    }
+  }
 }

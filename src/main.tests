@@ -286,6 +286,79 @@ test "a figure is never clamped, and is flagged if it's impossible" with scenari
   expect_figures(plant, "", expected)
 }
 
+test "a target that the suspects decide is only judged once they're dropped" with scenarios {
+  plant = """
+    machines screen baler
+    stream feed outside -> screen
+    stream fiber screen -> baler
+    stream bales baler -> outside
+    stream residue screen -> outside
+    weigh feed total 20 +- 0.3 scale infeed
+    weigh fiber total 18.9 +- 0.1 scale fiber-belt
+    weigh bales total 15.1 +- 0.2 scale floor
+    weigh residue total 5.1 +- 0.2 scale residue-belt
+    recovery total from feed to bales at least 77%
+    recovery total from feed to bales at least 70%
+    recovery total from feed to bales at least 90%
+    recovery total from feed to residue at most 20%
+    recovery total from feed to residue
+    """
+  expected = """
+    Purity and recovery, with one standard deviation
+    line  figure                               percent    +-  target        verdict
+      10  recovery total from feed to bales      81.18  0.63  at least 77%  depends on the suspects
+      11  recovery total from feed to bales      81.18  0.63  at least 70%  met
+      12  recovery total from feed to bales      81.18  0.63  at least 90%  missed
+      13  recovery total from feed to residue    18.82  0.63  at most 20%   depends on the suspects
+      14  recovery total from feed to residue    18.82  0.63
+    """
+  expect_figures(plant, "", expected)
+
+  dropped = """
+    Purity and recovery, with one standard deviation
+    line  figure                               percent   +-  target        verdict
+      10  recovery total from feed to bales       74.9  0.7  at least 77%  missed
+      11  recovery total from feed to bales       74.9  0.7  at least 70%  met
+      12  recovery total from feed to bales       74.9  0.7  at least 90%  missed
+      13  recovery total from feed to residue     25.1  0.7  at most 20%   missed
+      14  recovery total from feed to residue     25.1  0.7
+    """
+  expect_figures(plant, "--drop-suspects --decimals 1", dropped)
+}
+
+test "the threshold doesn't move a target's limits, and a keyword can be a name" with scenarios {
+  plant = """
+    materials in to
+    machines m n
+    stream from outside -> m
+    stream at m -> outside
+    stream a outside -> n
+    stream b n -> outside
+    weigh from total 100 +- 4
+    weigh from in 50 +- 1.5
+    weigh a total 10 +- 0.1
+    weigh a to 5 +- 0.1
+    weigh b to 7 +- 0.1
+    purity in in from at least 44.9%
+    purity in in from at least 45%
+    purity in in from at least 55%
+    purity in in from at least 55.1%
+    recovery to from from to at at most 101%
+    purity to in b at least 40%
+    """
+  expected = """
+    Purity and recovery, with one standard deviation
+    line  figure                       percent     +-  target          verdict
+      12  purity in in from              50.00   2.50  at least 44.9%  met
+      13  purity in in from              50.00   2.50  at least 45%    too close to call
+      14  purity in in from              50.00   2.50  at least 55%    too close to call
+      15  purity in in from              50.00   2.50  at least 55.1%  missed
+      16  recovery to from from to at   100.00  <0.01  at most 101%    met
+      17  purity to in b                 60.00   0.93  at least 40%    depends on the suspects
+    """
+  expect_figures(plant, "-t 4", expected)
+}
+
 const spoiled = CommandResult {
   exit_code: 4,
   stderr: "reconcile: rounding would spoil the answer for this plant, so there's no report\n",
@@ -302,6 +375,21 @@ test "equations that are too ill conditioned exit with 4 and print no report" wi
   with_tool(() => {
     expect run_command("", input: amplifier(9) + product).exit_code == 0
     expect run_command("", input: amplifier(10) + product) == spoiled
+  })
+}
+
+// Two rival weighings cut the amplifier short. Without them, its equations are too ill conditioned
+// if its product is weighed, and otherwise its flows don't balance.
+test "rounding trouble without the suspects costs a verdict, and not the report" with scenarios {
+  plant = each(amplifier(10) + "weigh product total 3 +- 1\n", amplifier(34)) + """
+    weigh hub5-mixer15 total 3 +- 0.001
+    weigh hub5-mixer15 total 3.1 +- 0.001
+    recovery total from hub5-mixer15 to hub5-mixer15 at least 90%
+    """
+  with_tool(() => {
+    expect run_command("--drop-suspects", input: plant) == spoiled
+    kept = run_command("", input: plant)
+    expect kept.exit_code == 1 and kept.stdout.contains("90%  depends on the suspects\n")
   })
 }
 

@@ -1,6 +1,6 @@
 // Takes a plant through every step, from its weighings to what's reported.
-import ./assessment { Assessment }
-import ./fit { Fit }
+import ./assessment { Assessment, Verdict }
+import ./fit { Fit, RoundingTrouble }
 import ./flows { Flows }
 import ./negative_sums
 import ./plant { FlowId, Plant }
@@ -70,13 +70,44 @@ pub fn Reconciliation.new(
   var structure = Structure(plant), dropped = List<Size>()
   diagnosis = Diagnosis(plant.weighings, structure.checks, threshold)
   if drop_suspects and not diagnosis.findings.is_empty() {
-    dropped = diagnosis.findings.flat_map(finding => finding.suspects.map(each => each.weighing))
+    dropped = suspects_of(diagnosis)
     structure = Structure(plant, dropped)
   }
 
   fit = Fit(plant.weighings, structure.checks)
   flows = Flows(plant, structure, fit)
   in_negative_sums = negative_sums.find(plant, structure, fit, flows)
-  assessments = plant.figures.map(figure => Assessment(plant, structure, fit, figure))
+  var assessments = assess_figures(plant, structure, fit)
+  if not drop_suspects and not diagnosis.findings.is_empty() {
+    allow_for_suspects(edit assessments, plant, suspects_of(diagnosis))
+  }
+
   Reconciliation { diagnosis, dropped, fit, flows, in_negative_sums, assessments }
+}
+
+fn suspects_of(diagnosis: Diagnosis) -> List<Size> {
+  diagnosis.findings.flat_map(finding => finding.suspects.map(each => each.weighing))
+}
+
+fn assess_figures(plant: Plant, structure: Structure, fit: Fit) -> List<Assessment> {
+  plant.figures.map(figure => Assessment(plant, structure, fit, figure))
+}
+
+fn allow_for_suspects(edit assessments: [Assessment], plant: Plant, suspects: [Size]) {
+  // The second fit is only worth its time if it could change a verdict.
+  if not assessments.any(each => each.is_about_target()) { return }
+
+  verdicts = verdicts_without(plant, suspects) catch RoundingTrouble {} {
+    List<Verdict?>.filled(assessments.size, none)
+  }
+
+  for index, edit assessment in assessments { assessment.allow_for_suspects(verdicts[index]) }
+}
+
+// Returns the verdicts of a run that drops some weighings, and fails if that run would.
+fn verdicts_without(plant: Plant, dropped: [Size]) -> List<Verdict?> {
+  structure = Structure(plant, dropped)
+  fit = Fit(plant.weighings, structure.checks)
+  _ = Flows(plant, structure, fit)  // This checks the balances.
+  assess_figures(plant, structure, fit).map(each => each.verdict)
 }

@@ -110,10 +110,11 @@ fn figure_row(figure: Figure, assessment: Assessment, decimals: Decimals) -> Lis
 }
 
 table verdict_text(verdict: Verdict) -> Str {
-  :impossible => "impossible: check the layout and the scales"
-  :met        => "met"
-  :missed     => "missed"
-  :too_close  => "too close to call"
+  :impossible          => "impossible: check the layout and the scales"
+  :depends_on_suspects => "depends on the suspects"
+  :met                 => "met"
+  :missed              => "missed"
+  :too_close           => "too close to call"
 }
 
 fn weighing_section(plant: Plant, outcome: Reconciliation, decimals: Decimals) -> Text {

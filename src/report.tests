@@ -1,5 +1,5 @@
 import ./plant_file
-import ./samples { extreme_plant, line_plant, loop_plant, repeated }
+import ./samples { extreme_plant, line_plant, loop_plant, repeated, with_figures }
 
 fn report_of(lines: [Str]) -> Text {
   plant = loop_plant(lines)
@@ -255,7 +255,7 @@ test "a damaged plant is either refused or reported" (position: u16, new_byte: u
 }
 
 test "numbers from all over the allowed range give a report" (seed: Int) {
-  plant = extreme_plant(seed)
+  plant = with_figures(extreme_plant(seed), seed)
   outcome = Reconciliation(plant, 3.0, drop_suspects: each(false, true))
   report = write(plant, outcome, figures.decimals_for(plant.weighings))
   expect not report.contains("NaN") and not report.contains("Infinity")

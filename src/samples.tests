@@ -1,6 +1,6 @@
 // Plants for the other tests.
 import random
-import ./plant { Part, Place, Plant, Stream, Weighing }
+import ./plant { Figure, FlowId, Part, Place, Plant, Stream, Target, Weighing }
 import ./plant_file
 
 // The screen's unders leave. The sorter picks a product from its overs, and sends the rest back.
@@ -81,6 +81,23 @@ pub fn plant_with_faults(seed: Int) -> Plant {
   var plant = random_sample(seed).plant, rng = random.stream(seed, 1)
   for edit weighing in plant.weighings {
     if rng.chance(0.2) { weighing.reading += 20.0 * rng.normal() }
+  }
+
+  plant
+}
+
+// Adds some recoveries, each with a target.
+pub fn with_figures(take plant: Plant, seed: Int) -> Plant {
+  var rng = random.stream(seed, 3)
+  parts = plant.parts()
+  for _ in 0..10 {
+    part = parts[rng.below(parts.size)]
+    plant.figures.push(Figure {
+      kind: :recovery,
+      top: [FlowId { stream: rng.below(plant.streams.size), part }],
+      bottom: [FlowId { stream: rng.below(plant.streams.size), part }],
+      target: Target { side: :at_least, percent: 150.0 * rng.float() },
+    })
   }
 
   plant
