@@ -6,7 +6,9 @@ The plants are random, and their uncertainties are up to 14 orders of magnitude 
 import math
 import os
 import random
+import re
 import subprocess
+from collections import Counter
 from fractions import Fraction
 
 
@@ -68,7 +70,7 @@ class Model:
         rows = []
         for index in range(len(self.flows)):
             pulls = [row[index] / variance for row, variance in zip(weighed, self.variances)]
-            normal = [dot(pulls, column) for column in zip(*weighed)]
+            normal = [dot(pulls, (row[at] for row in weighed)) for at in range(len(self.flows))]
             rows.append(normal + [balance[index] for balance in balances] + pulls)
         rows += [balance + [0] * (len(balances) + len(weighings)) for balance in balances]
         self.width = len(self.flows) + len(balances)
@@ -116,16 +118,23 @@ def determined_sums(model, materials, machines, streams):
             yield set(unknown), *model.estimate_sum(others)
 
 
-def run_program(materials, machines, streams, weighings):
-    """Returns the rows of the report's two tables. The threshold is too high to name anyone."""
+def report_sections(plant, options, figure_lines=()):
+    materials, machines, streams, weighings = plant
     lines = [f"materials {' '.join(materials)}", f"machines {' '.join(machines)}"]
     lines += [f"stream {at} {source} -> {target}" for at, (source, target) in enumerate(streams)]
     lines += ["weigh {} {} {} +- {}".format(*weighing) for weighing in weighings]
-    report = subprocess.run(
-        [os.environ["PROGRAM"], "--decimals", "30", "--threshold", "1e30"],
-        input="\n".join(lines), capture_output=True, text=True, check=True,
-    ).stdout
-    flows, adjusted, _ = (section.splitlines() for section in report.split("\n\n"))
+    run = subprocess.run(
+        [os.environ["PROGRAM"], "--decimals", "30", *options],
+        input="\n".join([*lines, *figure_lines]), capture_output=True, text=True,
+    )
+    assert run.returncode == (1 if " suspect\n" in run.stdout else 0), run.stderr
+    return [section.splitlines() for section in run.stdout.split("\n\n")]
+
+
+def run_program(*plant):
+    """Returns the rows of the report's two tables. The threshold is too high to name anyone."""
+    flows, adjusted, suspects = report_sections(plant, ["--threshold", "1e30"])
+    assert suspects[1].startswith("None")
     return [row.split() for row in flows[2:]], [row.split() for row in adjusted[2:-1]]
 
 
@@ -186,13 +195,119 @@ def compare_marks(plant):
     return marked_count
 
 
-marked_count = 0
+def random_figure(rng, materials, streams):
+    """Returns a line with no target, and the flows in its top and in its bottom."""
+    def some(names):
+        return rng.sample(names, rng.choice([1, rng.randint(1, len(names))]))
+
+    def listed(names):
+        return " + ".join(map(str, names))
+
+    def flows(indexes, parts):
+        return [(at, part) for at in indexes for part in parts]
+
+    parts, sources, targets = some(materials), some(range(len(streams))), some(range(len(streams)))
+    if rng.random() < 0.5:
+        line = f"purity {listed(parts)} in {listed(sources)}"
+        return line, flows(sources, parts), flows(sources, ["total"])
+    parts = rng.choice([parts, ["total"]])
+    line = f"recovery {listed(parts)} from {listed(sources)} to {listed(targets)}"
+    return line, flows(targets, parts), flows(sources, parts)
+
+
+def estimate_figure(model, top, bottom):
+    """Returns a percentage and its variance, or the words that stand in their place."""
+    sums = [model.estimate_sum([(1, flow) for flow in flows]) for flows in (top, bottom)]
+    if None in sums:
+        return "undetermined"
+    (top_amount, _), (amount, variance) = sums
+    if not is_beyond(amount, 3, variance):
+        return "too little flow"
+    ratio = top_amount / amount
+    _, spread = model.estimate_sum([(1, flow) for flow in top] + [(-ratio, flow) for flow in bottom])
+    return 100 * ratio, spread * (100 / amount) ** 2
+
+
+def is_beyond(gap, deviations, variance):
+    return gap > 0 and gap**2 > deviations**2 * variance
+
+
+def judge(line, estimate, side, target):
+    """Returns the verdict from one fit."""
+    if isinstance(estimate, str):
+        return None
+    percent, variance = estimate
+    outside = max(-percent, percent - 100) if line.startswith("purity") else -percent
+    if is_beyond(outside, 3, variance):
+        return "impossible: check the layout and the scales"
+    if not is_beyond(abs(percent - target), 2, variance):
+        return "too close to call"
+    return "met" if (percent > target) == (side == "least") else "missed"
+
+
+def random_target(rng, line, estimate):
+    """Most targets are just short of two standard deviations from the figure, or just beyond."""
+    if isinstance(estimate, str):
+        return "50"
+    percent, variance = estimate
+    if not variance:
+        return str(round(percent))
+    deviations = rng.choice([-1, 1]) * rng.choice([1.99, 2.01, 30])
+    target = max(0, percent + deviations * math.sqrt(variance))
+    return str(min(target, 100) if line.startswith("purity") else target)
+
+
+def compare_figures(plant, rng):
+    """Compares the table of figures with and without the suspects, which it takes from the report.
+    Returns how often each verdict came up.
+    """
+    materials, machines, streams, weighings = plant
+    options = ["--threshold", rng.choice(["3", "15", "40"])]
+    rows = report_sections(plant, options)[1][2:-1]
+    kept = [weighing for weighing, row in zip(weighings, rows) if not row.endswith("suspect")]
+    models = Model(*plant), Model(materials, machines, streams, kept)
+
+    lines, expected = [], []
+    for _ in range(8):
+        line, top, bottom = random_figure(rng, materials, streams)
+        estimates = [estimate_figure(model, top, bottom) for model in models]
+        side, target = rng.choice(["least", "most"]), random_target(rng, line, rng.choice(estimates))
+        verdicts = [judge(line, estimate, side, Fraction(target)) for estimate in estimates]
+        if verdicts[0] in ("met", "missed", "too close to call") and verdicts[0] != verdicts[1]:
+            verdicts[0] = "depends on the suspects"
+        lines.append(f"{line} at {side} {target}%")
+        expected.append(zip(estimates, verdicts))
+
+    seen = Counter()
+    for flags, figures in zip([[], ["--drop-suspects"]], zip(*expected)):
+        rows = report_sections(plant, options + flags, lines)[1][2:]
+        for row, (estimate, verdict) in zip(rows, figures, strict=True):
+            _, _, percent, *rest = re.split(" {2,}", row.strip())
+            seen[verdict or estimate] += 1
+            if isinstance(estimate, str):
+                assert (percent, len(rest)) == (estimate, 1), row
+                continue
+            assert rest[2] == verdict, (row, verdict)
+            if uncertainty := math.sqrt(estimate[1]):
+                assert abs(float(percent) - estimate[0]) <= 1e-5 * uncertainty, row
+                assert math.isclose(float(rest[0]), uncertainty, rel_tol=1e-6), (row, uncertainty)
+            else:
+                assert math.isclose(float(percent), estimate[0], rel_tol=1e-15), row
+                assert rest[0].startswith("<"), row
+    return seen
+
+
+marked_count, verdict_counts = 0, Counter()
 for seed in range(400):
     try:
-        plant = random_plant(random.Random(seed))
+        rng = random.Random(seed)
+        plant = random_plant(rng)
         compare(plant)
         marked_count += compare_marks(plant)
+        verdict_counts += compare_figures(plant, rng)
     except AssertionError as error:
         raise AssertionError(f"the plant from seed {seed} differs") from error
 print(f"{marked_count} plants had a negative sum")
 assert marked_count > 100
+print(dict(verdict_counts))
+assert len(verdict_counts) == 7 and min(verdict_counts.values()) > 100
