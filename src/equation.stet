@@ -2,7 +2,7 @@
 // should cancel is gone, and no tolerance has to decide whether it's zero.
 import big { Integer }
 
-part proofs/equation
+part draft, proofs/equation
 
 type Term { unknown: Int, coefficient: Integer }
 

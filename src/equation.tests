@@ -50,3 +50,19 @@ test "elimination removes the unknown, and keeps a solution of both equations" (
 
   expect sum.is_zero()
 }
+
+// The larger scales overflow an Int, in a sum and in a product.
+test "a draft's eliminations come to the same as an equation's" (rows: [[i8; 5]; 4]) {
+  scale = each(1, 1 << 28, 1 << 55)
+  pairs = rows.map(row => List.filled_by(5, unknown => (Int(unknown), scale * row[unknown])))
+  var plain = Equation(pairs[0] + [(-1, 1)])
+  var draft = Draft(plain, first: -1)
+  for unknown in 1..4 {
+    other = Equation(pairs[unknown])
+    if not other.has(unknown) { continue }
+    plain.eliminate(unknown, using: other)
+    draft.eliminate(unknown, using: other)
+  }
+
+  expect draft.to_equation().solve_for(-1) == plain.solve_for(-1)
+}

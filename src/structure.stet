@@ -7,13 +7,21 @@
 // conditioned later, however far apart the uncertainties are.
 //
 // In the equations, unknown i is the true value of weighing i. The flows come after the weighings.
-import ./equation { Equation, Share, Values, holds_at_zero, only, sum_is_linear, sum_of_pairs }
+import ./equation {
+  Draft, Equation, Share, Values, holds_at_zero, only, sum_is_linear, sum_of_pairs,
+}
 import ./plant { FlowId, Part, Plant }
 import ./possible {
   balances_at, flow_in, gain_in, is_determined, is_possible, is_unseen, is_weighed_right,
 }
 
 part proofs/structure
+
+// The unknown that a formula is solved for. It's neither a weighing nor a flow.
+const wanted = -1
+
+// A draft has room for every unknown, which only pays for a sum of more flows than this.
+const long_sum = 32
 
 // Ties a redundant weighing to basic ones.
 pub data Check { weighing: Size, equation: Equation }
@@ -138,7 +146,6 @@ pub fn Structure.formula(self, plant: Plant, stream: Size, part: Part) -> Formul
     }
   }
 
-  wanted = -1  // This unknown is neither a weighing nor a flow.
   reduced = @reduce(define(plant, wanted, stream, part))
   prove every dropped: List<Size> {
     if @describes(plant, dropped) {
@@ -148,17 +155,17 @@ pub fn Structure.formula(self, plant: Plant, stream: Size, part: Part) -> Formul
     decides(self, plant, dropped, reduced, stream, part)
   }
 
-  formula_for(plant, wanted, reduced)
+  formula_for(plant, reduced)
 }
 
 // The flows are added up before anything is rounded, so a weighing that cancels leaves no trace.
 pub fn Structure.formula_of_sum(self, plant: Plant, flows: [FlowId]) -> Formula {
-  wanted = -1
   terms = flows.flat_map(flow => terms_of(plant, flow.stream, flow.part))
-  formula_for(plant, wanted, @reduce(Equation(terms + [(wanted, -1)])))
+  sum = Equation(terms + [(wanted, -1)])
+  formula_for(plant, if terms.size > long_sum { @reduce_long(sum) } else { @reduce(sum) })
 }
 
-fn formula_for(plant: Plant, wanted: Int, reduced: Equation) -> Formula {
+fn formula_for(plant: Plant, reduced: Equation) -> Formula {
   shares = reduced.solve_for(wanted)
   Formula {
     shares: shares.filter(share => not is_flow(plant, share.unknown)),
@@ -247,6 +254,16 @@ fn Structure.reduce(self, take equation: Equation) -> Equation {
   }
 
   equation
+}
+
+// The same, for an equation that may have thousands of flows.
+fn Structure.reduce_long(self, equation: Equation) -> Equation {
+  var draft = Draft(equation, first: wanted)
+  for unknown in equation.unknowns() {
+    if @solved_flows.get(unknown) is some(solved) { draft.eliminate(unknown, using: solved) }
+  }
+
+  draft.to_equation()
 }
 
 fn flow_unknown(plant: Plant, stream: Size, material: Size) -> Int {

@@ -99,3 +99,17 @@ test "determined flows and checks match the ranks of the plain model" (seed: Int
     }
   }
 }
+
+test "a long sum has the same formula as a short one" (seed: Int) {
+  plant = random_sample(seed).plant
+  structure = Structure(plant)
+  for part in plant.parts() {
+    flows = List.filled_by(min(plant.streams.size, 3), stream => FlowId { stream, part })
+    once = structure.formula_of_sum(plant, flows)
+    expect structure.formula_of_sum(plant, flows.flat_map(flow => List.filled(64, flow)))
+      == Formula {
+        ..once,
+        shares: once.shares.map(share => Share { ..share, factor: 64.0 * share.factor }),
+      }
+  }
+}
