@@ -50,7 +50,7 @@ pub fn Reconciliation.new(
     any Flows.new(_, analysis, used) returned reported {
       identical(reported, result.flows)
         and identical(used, result.fit)
-        and identical(analysis, Structure(plant, result.dropped))
+        and identical(analysis, Structure(plant).without(result.dropped))
         and Fit(plant.weighings, analysis.checks) returns expected
         and identical(used, expected)
     }
@@ -61,7 +61,7 @@ pub fn Reconciliation.new(
     any negative_sums.find(layout, analysis, used, reported) returned found {
       identical(found, result.in_negative_sums)
         and identical(layout, plant)
-        and identical(analysis, Structure(plant, result.dropped))
+        and identical(analysis, Structure(plant).without(result.dropped))
         and identical(used, result.fit)
         and identical(reported, result.flows)
     }
@@ -71,7 +71,7 @@ pub fn Reconciliation.new(
   diagnosis = Diagnosis(plant.weighings, structure.checks, threshold)
   if drop_suspects and not diagnosis.findings.is_empty() {
     dropped = suspects_of(diagnosis)
-    structure = Structure(plant, dropped)
+    structure = structure.without(dropped)
   }
 
   fit = Fit(plant.weighings, structure.checks)
@@ -79,7 +79,7 @@ pub fn Reconciliation.new(
   in_negative_sums = negative_sums.find(plant, structure, fit, flows)
   var assessments = assess_figures(plant, structure, fit)
   if not drop_suspects and not diagnosis.findings.is_empty() {
-    allow_for_suspects(edit assessments, plant, suspects_of(diagnosis))
+    allow_for_suspects(edit assessments, plant, structure, suspects_of(diagnosis))
   }
 
   Reconciliation { diagnosis, dropped, fit, flows, in_negative_sums, assessments }
@@ -93,11 +93,16 @@ fn assess_figures(plant: Plant, structure: Structure, fit: Fit) -> List<Assessme
   plant.figures.map(figure => Assessment(plant, structure, fit, figure))
 }
 
-fn allow_for_suspects(edit assessments: [Assessment], plant: Plant, suspects: [Size]) {
+fn allow_for_suspects(
+  edit assessments: [Assessment],
+  plant: Plant,
+  take structure: Structure,
+  suspects: [Size],
+) {
   // The second fit is only worth its time if it could change a verdict.
   if not assessments.any(each => each.is_about_target()) { return }
 
-  verdicts = verdicts_without(plant, suspects) catch RoundingTrouble {} {
+  verdicts = verdicts_without(plant, structure, suspects) catch RoundingTrouble {} {
     List<Verdict?>.filled(assessments.size, none)
   }
 
@@ -105,8 +110,8 @@ fn allow_for_suspects(edit assessments: [Assessment], plant: Plant, suspects: [S
 }
 
 // Returns the verdicts of a run that drops some weighings, and fails if that run would.
-fn verdicts_without(plant: Plant, dropped: [Size]) -> List<Verdict?> {
-  structure = Structure(plant, dropped)
+fn verdicts_without(plant: Plant, take whole: Structure, dropped: [Size]) -> List<Verdict?> {
+  structure = whole.without(dropped)
   fit = Fit(plant.weighings, structure.checks)
   _ = Flows(plant, structure, fit)  // This checks the balances.
   assess_figures(plant, structure, fit).map(each => each.verdict)

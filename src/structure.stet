@@ -139,6 +139,25 @@ fn Structure.of_layout(plant: Plant) -> Structure {
   structure
 }
 
+// Returns what `Structure.new` would with these weighings dropped, in a small part of the time.
+pub fn Structure.without(take self, dropped: [Size]) -> Structure {
+  for weighing in dropped { @forget(weighing) }
+  self
+}
+
+fn Structure.forget(edit self, weighing: Size) {
+  tie = set_aside(edit @checks, weighing) else @free_flow_with(weighing) else return
+  for _, edit solved in @solved_flows { solved.eliminate(weighing, using: tie) }
+}
+
+// Without a weighing that nothing checks, one more flow is free. This removes and returns the
+// equation of the first flow that has the weighing, since `learn` would have solved the later ones.
+fn Structure.free_flow_with(edit self, weighing: Size) -> Equation? {
+  flows =
+    @solved_flows.filter_map((flow, solved) => if solved.has(weighing) { some(flow) } else { none })
+  @solved_flows.swap_remove(try flows.min())
+}
+
 pub fn Structure.formula(self, plant: Plant, stream: Size, part: Part) -> Formula {
   claim every dropped: List<Size> {
     if @describes(plant, dropped) {

@@ -1,3 +1,4 @@
+import random
 import ./samples { feed, loop_plant, overs, product, random_sample, returned, unders }
 
 fn determined_streams(plant: Plant, part: Part) -> List<Int> {
@@ -112,4 +113,32 @@ test "a long sum has the same formula as a short one" (seed: Int) {
         shares: once.shares.map(share => Share { ..share, factor: 64.0 * share.factor }),
       }
   }
+}
+
+test "dropping any weighings leaves the structure of a plant that never had them" (seed: Int) {
+  plant = random_sample(seed).plant
+  var rng = random.stream(seed, 1), kept = List<Size>(), dropped = List<Size>()
+  for index in 0..plant.weighings.size {
+    if rng.chance(0.6) { kept.push(index) } else { dropped.push(index) }
+  }
+
+  rng.shuffle(edit dropped)
+  rest = Plant { ..plant, weighings: kept.map(index => plant.weighings[index]) }
+  (found, expected) = (Structure(plant).without(dropped), Structure(rest))
+  expect found.checks.map(check => (check.weighing, check.equation.solve_for(check.weighing)))
+    == expected.checks.map(check => {
+      (kept[check.weighing], renumbered(check.equation.solve_for(check.weighing), kept))
+    })
+
+  for stream in 0..plant.streams.size {
+    for part in plant.parts() {
+      formula = expected.formula(rest, stream, part)
+      expect found.formula(plant, stream, part)
+        == Formula { ..formula, shares: renumbered(formula.shares, kept) }
+    }
+  }
+}
+
+fn renumbered(shares: [Share], numbers: [Size]) -> List<Share> {
+  shares.map(share => Share { ..share, unknown: numbers[share.unknown] })
 }

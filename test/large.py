@@ -1,10 +1,12 @@
 #!/usr/bin/env python3
-"""Runs the built program on a large recirculating plant with planted faults.
+"""Runs the built program on a large recirculating plant with planted faults, and times a
+hundred figures on it.
 
 usage: large.py [MACHINES MATERIALS FAULTS]
 """
 import os
 import random
+import resource
 import subprocess
 import sys
 import time
@@ -69,3 +71,35 @@ for stream, part, flow, *rest in (row.split() for row in flow_table.splitlines()
 assert len(errors) > 0.9 * len(true_flow)
 assert max(map(abs, errors)) < 5
 assert 0.8 < sum(error * error for error in errors) / len(errors) < 1.2
+
+
+def hundred_figures(stream_count):
+    def some(names, count):
+        return " + ".join(rng.sample(names, min(count, len(names))))
+
+    names = [f"{source}-{target}" for source, target in truth]
+    figures = []
+    for _ in range(50):
+        figures.append(f"purity {some(materials, 4)} in {some(names, stream_count)}")
+        figures.append(f"recovery total from {some(names, stream_count)} to {some(names, stream_count)}")
+    return [f"{figure} at least 50%" for figure in figures]
+
+
+def processor_time(figures):
+    """The suspects are kept, so that the figures have to be worked out without them too."""
+    before = resource.getrusage(resource.RUSAGE_CHILDREN)
+    timed = subprocess.run(
+        [os.environ["PROGRAM"], "--threshold", "5"],
+        input="\n".join(lines + figures), capture_output=True, text=True,
+    )
+    after = resource.getrusage(resource.RUSAGE_CHILDREN)
+    assert (timed.returncode, timed.stdout.count("at least 50%")) == (run.returncode, len(figures))
+    return after.ru_utime + after.ru_stime - before.ru_utime - before.ru_stime
+
+
+# A busy machine only ever adds time, so this compares the quickest of several runs.
+inputs = [[], hundred_figures(2), hundred_figures(60)]
+rounds = [[processor_time(figures) for figures in inputs] for _ in range(5)]
+plain, short_lists, long_lists = map(min, zip(*rounds))
+print(f"no figures: {plain:.2f} s, short lists: {short_lists:.2f} s, long lists: {long_lists:.2f} s")
+assert max(short_lists, long_lists) <= 2 * plain
