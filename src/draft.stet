@@ -32,6 +32,12 @@ pub fn Draft.new(equation: Equation, first: Int) -> Draft {
 pub fn Draft.eliminate(edit self, unknown: Int, using: Equation) {
   own = @tallies.get(unknown - @first)?.coefficient() else return
   pivot = using.coefficient(unknown)
+  if pivot.to_int() is some(sign) and sign is 1 | -1 {
+    // Nearly every pivot is one of these, and they need no division.
+    @add(using, own.mul_int(-sign))
+    return
+  }
+
   division = own.div_rem_truncated(pivot) else panic("no term is zero")
   if division.remainder.is_zero() {
     @add(using, division.quotient.neg())

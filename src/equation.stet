@@ -113,6 +113,8 @@ fn Equation.coefficient(self, unknown: Int) -> read Integer {
     term.unknown == unknown and term.coefficient.value() == result.value()
   }
 
+  // It's usually the last, and a search of a long equation misses the cache.
+  if @terms.last() is some(last) and last.unknown == unknown { return last.coefficient }
   @terms[@find(unknown) else panic("the equation has the unknown")].coefficient
 }
 
