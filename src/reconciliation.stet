@@ -50,7 +50,7 @@ pub fn Reconciliation.new(
     any Flows.new(_, analysis, used) returned reported {
       identical(reported, result.flows)
         and identical(used, result.fit)
-        and identical(analysis, Structure(plant).without(result.dropped))
+        and identical(analysis, Structure(plant).without(plant, result.dropped))
         and Fit(plant.weighings, analysis.checks) returns expected
         and identical(used, expected)
     }
@@ -61,19 +61,16 @@ pub fn Reconciliation.new(
     any negative_sums.find(layout, analysis, used, reported) returned found {
       identical(found, result.in_negative_sums)
         and identical(layout, plant)
-        and identical(analysis, Structure(plant).without(result.dropped))
+        and identical(analysis, Structure(plant).without(plant, result.dropped))
         and identical(used, result.fit)
         and identical(reported, result.flows)
     }
   }
 
-  var structure = Structure(plant), dropped = List<Size>()
-  diagnosis = Diagnosis(plant.weighings, structure.checks, threshold)
-  if drop_suspects and not diagnosis.findings.is_empty() {
-    dropped = suspects_of(diagnosis)
-    structure = structure.without(dropped)
-  }
-
+  whole = Structure(plant)
+  diagnosis = Diagnosis(plant.weighings, whole.checks, threshold)
+  dropped = if drop_suspects { suspects_of(diagnosis) } else { [] }
+  structure = whole.without(plant, dropped)
   fit = Fit(plant.weighings, structure.checks)
   flows = Flows(plant, structure, fit)
   in_negative_sums = negative_sums.find(plant, structure, fit, flows)
@@ -99,6 +96,8 @@ fn allow_for_suspects(
   take structure: Structure,
   suspects: [Size],
 ) {
+  proved require structure.describes(plant, [])
+
   // The second fit is only worth its time if it could change a verdict.
   if not assessments.any(each => each.is_about_target()) { return }
 
@@ -111,7 +110,9 @@ fn allow_for_suspects(
 
 // Returns the verdicts of a run that drops some weighings, and fails if that run would.
 fn verdicts_without(plant: Plant, take whole: Structure, dropped: [Size]) -> List<Verdict?> {
-  structure = whole.without(dropped)
+  proved require whole.describes(plant, [])
+
+  structure = whole.without(plant, dropped)
   fit = Fit(plant.weighings, structure.checks)
   _ = Flows(plant, structure, fit)  // This checks the balances.
   assess_figures(plant, structure, fit).map(each => each.verdict)

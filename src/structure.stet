@@ -12,7 +12,8 @@ import ./equation {
 }
 import ./plant { FlowId, Part, Plant }
 import ./possible {
-  balances_at, flow_in, gain_in, is_determined, is_possible, is_unseen, is_weighed_right,
+  amount_in, balances_at, flow_in, gain_in, is_determined, is_possible, is_unseen, is_weighed_right,
+  width,
 }
 
 part proofs/structure
@@ -37,9 +38,16 @@ pub type Structure {
 
 // The equations are in reduced form, and say just what the layout and the kept weighings do.
 pub spec fn Structure.describes(self, plant: Plant, dropped: [Size]) -> Bool {
-  are_flows(plant, @solved_flows)
-    and every check in @checks { has_no_flow(plant, check.equation) }
+  @is_reduced(plant)
     and every values: Values { @allows(values) == is_possible(plant, dropped, values) }
+}
+
+spec fn Structure.is_reduced(self, plant: Plant) -> Bool {
+  are_flows(plant, @solved_flows) and every check in @checks { has_no_flow(plant, check.equation) }
+}
+
+spec fn Structure.leaves_out(self, weighing: Int) -> Bool {
+  not any_mentions(@solved_flows, weighing) and not any_checks(@checks, weighing)
 }
 
 spec fn Structure.allows(self, values: Values) -> Bool {
@@ -73,6 +81,10 @@ spec fn has_no_flow(plant: Plant, equation: Equation) -> Bool {
 
 spec fn any_mentions(solved_flows: Map<Int, Equation>, unknown: Int) -> Bool {
   any _, equation in solved_flows { equation.mentions(unknown) }
+}
+
+spec fn any_checks(checks: [Check], unknown: Int) -> Bool {
+  any check in checks { check.equation.mentions(unknown) }
 }
 
 // A flow as a sum of basic weighings. If it isn't determined, that's just one of the values that it
@@ -140,22 +152,52 @@ fn Structure.of_layout(plant: Plant) -> Structure {
 }
 
 // Returns what `Structure.new` would with these weighings dropped, in a small part of the time.
-pub fn Structure.without(take self, dropped: [Size]) -> Structure {
-  for weighing in dropped { @forget(weighing) }
+pub fn Structure.without(take self, plant: Plant, dropped: [Size]) -> Structure {
+  proved require @describes(plant, [])
+  claim result.describes(plant, dropped)
+
+  for at, weighing in dropped {
+    invariant @describes(plant, dropped[..at])
+
+    if is_flow(plant, weighing) { panic("only the plant's weighings are dropped") }
+    spec before = self
+    tie = @forget(plant, weighing)
+    proof forgets(before, self, tie, plant, dropped[..at], dropped[..at + 1], weighing)
+  }
+
   self
 }
 
-fn Structure.forget(edit self, weighing: Size) {
-  tie = set_aside(edit @checks, weighing) else @free_flow_with(weighing) else return
+// Uses up one equation to take a weighing out of all the others, and returns that equation.
+fn Structure.forget(edit self, plant: Plant, weighing: Size) -> Equation {
+  proved require @is_reduced(plant)
+  claim @is_reduced(plant) and result.mentions(weighing) and @leaves_out(weighing)
+  claim every values: Values {
+    (@allows(values) and result.holds(values)) == (old self).allows(values)
+  }
+
+  tie = set_aside(edit @checks, weighing) else @free_flow_with(weighing)
   for _, edit solved in @solved_flows { solved.eliminate(weighing, using: tie) }
+  tie
 }
 
 // Without a weighing that nothing checks, one more flow is free. This removes and returns the
 // equation of the first flow that has the weighing, since `learn` would have solved the later ones.
-fn Structure.free_flow_with(edit self, weighing: Size) -> Equation? {
+fn Structure.free_flow_with(edit self, weighing: Size) -> Equation {
+  claim result.mentions(weighing) and identical(@checks, old @checks)
+  claim every flow, _ in @solved_flows {
+    (old @solved_flows).has(flow) and not result.mentions(flow)
+  }
+
+  claim every values: Values {
+    (all_hold(@solved_flows, values) and result.holds(values))
+      == all_hold(old @solved_flows, values)
+  }
+
   flows =
     @solved_flows.filter_map((flow, solved) => if solved.has(weighing) { some(flow) } else { none })
-  @solved_flows.swap_remove(try flows.min())
+  first = flows.min() else panic("some equation has each weighing that's kept")
+  @solved_flows.swap_remove(first) else panic("the flow is solved")
 }
 
 pub fn Structure.formula(self, plant: Plant, stream: Size, part: Part) -> Formula {
@@ -198,6 +240,12 @@ fn formula_for(plant: Plant, reduced: Equation) -> Formula {
 pub fn set_aside(edit checks: List<Check>, weighing: Size) -> Equation? {
   claim every check in checks { not check.equation.mentions(weighing) }
   claim checks.size == (old checks).size - if result is none { 0 } else { 1 }
+  claim if result is some(tie) { tie.mentions(weighing) }
+  claim every unknown: Int {
+    if any_checks(checks, unknown) or (result is some(tie) and tie.mentions(unknown)) {
+      any_checks(old checks, unknown)
+    }
+  }
 
   // With the tie, the checks that are left say just what they all said before.
   claim every values: Values {

@@ -124,7 +124,7 @@ test "dropping any weighings leaves the structure of a plant that never had them
 
   rng.shuffle(edit dropped)
   rest = Plant { ..plant, weighings: kept.map(index => plant.weighings[index]) }
-  (found, expected) = (Structure(plant).without(dropped), Structure(rest))
+  (found, expected) = (Structure(plant).without(plant, dropped), Structure(rest))
   expect found.checks.map(check => (check.weighing, check.equation.solve_for(check.weighing)))
     == expected.checks.map(check => {
       (kept[check.weighing], renumbered(check.equation.solve_for(check.weighing), kept))
