@@ -4,7 +4,7 @@
 // The values are numbered with the true value of each weighing first, and then each stream's
 // materials. They're whole numbers, which loses nothing, since a solution can be scaled up.
 import ./equation { Values }
-import ./plant { Part, Plant }
+import ./plant { FlowId, Part, Plant }
 
 // The weighings that are kept *determine* a flow if it can't change without showing on one of them.
 pub spec fn is_determined(plant: Plant, dropped: [Size], stream: Int, part: Part) -> Bool {
@@ -12,6 +12,16 @@ pub spec fn is_determined(plant: Plant, dropped: [Size], stream: Int, part: Part
   every change: Values {
     if is_possible(plant, dropped, change) and is_unseen(plant, change) {
       flow_in(plant, change, stream, part) == 0
+    }
+  }
+}
+
+// The same goes for a sum of flows, whether or not any one of them is determined.
+pub spec fn is_sum_determined(plant: Plant, dropped: [Size], flows: [FlowId]) -> Bool {
+  opaque
+  every change: Values {
+    if is_possible(plant, dropped, change) and is_unseen(plant, change) {
+      sum_in(plant, change, flows) == 0
     }
   }
 }
@@ -49,6 +59,10 @@ pub spec fn gain_in(plant: Plant, values: Values, machine: Int, material: Int, c
   gain_in(plant, values, machine, material, count - 1)
     + (if stream.target is :machine(target) and target == machine { amount } else { 0 })
     - (if stream.source is :machine(source) and source == machine { amount } else { 0 })
+}
+
+pub spec fn sum_in(plant: Plant, values: Values, flows: [FlowId]) -> Int {
+  flows.sum(flow => flow_in(plant, values, flow.stream, flow.part))
 }
 
 pub spec fn flow_in(plant: Plant, values: Values, stream: Int, part: Part) -> Int {

@@ -12,8 +12,8 @@ import ./equation {
 }
 import ./plant { FlowId, Part, Plant }
 import ./possible {
-  amount_in, balances_at, flow_in, gain_in, is_determined, is_possible, is_unseen, is_weighed_right,
-  width,
+  amount_in, balances_at, flow_in, gain_in, is_determined, is_possible, is_sum_determined,
+  is_unseen, is_weighed_right, sum_in, width,
 }
 
 part proofs/structure
@@ -213,7 +213,8 @@ pub fn Structure.formula(self, plant: Plant, stream: Size, part: Part) -> Formul
       has_no_flow(plant, reduced) == is_determined(plant, dropped, stream, part)
     }
   } by {
-    decides(self, plant, dropped, reduced, stream, part)
+    decides(self, plant, dropped, reduced, [FlowId { stream, part }])
+    is_sum_of_one(plant, dropped, FlowId { stream, part })
   }
 
   formula_for(plant, reduced)
@@ -221,9 +222,23 @@ pub fn Structure.formula(self, plant: Plant, stream: Size, part: Part) -> Formul
 
 // The flows are added up before anything is rounded, so a weighing that cancels leaves no trace.
 pub fn Structure.formula_of_sum(self, plant: Plant, flows: [FlowId]) -> Formula {
-  terms = flows.flat_map(flow => terms_of(plant, flow.stream, flow.part))
-  sum = Equation(terms + [(wanted, -1)])
-  formula_for(plant, if terms.size > long_sum { @reduce_long(sum) } else { @reduce(sum) })
+  claim every dropped: List<Size> {
+    if @describes(plant, dropped) {
+      result.is_determined == is_sum_determined(plant, dropped, flows)
+    }
+  }
+
+  sum = define_sum(plant, flows)
+  reduced = if sum.unknowns().size > long_sum { @reduce_long(sum) } else { @reduce(sum) }
+  prove every dropped: List<Size> {
+    if @describes(plant, dropped) {
+      has_no_flow(plant, reduced) == is_sum_determined(plant, dropped, flows)
+    }
+  } by {
+    decides(self, plant, dropped, reduced, flows)
+  }
+
+  formula_for(plant, reduced)
 }
 
 fn formula_for(plant: Plant, reduced: Equation) -> Formula {
@@ -325,8 +340,22 @@ fn Structure.reduce(self, take equation: Equation) -> Equation {
 
 // The same, for an equation that may have thousands of flows.
 fn Structure.reduce_long(self, equation: Equation) -> Equation {
+  claim every flow, _ in @solved_flows { not result.mentions(flow) }
+  claim every values: Values {
+    if all_hold(@solved_flows, values) { result.holds(values) == equation.holds(values) }
+  }
+
   var draft = Draft(equation, first: wanted)
-  for unknown in equation.unknowns() {
+  unknowns = equation.unknowns()
+  for at, unknown in unknowns {
+    invariant every flow, _ in @solved_flows {
+      if draft.mentions(flow) { unknowns[at..].has(flow) }
+    }
+
+    invariant every values: Values {
+      if all_hold(@solved_flows, values) { (draft.sum(values) == 0) == equation.holds(values) }
+    }
+
     if @solved_flows.get(unknown) is some(solved) { draft.eliminate(unknown, using: solved) }
   }
 
@@ -377,6 +406,29 @@ fn define(plant: Plant, unknown: Int, stream: Size, part: Part) -> Equation {
   Equation(terms)
 }
 
+// Says that the wanted unknown is the sum of these flows.
+fn define_sum(plant: Plant, flows: [FlowId]) -> Equation {
+  claim every values: Values {
+    result.sum(values) == sum_in(plant, values, flows) - values.of(wanted)
+  }
+
+  var terms = List<(Int, Int)>()
+  for at, flow in flows {
+    invariant every values: Values {
+      sum_of_pairs(terms, values) == sum_in(plant, values, flows[..at])
+    }
+
+    terms.append(terms_of(plant, flow.stream, flow.part))
+  }
+
+  terms.push((wanted, -1))
+  Equation(terms)
+}
+
 fn terms_of(plant: Plant, stream: Size, part: Part) -> List<(Int, Int)> {
+  claim every values: Values {
+    sum_of_pairs(result, values) == flow_in(plant, values, stream, part)
+  }
+
   plant.materials_in(part).map(material => (flow_unknown(plant, stream, material), 1))
 }

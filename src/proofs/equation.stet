@@ -105,3 +105,39 @@ proof fn takes_both(
     is_weighted_sum(sum, a[..in_a + 1], a_weight, b[..in_b + 1], b_weight)
   }
 }
+
+proof fn mentions_by_sum(equation: Equation) {
+  claim every unknown: Int {
+    (equation.sum(only(unknown)) != 0) == equation.mentions(unknown)
+  } by {
+    picks_coefficient(equation.terms, unknown)
+  }
+}
+
+proof fn picks_tally(tallies: [Tally], first: Int, unknown: Int) {
+  claim sum_of_tallies(tallies, first, only(unknown))
+    == if 0 <= unknown - first < tallies.size { tallies[unknown - first].value() } else { 0 }
+
+  if tallies.size > 0 { picks_tally(tallies[..tallies.size - 1], first, unknown) }
+}
+
+proof fn one_tally_grows(
+  before: [Tally],
+  after: [Tally],
+  first: Int,
+  at: Int,
+  gain: Int,
+  values: Values,
+) {
+  require 0 <= at < before.size == after.size, after[at].value() == before[at].value() + gain
+  require every other, tally in before { other == at or after[other] == tally }
+  claim sum_of_tallies(after, first, values)
+    == sum_of_tallies(before, first, values) + gain * values.of(first + at)
+
+  last = before.size - 1
+  if at < last {
+    one_tally_grows(before[..last], after[..last], first, at, gain, values)
+  } else {
+    prove before[..last] == after[..last]
+  }
+}

@@ -6,18 +6,17 @@ proof fn decides(
   plant: Plant,
   dropped: [Size],
   reduced: Equation,
-  stream: Int,
-  part: Part,
+  flows: [FlowId],
 ) {
   require structure.describes(plant, dropped)
   require every flow, _ in structure.solved_flows { not reduced.mentions(flow) }
   require every change: Values {
     if all_hold(structure.solved_flows, change) and is_unseen(plant, change) {
-      reduced.holds(change) == (flow_in(plant, change, stream, part) == 0)
+      reduced.holds(change) == (sum_in(plant, change, flows) == 0)
     }
   }
 
-  claim has_no_flow(plant, reduced) == is_determined(plant, dropped, stream, part)
+  claim has_no_flow(plant, reduced) == is_sum_determined(plant, dropped, flows)
 
   prove every change: Values {
     if has_no_flow(plant, reduced) and is_unseen(plant, change) { reduced.holds(change) }
@@ -27,7 +26,7 @@ proof fn decides(
 
   prove every free: Int {
     if reduced.mentions(free) and free >= plant.weighings.size {
-      not is_determined(plant, dropped, stream, part)
+      not is_sum_determined(plant, dropped, flows)
     }
   } by {
     solved = structure.solved_flows.entry_list()
@@ -36,6 +35,15 @@ proof fn decides(
 
     // The checks have only weighings, and those don't change.
     prove every check in structure.checks { check.equation.holds(change) }
+  }
+}
+
+proof fn is_sum_of_one(plant: Plant, dropped: [Size], flow: FlowId) {
+  claim is_sum_determined(plant, dropped, [flow])
+    == is_determined(plant, dropped, flow.stream, flow.part)
+
+  prove every values: Values {
+    sum_in(plant, values, [flow]) == flow_in(plant, values, flow.stream, flow.part)
   }
 }
 
