@@ -1,6 +1,7 @@
 // Works out a purity or a recovery, and whether it meets its target.
 import ./fit { Fit }
 import ./plant { Figure, FigureKind, Plant, Side }
+import ./possible { is_sum_determined }
 import ./ratio { Ratio }
 import ./structure { Formula, Structure }
 import ./trial { exceeds }
@@ -16,7 +17,28 @@ pub type Verdict = impossible | depends_on_suspects | met | missed | too_close
 
 pub data Assessment { estimate: Estimate, verdict: Verdict? = none }
 
+pub spec fn has_both_sums(plant: Plant, dropped: [Size], figure: Figure) -> Bool {
+  is_sum_determined(plant, dropped, figure.top) and is_sum_determined(plant, dropped, figure.bottom)
+}
+
 pub fn Assessment.new(plant: Plant, structure: Structure, fit: Fit, figure: Figure) -> Assessment {
+  claim every dropped: List<Size> {
+    if structure.describes(plant, dropped) {
+      (result.estimate is :undetermined) == not has_both_sums(plant, dropped, figure)
+    }
+  }
+
+  claim if result.estimate is not :undetermined {
+    (result.estimate is :known(_, _))
+      == is_clearly_positive(fit, structure.formula_of_sum(plant, figure.bottom))
+  }
+
+  // There's no verdict without a number, and a target with a number always gets one.
+  claim if result.estimate is not :known(_, _) { result.verdict is none }
+  claim if result.estimate is :known(_, _) and figure.target is not none {
+    result.verdict is not none
+  }
+
   top = structure.formula_of_sum(plant, figure.top)
   bottom = structure.formula_of_sum(plant, figure.bottom)
   if not (top.is_determined and bottom.is_determined) {

@@ -1,5 +1,5 @@
 // Takes a plant through every step, from its weighings to what's reported.
-import ./assessment { Assessment, Verdict }
+import ./assessment { Assessment, Verdict, has_both_sums }
 import ./fit { Fit, RoundingTrouble }
 import ./flows { Flows }
 import ./negative_sums
@@ -67,6 +67,37 @@ pub fn Reconciliation.new(
     }
   }
 
+  // A figure is undetermined exactly when the weighings in use leave one of its sums open.
+  claim if succeeds {
+    result.assessments.size == plant.figures.size and every index, figure in plant.figures {
+      (result.assessments[index].estimate is :undetermined)
+        == not has_both_sums(plant, result.dropped, figure)
+    }
+  }
+
+  // The figures go by the same fit as the flows. Keeping the suspects can only withhold a verdict.
+  claim if succeeds {
+    any assess_figures(layout, analysis, used) returned found {
+      identical(layout, plant)
+        and identical(analysis, Structure(plant).without(plant, result.dropped))
+        and identical(used, result.fit)
+        and only_withhold(result.assessments, found)
+        and if drop_suspects { identical(result.assessments, found) }
+    }
+  }
+
+  // A target is only met or missed if it still is without the suspects.
+  claim if succeeds {
+    if Diagnosis(plant.weighings, Structure(plant).checks, threshold) returns diagnosis
+        and verdicts_without(plant, Structure(plant), suspects_of(diagnosis)) returns verdicts {
+      every index, assessment in result.assessments {
+        if drop_suspects or assessment.verdict is some(:met | :missed) {
+          assessment.verdict == verdicts[index]
+        }
+      }
+    }
+  }
+
   whole = Structure(plant)
   diagnosis = Diagnosis(plant.weighings, whole.checks, threshold)
   dropped = if drop_suspects { suspects_of(diagnosis) } else { [] }
@@ -80,6 +111,25 @@ pub fn Reconciliation.new(
   }
 
   Reconciliation { diagnosis, dropped, fit, flows, in_negative_sums, assessments }
+}
+
+// No target is called met or missed unless a run that drops the suspects says the same.
+pub proof fn verdicts_stand(plant: Plant, threshold: Threshold) {
+  claim if Reconciliation(plant, threshold, false) returns kept
+      and Reconciliation(plant, threshold, true) returns without {
+    every index, assessment in kept.assessments {
+      if assessment.verdict is some(:met | :missed) {
+        without.assessments[index].verdict == assessment.verdict
+      }
+    }
+  }
+}
+
+spec fn only_withhold(assessments: [Assessment], originals: [Assessment]) -> Bool {
+  assessments.size == originals.size and every index, each in assessments {
+    identical(each.estimate, originals[index].estimate)
+      and (each.verdict == originals[index].verdict or each.verdict == :depends_on_suspects)
+  }
 }
 
 fn suspects_of(diagnosis: Diagnosis) -> List<Size> {
@@ -97,6 +147,13 @@ fn allow_for_suspects(
   suspects: [Size],
 ) {
   proved require structure.describes(plant, [])
+  claim only_withhold(assessments, old assessments)
+  claim every index, assessment in assessments {
+    if assessment.verdict is some(:met | :missed) {
+      verdicts_without(plant, old structure, suspects) returns verdicts
+        and verdicts[index] == assessment.verdict
+    }
+  }
 
   // The second fit is only worth its time if it could change a verdict.
   if not assessments.any(each => each.is_about_target()) { return }

@@ -93,6 +93,13 @@ fn sign_note(flow: Flow, is_in_negative_sum: Bool, decimals: Decimals) -> Text {
 }
 
 fn figure_section(plant: Plant, outcome: Reconciliation, decimals: Decimals) -> Text {
+  // The table has a row for each figure, in order.
+  claim before unicode.format_table(rows, _) {
+    rows.size == 1 + plant.figures.size and every index, figure in plant.figures {
+      rows[index + 1] == figure_row(figure, outcome.assessments[index], decimals)
+    }
+  }
+
   var rows: List<List<Text>> = [["line", "figure", "percent", "+-", "target", "verdict"]]
   for index, figure in plant.figures {
     rows.push(figure_row(figure, outcome.assessments[index], decimals))
@@ -103,6 +110,18 @@ fn figure_section(plant: Plant, outcome: Reconciliation, decimals: Decimals) -> 
 }
 
 fn figure_row(figure: Figure, assessment: Assessment, decimals: Decimals) -> List<Text> {
+  // A row has its figure's number if there is one, and says met or missed only for that verdict.
+  claim result.size == 6 and result[1] == figure.wording
+  claim match assessment.estimate {
+    :undetermined => result[2] == "undetermined" and result[3] == ""
+    :too_little_flow => result[2] == "too little flow" and result[3] == ""
+    :known(value, spread) => result[2] == figures.amount(value, decimals)
+      and result[3] == figures.uncertainty(spread, decimals)
+  }
+
+  claim (result[5] == "met") == (assessment.verdict == :met)
+  claim (result[5] == "missed") == (assessment.verdict == :missed)
+
   (percent, uncertainty) = figures.estimate(assessment.estimate, decimals)
   target = figure.target?.wording else ""
   verdict = assessment.verdict.map(verdict_text) else ""

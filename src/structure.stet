@@ -155,6 +155,7 @@ fn Structure.of_layout(plant: Plant) -> Structure {
 pub fn Structure.without(take self, plant: Plant, dropped: [Size]) -> Structure {
   proved require @describes(plant, [])
   claim result.describes(plant, dropped)
+  claim if dropped.is_empty() { identical(result, old self) }
 
   for at, weighing in dropped {
     invariant @describes(plant, dropped[..at])
