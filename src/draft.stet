@@ -42,7 +42,6 @@ pub fn Draft.new(equation: Equation, first: Int) -> Draft {
 
   var draft = Draft { first }
   draft.add(equation, Integer.from_int(1))
-  proof mentions_by_sum(equation)
   draft
 }
 
@@ -99,11 +98,7 @@ fn Draft.add_term(edit self, term: Term, weight: Integer) {
   }
 
   at = term.unknown - @first
-  while @tallies.size <= at {
-    invariant every values: Values { @sum(values) == (old self).sum(values) }
-
-    @tallies.push(Tally {})
-  }
+  while @tallies.size <= at { @tallies.push(Tally {}) }
 
   spec before = self
   @tallies[at].add_product(term.coefficient, weight)
@@ -132,9 +127,7 @@ fn Draft.multiply(edit self, factor: Integer) {
 
 pub fn Draft.to_equation(self) -> Equation {
   claim every values: Values { result.sum(values) == @sum(values) }
-  claim every unknown: Int { result.mentions(unknown) == @mentions(unknown) } by {
-    mentions_by_sum(result)
-  }
+  claim every unknown: Int { result.mentions(unknown) == @mentions(unknown) }
 
   var terms = List<Term>()
   for at, tally in @tallies {

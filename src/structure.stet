@@ -158,8 +158,6 @@ pub fn Structure.without(take self, plant: Plant, dropped: [Size]) -> Structure 
   claim if dropped.is_empty() { identical(result, old self) }
 
   for at, weighing in dropped {
-    invariant @describes(plant, dropped[..at])
-
     if is_flow(plant, weighing) { panic("only the plant's weighings are dropped") }
     spec before = self
     tie = @forget(plant, weighing)
@@ -215,7 +213,6 @@ pub fn Structure.formula(self, plant: Plant, stream: Size, part: Part) -> Formul
     }
   } by {
     decides(self, plant, dropped, reduced, [FlowId { stream, part }])
-    is_sum_of_one(plant, dropped, FlowId { stream, part })
   }
 
   formula_for(plant, reduced)
@@ -399,9 +396,6 @@ fn define(plant: Plant, unknown: Int, stream: Size, part: Part) -> Equation {
   }
 
   var terms = terms_of(plant, stream, part)
-  prove every values: Values {
-    sum_of_pairs(terms, values) == flow_in(plant, values, stream, part)
-  }
 
   terms.push((unknown, -1))
   Equation(terms)

@@ -109,8 +109,6 @@ proof fn takes_both(
 proof fn mentions_by_sum(equation: Equation) {
   claim every unknown: Int {
     (equation.sum(only(unknown)) != 0) == equation.mentions(unknown)
-  } by {
-    picks_coefficient(equation.terms, unknown)
   }
 }
 
@@ -137,7 +135,5 @@ proof fn one_tally_grows(
   last = before.size - 1
   if at < last {
     one_tally_grows(before[..last], after[..last], first, at, gain, values)
-  } else {
-    prove before[..last] == after[..last]
   }
 }

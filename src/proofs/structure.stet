@@ -38,15 +38,6 @@ proof fn decides(
   }
 }
 
-proof fn is_sum_of_one(plant: Plant, dropped: [Size], flow: FlowId) {
-  claim is_sum_determined(plant, dropped, [flow])
-    == is_determined(plant, dropped, flow.stream, flow.part)
-
-  prove every values: Values {
-    sum_in(plant, values, [flow]) == flow_in(plant, values, flow.stream, flow.part)
-  }
-}
-
 // Changes one free flow, and each solved flow by as much as its equation then asks. The change is
 // scaled up at each step, to stay in whole numbers.
 spec fn change_of(solved: [MapEntry<Int, Equation>], free: Int) -> Values {
@@ -135,7 +126,6 @@ proof fn forgets(
     amount = -tie.sum(values)
     is_ignored(after, plant, dropped, values, factor, weighing, amount)
     sum_is_linear(tie, values, factor, weighing, amount)
-    prove before.allows(moved(values, factor, weighing, amount))
   }
 }
 
@@ -205,7 +195,6 @@ proof fn gain_is_scaled(
 
   if 0 < count <= plant.streams.size {
     gain_is_scaled(plant, values, scaled, factor, machine, material, count - 1)
-    amount_is_scaled(plant, values, scaled, factor, count - 1, material)
   }
 }
 
@@ -240,7 +229,6 @@ proof fn materials_are_scaled(
 
   if count > 0 {
     materials_are_scaled(plant, values, scaled, factor, stream, count - 1)
-    amount_is_scaled(plant, values, scaled, factor, stream, count - 1)
   }
 }
 
@@ -255,8 +243,4 @@ proof fn amount_is_scaled(
   require are_scaled(plant, values, scaled, factor), stream >= 0, material >= 0
   claim amount_in(plant, scaled, stream, material)
     == factor * amount_in(plant, values, stream, material)
-
-  flow = plant.weighings.size + stream * width(plant) + material
-  prove flow >= plant.weighings.size
-  prove scaled.of(flow) == factor * values.of(flow)
 }
