@@ -26,6 +26,9 @@ expect_text out 'rejects  pet       undetermined'
 expect_exit 0 "$PROGRAM" --threshold 7 < "$example"
 expect_text out 'None.'
 
+expect_exit 0 "$PROGRAM" "$(dirname "$0")/../examples/contract.plant"
+expect_text out '96.16  0.60  at least 95%  too close to call'
+
 expect_exit 2 "$PROGRAM" missing
 expect_text err 'no such file or folder'
 
