@@ -224,7 +224,8 @@ def estimate_figure(model, top, bottom):
     if not is_beyond(amount, 3, variance):
         return "too little flow"
     ratio = top_amount / amount
-    _, spread = model.estimate_sum([(1, flow) for flow in top] + [(-ratio, flow) for flow in bottom])
+    gap = [(1, flow) for flow in top] + [(-ratio, flow) for flow in bottom]
+    _, spread = model.estimate_sum(gap)
     return 100 * ratio, spread * (100 / amount) ** 2
 
 
@@ -271,7 +272,8 @@ def compare_figures(plant, rng):
     for _ in range(8):
         line, top, bottom = random_figure(rng, materials, streams)
         estimates = [estimate_figure(model, top, bottom) for model in models]
-        side, target = rng.choice(["least", "most"]), random_target(rng, line, rng.choice(estimates))
+        side = rng.choice(["least", "most"])
+        target = random_target(rng, line, rng.choice(estimates))
         verdicts = [judge(line, estimate, side, Fraction(target)) for estimate in estimates]
         if verdicts[0] in ("met", "missed", "too close to call") and verdicts[0] != verdicts[1]:
             verdicts[0] = "depends on the suspects"

@@ -80,8 +80,9 @@ def hundred_figures(stream_count):
     names = [f"{source}-{target}" for source, target in truth]
     figures = []
     for _ in range(50):
-        figures.append(f"purity {some(materials, 4)} in {some(names, stream_count)}")
-        figures.append(f"recovery total from {some(names, stream_count)} to {some(names, stream_count)}")
+        streams, sources, targets = (some(names, stream_count) for _ in range(3))
+        figures.append(f"purity {some(materials, 4)} in {streams}")
+        figures.append(f"recovery total from {sources} to {targets}")
     return [f"{figure} at least 50%" for figure in figures]
 
 
@@ -101,5 +102,5 @@ def processor_time(figures):
 inputs = [[], hundred_figures(2), hundred_figures(60)]
 rounds = [[processor_time(figures) for figures in inputs] for _ in range(5)]
 plain, short_lists, long_lists = map(min, zip(*rounds))
-print(f"no figures: {plain:.2f} s, short lists: {short_lists:.2f} s, long lists: {long_lists:.2f} s")
+print(f"plain: {plain:.2f} s, short lists: {short_lists:.2f} s, long lists: {long_lists:.2f} s")
 assert max(short_lists, long_lists) <= 2 * plain
