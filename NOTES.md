@@ -1,7 +1,12 @@
 # Notes
 
 ## Open questions
-None.
+- **Is this the wording that you want where `--brief` can't give one scale for each fault?** You
+  asked for one, but where the data can't tell suspects apart, picking one could send maintenance to
+  a sound scale and hide the bad one. That would break rules 6 to 8, so the line names them all:
+  `Faulty: infeed (line 4) or outfeed (line 5)`, or for two faults, `2 of A or B or C`.
+- **And where the search stops short?** Rules 7 and 8 need the warning, and the line is all that you
+  see. So it has `; not every set of scales was tried`, before any targets.
 
 ## Rules that must always hold
 1. Every material balances at every machine, including around loops.
@@ -22,6 +27,8 @@ None.
     bottom is clearly above 0.
 12. A figure's uncertainty allows for the errors that its flows share.
 13. No target is called met or missed unless it still would be with the suspects dropped.
+14. `--brief` prints exactly one line wherever I'd have had a report.
+15. The exit code is the same with `--brief` as without.
 
 ## Other rules
 - Lines end with LF or CR LF. Any other line break inside a line is refused, even in a comment.
@@ -51,3 +58,5 @@ None.
   would be judged against its target `depends on the suspects`, and the report is still printed.
 - In a purity or a recovery, a word's place decides whether it's a name, so even `+` can be one. The
   `%` has to follow P with no space.
+- With `--brief`, suspects that share a heading in the report are one entry in the list. They're in
+  the list's order among themselves, and the entry goes where its first would.
