@@ -2,6 +2,7 @@
 import cli
 import io
 import system
+import ./brief
 import ./figures
 import ./fit
 import ./plant { Plant }
@@ -16,6 +17,7 @@ data Options {
   threshold: Threshold = 3.0,  // suspect a scale that disagrees by more standard deviations
   drop_suspects: Bool,  // work out the flows without the suspect weighings
   decimals: figures.Decimals?,  // how many to print, or else as the scales need, and 2 for a %
+  brief: Bool,  // print one line for the shift log, in place of the report
 }
 
 Options is cli.Cli { file as "FILE", threshold as "-t --threshold Z" }
@@ -47,10 +49,12 @@ fn run(options: Options) -> Exit fails Failure {
   claim before io.with_stdout(_) { Reconciliation.new returned _ }
   claim if Reconciliation.new failed _ { fails Failure { exit: :rounding_trouble, .. } }
 
-  // What's printed is the report on flows that balance, at the user's threshold.
+  // What's printed is the report, or its one line, on flows that balance, at the user's threshold.
+  // The exit code is the same for both.
   claim if succeeds {
-    any report.write(plant, outcome, _) returned text {
+    any output_for(plant, outcome, chosen) returned text {
       io.printed() == text
+        and identical(chosen, options)
         and read_plant returned plant
         and Reconciliation.new(plant, options.threshold, options.drop_suspects) returned outcome
         and outcome.flows.balance(plant)
@@ -70,12 +74,20 @@ fn run(options: Options) -> Exit fails Failure {
     }
   }
 
-  output = report.write(plant, outcome, options.decimals)
+  output = output_for(plant, outcome, options)
   io.with_stdout(print => print(output)) catch e {
     fail Failure { exit: :output_lost, message: "the report is incomplete: {e}" }
   }
 
   if outcome.diagnosis.findings.is_empty() { :clean } else { :suspects_found }
+}
+
+fn output_for(plant: Plant, outcome: Reconciliation, options: Options) -> Text {
+  claim if options.brief { brief.write(plant, outcome) returned result }
+  claim if not options.brief { report.write(plant, outcome, _) returned result }
+
+  if options.brief { return brief.write(plant, outcome) }
+  report.write(plant, outcome, options.decimals)
 }
 
 fn main() -> u8 {

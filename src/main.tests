@@ -359,6 +359,55 @@ test "the threshold doesn't move a target's limits, and a keyword can be a name"
   expect_figures(plant, "-t 4", expected)
 }
 
+fn expect_line(options: Str, plant: Str, exit_code: u8, line: Str) {
+  with_tool(() => {
+    expect run_command("--brief {options}", input: plant)
+      == CommandResult { exit_code, stdout: "{line}\n" }
+    expect run_command(options, input: plant).exit_code == exit_code
+  })
+}
+
+const line_example: Str = embed "../examples/line.plant"
+
+test "--brief prints one line, at the user's threshold" with scenarios {
+  (options, exit_code, line) = each(
+    ("", u8(1), "Faulty: fiber-belt (line 15)"),
+    ("--drop-suspects", u8(1), "Faulty: fiber-belt (line 15)"),
+    ("-t 7", u8(0), "No suspects"),
+  )
+  expect_line(options, line_example, exit_code, line)
+}
+
+test "--brief lists each faulty weighing, worst first, whatever the decimals" with scenarios {
+  plant = """
+    machines shredder magnet baler
+    stream feed outside -> shredder
+    stream shred shredder -> magnet
+    stream steel magnet -> outside
+    stream rest magnet -> baler
+    stream bales baler -> outside
+    weigh feed total 20.0 +- 0.2 scale infeed
+    weigh feed total 22.0 +- 0.2 scale weighbridge
+    weigh shred total 20.0 +- 0.2 scale belt-1
+    weigh shred total 18.0 +- 0.2
+    weigh steel total 2.0 +- 0.1 scale skip
+    weigh rest total 18.0 +- 0.2 scale belt-2
+    weigh bales total 18.0 +- 0.2 scale baler
+    weigh bales total 14.0 +- 0.2 scale weighbridge
+    """
+  line = "Faulty: weighbridge (line 14), weighbridge (line 8), shred total (line 10)"
+  expect_line("--decimals {each(0, 5)}", plant, 1, line)
+}
+
+test "--brief gives the same message for bad input or rounding trouble, and no line"
+    with scenarios {
+  with_tool(() => {
+    expect run_command("--brief", input: belt + "\npurity pet in overs at most 2%")
+      == refusal("line 7: no material named 'pet' is declared above")
+    expect run_command("--brief", input: amplifier(34)) == spoiled
+  })
+}
+
 const spoiled = CommandResult {
   exit_code: 4,
   stderr: "reconcile: rounding would spoil the answer for this plant, so there's no report\n",

@@ -273,7 +273,7 @@ fn weighing_name(plant: Plant, weighing: Weighing) -> Text {
   }
 }
 
-fn part_name(plant: Plant, part: Part) -> Text {
+pub fn part_name(plant: Plant, part: Part) -> Text {
   match part {
     :total => "total"
     :material(material) => plant.materials[material]

@@ -29,6 +29,9 @@ expect_text out 'None.'
 expect_exit 0 "$PROGRAM" "$(dirname "$0")/../examples/contract.plant"
 expect_text out '96.16  0.60  at least 95%  too close to call'
 
+expect_exit 1 "$PROGRAM" --brief "$example"
+echo 'Faulty: fiber-belt (line 15)' | cmp - out
+
 expect_exit 2 "$PROGRAM" missing
 expect_text err 'no such file or folder'
 
@@ -38,6 +41,7 @@ to_closed_output() { "$@" >&-; }
 for threshold in 3 7; do
   expect_exit 3 to_closed_output "$PROGRAM" --threshold $threshold "$example"
   expect_text err 'the report is incomplete'
+  expect_exit 3 to_closed_output "$PROGRAM" --brief --threshold $threshold "$example"
   if [ -c /dev/full ]; then
     expect_exit 3 to_full_disk "$PROGRAM" --threshold $threshold "$example"
     expect_text err 'the disk is full'
@@ -46,3 +50,4 @@ done
 
 expect_exit 0 "$PROGRAM" --help
 expect_text out usage
+expect_text out --brief

@@ -1,0 +1,49 @@
+// The one line that --brief prints in place of the report.
+import ./plant { Plant }
+import ./reconciliation { Reconciliation }
+import ./report { part_name }
+import ./scores { Score }
+import ./suspects { Diagnosis, Finding }
+
+const not_all_tried = "; not every set of scales was tried"
+
+pub fn write(plant: Plant, outcome: Reconciliation) -> Text {
+  warning = if outcome.diagnosis.is_complete { "" } else { not_all_tried }
+  suspect_part(plant, outcome.diagnosis) + warning + "\n"
+}
+
+fn suspect_part(plant: Plant, diagnosis: Diagnosis) -> Text {
+  if diagnosis.findings.is_empty() {
+    unchecked = plant.weighings.size - diagnosis.kept.size
+    return if unchecked == 0 { "No suspects" } else { "No suspects, {unchecked} unchecked" }
+  }
+
+  findings = diagnosis.findings.sorted_by(finding => rank(worst_first(finding)[0]))
+  "Faulty: " + findings.map(finding => entry(plant, finding)).join(", ")
+}
+
+// Suspects that the data can't tell apart are all named, since picking one could hide the fault.
+fn entry(plant: Plant, finding: Finding) -> Text {
+  names = worst_first(finding).map(suspect => suspect_name(plant, suspect)).join(" or ")
+  if finding.suspects.size == 1 or finding.fault_count == 1 { return names }
+  "{finding.fault_count} of {names}"
+}
+
+fn worst_first(finding: Finding) -> List<Score> {
+  finding.suspects.sorted_by(suspect => rank(suspect))
+}
+
+// The weighings are in line order, so the earlier line wins a tie.
+fn rank(suspect: Score) -> (F64, Size) { (-as_reported(suspect.disagreement), suspect.weighing) }
+
+// This goes through the text, since near a half `round_to` can differ from what the report shows.
+fn as_reported(disagreement: F64) -> F64 {
+  disagreement.to_fixed(2).to_float() else panic("a disagreement is finite")
+}
+
+fn suspect_name(plant: Plant, suspect: Score) -> Text {
+  weighing = plant.weighings[suspect.weighing]
+  name =
+    weighing.scale else "{plant.streams[weighing.stream].name} {part_name(plant, weighing.part)}"
+  "{name} (line {weighing.line_number})"
+}
