@@ -9,7 +9,7 @@ const not_all_tried = "; not every set of scales was tried"
 
 pub fn write(plant: Plant, outcome: Reconciliation) -> Text {
   warning = if outcome.diagnosis.is_complete { "" } else { not_all_tried }
-  suspect_part(plant, outcome.diagnosis) + warning + "\n"
+  suspect_part(plant, outcome.diagnosis) + warning + target_part(plant, outcome) + "\n"
 }
 
 fn suspect_part(plant: Plant, diagnosis: Diagnosis) -> Text {
@@ -46,4 +46,12 @@ fn suspect_name(plant: Plant, suspect: Score) -> Text {
   name =
     weighing.scale else "{plant.streams[weighing.stream].name} {part_name(plant, weighing.part)}"
   "{name} (line {weighing.line_number})"
+}
+
+fn target_part(plant: Plant, outcome: Reconciliation) -> Text {
+  target_count = plant.figures.count(figure => figure.target is not none)
+  if target_count == 0 { return "" }
+
+  met_count = outcome.assessments.count(assessment => assessment.verdict == :met)
+  "; targets met: {met_count} of {target_count}"
 }

@@ -74,3 +74,24 @@ test "it says when there are too many faults to try every set" {
   expect line_for(repeated(sound + faults))
     == "{five}, feed total (line 27); not every set of scales was tried\n"
 }
+
+test "a target with no number, or an impossible one, counts and isn't met" {
+  plant = loop_plant([
+    "materials paper pet",
+    "weigh feed total 10 +- 0.1",
+    "weigh feed paper 15 +- 0.1",
+    "weigh return total 0 +- 0.1",
+    "purity paper in feed at least 95%",
+    "purity paper in overs at least 0%",
+    "recovery total from return to feed at least 0%",
+  ])
+  expect line_for(plant) == "No suspects, 3 unchecked; targets met: 0 of 3\n"
+}
+
+test "the targets end the line, even after the warning" {
+  sound = List.filled_by(15, _ => "weigh feed total 100 +- 1")
+  faults = List.filled_by(6, at => "weigh feed total {10 + 10 * at} +- 1")
+  lines = sound + faults + ["recovery total from feed to unders + product at least 99%"]
+  expect line_for(loop_plant(lines.map(line => line[..])))
+    .ends_with("(line 27); not every set of scales was tried; targets met: 1 of 1\n")
+}

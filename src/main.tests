@@ -399,6 +399,34 @@ test "--brief lists each faulty weighing, worst first, whatever the decimals" wi
   expect_line("--decimals {each(0, 5)}", plant, 1, line)
 }
 
+const contract_example: Str = embed "../examples/contract.plant"
+
+test "--brief counts only the figures that have a target" with scenarios {
+  expect_line("", contract_example, 0, "No suspects, 7 unchecked; targets met: 1 of 3")
+}
+
+test "--brief leaves out the targets if there are none" with scenarios {
+  plant = """
+    machines screen
+    stream feed outside -> screen
+    stream fiber screen -> outside
+    stream rest screen -> outside
+    recovery total from feed to fiber
+    """
+  expect_line("", plant, 0, "No suspects")
+}
+
+test "--brief only counts a target that the suspects decide once they're dropped" with scenarios {
+  plant = line_example + """
+    recovery total from feed to fiber at most 72%
+    recovery pet from feed to bottles at least 85%
+    purity pet in rejects at most 60%
+    purity pet in bottles
+    """
+  (options, met_count) = each(("", 1), ("--drop-suspects", 2))
+  expect_line(options, plant, 1, "Faulty: fiber-belt (line 15); targets met: {met_count} of 3")
+}
+
 test "--brief gives the same message for bad input or rounding trouble, and no line"
     with scenarios {
   with_tool(() => {
