@@ -1,4 +1,5 @@
-import ./samples { line_plant, loop_plant, repeated }
+import ./samples { extreme_plant, line_plant, loop_plant, repeated, small_plants, with_figures }
+import ./verdict_model as model
 
 fn line_for(plant: Plant) -> Text { write(plant, Reconciliation(plant, 3.0)) }
 
@@ -94,4 +95,68 @@ test "the targets end the line, even after the warning" {
   lines = sound + faults + ["recovery total from feed to unders + product at least 99%"]
   expect line_for(loop_plant(lines.map(line => line[..])))
     .ends_with("(line 27); not every set of scales was tried; targets met: 1 of 1\n")
+}
+
+// The first weighing is on line 1, and its scale is w1.
+fn numbered(take plant: Plant) -> Plant {
+  for index, edit weighing in plant.weighings {
+    weighing.line_number = index + 1
+    weighing.scale = "w{index + 1}"
+  }
+
+  plant
+}
+
+test "no scale of a smallest explanation is hidden, and none is blamed alone on a guess" (
+  seed: Int,
+) {
+  for plant in small_plants(seed) {
+    entries = line_for(numbered(plant)).trim().trim_prefix("Faulty: ").split_text(", ").list()
+    explanations = model.smallest_explanations(plant)
+    for index in 0..plant.weighings.size {
+      name = "w{index + 1} (line {index + 1})"
+      if explanations.any(set => set.has(index)) {
+        expect entries.count(each => each.contains(name)) == 1
+      }
+
+      if entries.has(name[..]) { expect explanations.all(set => set.has(index)) }
+    }
+  }
+}
+
+// Works the line out by hand from the report on a numbered plant, whose figures all have targets.
+fn copied_from(report: Str) -> Text {
+  lines = report.lines()
+  var headings = List<(Text, List<(F64, Int)>)>(), line = "No suspects"
+  for each in lines[(lines.find_where(each => each.starts_with("Suspect")) else panic("none"))..] {
+    match each.words().list() {
+      ["None,", "but", "nothing", "checks", count, _] => line.add(", {count} unchecked")
+      ["Faulty:"] | ["The", "data", _, _, "which", "1", ..] => headings.push(("", []))
+      ["The", "data", _, _, "which", count, ..] => headings.push(("{count} of ", []))
+      [scale, _, _, "line", _, "disagrees", "by", shown] => {
+        (some(amount), some(number)) = (shown.to_float(), scale[1..].to_int()) else panic("garbled")
+        headings[headings.size - 1].1.push((-amount, number))
+      }
+      else => {}
+    }
+  }
+
+  for edit heading in headings { heading.1.sort_by(suspect => suspect) }
+  headings.sort_by(heading => heading.1[0])
+  for index, (count, suspects) in headings {
+    names = suspects.map(((_, number)) => "w{number} (line {number})").join(" or ")
+    line = if index == 0 { "Faulty: {count}{names}" } else { "{line}, {count}{names}" }
+  }
+
+  if report.contains("Not every set") { line.add("; not every set of scales was tried") }
+  "{line}; targets met: {lines.count(each => each.ends_with("  met"))} of 10\n"
+}
+
+test "the line is what I'd have copied from the report" (seed: Int) {
+  drop_suspects = each(false, true)
+  for sample in small_plants(seed) + [extreme_plant(seed)] {
+    plant = with_figures(numbered(sample), seed)
+    outcome = Reconciliation(plant, 3.0, drop_suspects)
+    expect write(plant, outcome) == copied_from(report.write(plant, outcome, none))
+  }
 }

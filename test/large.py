@@ -6,6 +6,7 @@ usage: large.py [MACHINES MATERIALS FAULTS]
 """
 import os
 import random
+import re
 import resource
 import subprocess
 import sys
@@ -62,6 +63,15 @@ for index in faults:
 assert sum(row[-1] == "suspect" for row in rows) <= 4 * fault_count
 if len(weighings) > 300:
     assert ("Not every set of scales was tried" in verdict) == (fault_count > 1)
+
+# The one line names the same suspects, and keeps the report's warning.
+brief = subprocess.run(
+    run.args + ["--brief"], input="\n".join(lines), capture_output=True, text=True,
+)
+assert brief.returncode == run.returncode
+assert brief.stdout.endswith("\n") and brief.stdout.count("\n") == 1
+assert sorted(re.findall(r"scale\d+", brief.stdout)) == sorted(re.findall(r"scale\d+", verdict))
+assert ("not every set" in brief.stdout) == ("Not every set" in verdict)
 
 # With honest noise, each flow is near the truth, and its error is as large as the report says.
 errors = []
