@@ -7,12 +7,33 @@ import ./suspects { Diagnosis, Finding }
 
 const not_all_tried = "; not every set of scales was tried"
 
+spec fn has_one_line_names(plant: Plant) -> Bool {
+  every material in plant.materials { not material.has('\n') }
+    and every stream in plant.streams { not stream.name.has('\n') }
+    and every weighing in plant.weighings { not (weighing.scale is some(name) and name.has('\n')) }
+}
+
 pub fn write(plant: Plant, outcome: Reconciliation) -> Text {
+  // No suspect is left out, and nor is the warning.
+  claim every finding in outcome.diagnosis.findings {
+    every suspect in finding.suspects { result.contains(suspect_name(plant, suspect)) }
+  }
+
+  claim if not outcome.diagnosis.is_complete { result.contains(not_all_tried) }
+  claim result.starts_with("No suspects") == outcome.diagnosis.findings.is_empty()
+
+  // It's exactly one line.
+  claim result.ends_with("\n")
+  claim if has_one_line_names(plant) { not result.bytes[..result.size - 1].has('\n') }
+
   warning = if outcome.diagnosis.is_complete { "" } else { not_all_tried }
   suspect_part(plant, outcome.diagnosis) + warning + target_part(plant, outcome) + "\n"
 }
 
 fn suspect_part(plant: Plant, diagnosis: Diagnosis) -> Text {
+  claim every finding in diagnosis.findings { result.contains(entry(plant, finding)) }
+  claim if has_one_line_names(plant) { not result.has('\n') }
+
   if diagnosis.findings.is_empty() {
     unchecked = plant.weighings.size - diagnosis.kept.size
     return if unchecked == 0 { "No suspects" } else { "No suspects, {unchecked} unchecked" }
@@ -24,6 +45,9 @@ fn suspect_part(plant: Plant, diagnosis: Diagnosis) -> Text {
 
 // Suspects that the data can't tell apart are all named, since picking one could hide the fault.
 fn entry(plant: Plant, finding: Finding) -> Text {
+  claim every suspect in finding.suspects { result.contains(suspect_name(plant, suspect)) }
+  claim if has_one_line_names(plant) { not result.has('\n') }
+
   names = worst_first(finding).map(suspect => suspect_name(plant, suspect)).join(" or ")
   if finding.suspects.size == 1 or finding.fault_count == 1 { return names }
   "{finding.fault_count} of {names}"
@@ -42,6 +66,8 @@ fn as_reported(disagreement: F64) -> F64 {
 }
 
 fn suspect_name(plant: Plant, suspect: Score) -> Text {
+  claim if has_one_line_names(plant) { not result.has('\n') }
+
   weighing = plant.weighings[suspect.weighing]
   name =
     weighing.scale else "{plant.streams[weighing.stream].name} {part_name(plant, weighing.part)}"
