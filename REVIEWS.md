@@ -54,3 +54,60 @@ README.md and NOTES.md have today's rules.
 Two more gaps are named in README.md, and I'd leave them. Errors that add up to a balanced flow
 can't be seen by any method. And a sound plant can exit with 4, but only the tests' contrived
 amplifier did. NOTES.md's two questions on rivals are unchanged, and the program does as it says.
+
+## 2027-01-06: second review, after purity, recovery and `--brief`
+
+**Tried:** 8,690 small plants with ties, repeats, empty streams and huge faults, against exact
+fractions and a search of every set, with and without `--drop-suspects`. The flows, figures,
+verdicts, suspects and `--brief` lines all matched. Also odd names, numbers and options; a
+byte-order mark, links, pipes, a full disk, a file given twice and a report fed back in; both sides
+of the search's limits; plants of up to 300 machines or 30 materials; and shift logs of up to 4,000
+readings with a biased scale or a few bad readings.
+
+### Bugs
+1. **Two near-zero readings in a shift log take minutes, and get 1,600 sound ones blamed in their
+   place.** The feed belt reads almost nothing twice, and every other reading balances exactly:
+
+       machines screen
+       stream feed outside -> screen
+       stream fiber screen -> outside
+       stream rest screen -> outside
+       weigh feed total 0.01 +- 2%
+       weigh feed total 0.01 +- 2%
+
+   These three lines follow, 800 times over:
+
+       weigh feed total 20 +- 2%
+       weigh fiber total 14 +- 2%
+       weigh rest total 6 +- 2%
+
+   - **Right:** lines 5 and 6 are faulty and nothing else is, since without them the other 2,400
+     agree exactly. It should take seconds at most. With 99 rounds the program gives that answer,
+     and with 1,333 rounds it does so in 3 s.
+   - **Seen:** it took 129 s with `--brief`, and 159 s for the report. Each sound reading of feed
+     and of fiber stands alone under "Faulty:", 1,600 in all, and lines 5 and 6 aren't named. The
+     `--brief` line is 38 KB long, and sends maintenance to the fiber scale first.
+   - **Smaller cases** are quick, and as wrong. With 100 rounds it names 200, and `--drop-suspects`
+     keeps the two bad readings, giving feed as 0.01000 ± 0.00014 and fiber as -5.99, for 20 and 14.
+     With four such readings and 13 rounds, which is 43 weighings, it names 26 sound ones and none
+     of the four. A noisy log of five scales and 2,400 readings, with two such, names 958 in 90 s.
+   - It does say that not every set was tried, and the owner has accepted both that limit and the
+     speed with hundreds of suspects. I count it all the same. This log has two faults and not
+     hundreds, and "others may explain the data as well" doesn't warn that every name is wrong.
+
+### For the owner to decide
+These follow the rules as written, but could hurt. The two questions in NOTES.md are still open, and
+the program does as they say.
+
+1. **Should a scale's readings also be tested together?** You settled that each is tested by itself.
+   In a log of five scales with 480 readings each, all ± 2%, I made the feed scale read 4% high all
+   shift. The line was `No suspects`, and the feed was 20.262 ± 0.011 for a true 20. Repeats also
+   outvote a sound scale: with `in` at 110 ± 1 twice and `out` at 100 ± 1 once, the line is
+   `Faulty: out (line 6)`, though one bad `in` would explain it. A line pasted twice does the same.
+2. **Should `--brief` say when the readings are impossible?** With a total of 10 ± 0.1 and 15 ± 0.1
+   of paper, the report marks a flow `negative` and a purity `impossible`, and says to check the
+   scales. The line is `No suspects, 2 unchecked; targets met: 0 of 1`, and the exit code is 0.
+3. **Should these two ways to lose a material be refused?** `materials paper pet# hdpe#` declares
+   just paper and PET, since a `#` at the end of a word starts a comment. And a zero-width space
+   between `pet` and `hdpe` makes one name of them. With a total of 10 and 4 of paper, each gives
+   6.00 for a flow that should be undetermined.
