@@ -111,3 +111,70 @@ the program does as they say.
    just paper and PET, since a `#` at the end of a word starts a comment. And a zero-width space
    between `pet` and `hdpe` makes one name of them. With a total of 10 and 4 of paper, each gives
    6.00 for a flow that should be undetermined.
+
+## 2027-01-06: third review, where the second didn't look
+
+**Tried:** mostly plants too large for the last review's brute force, with loops, absent materials
+weighed as 0 ± as little as 1e-50, and dead scales, wrong signs, wrong units and error codes among
+the readings. On 1,500 of up to 166 weighings, at thresholds of 1 to 4, the flows, uncertainties,
+negative sums and figures matched least squares in 300 digits, with and without the program's
+suspects. Another 900, of up to 1,002 weighings, gave no panic, exit code 4 or run over 8 s. On 600,
+shuffling the lines or changing the unit never changed who was named, though it changed the headings
+of one where the search stopped short. Also both examples cut short at every byte, an idle plant, a
+stoppage in mid-shift, logs of up to 144,000 readings, and one scale that's badly off all shift.
+
+### Bugs
+The second review's bug is still open.
+
+1. **One scale that's off all shift gets a sound scale blamed in its place, and a missed target
+   called `met`.** The true flows are 20, 14, 8, 6 and 2, so the recovery is 70%. The fiber scale
+   reads 17 for 14:
+
+       machines screen optical
+       stream feed outside -> screen
+       stream fiber screen -> outside
+       stream unders screen -> optical
+       stream bottles optical -> outside
+       stream rejects optical -> screen
+
+   These five lines follow, five times over:
+
+       weigh feed total 20 +- 2% scale feed-belt
+       weigh fiber total 17 +- 2% scale fiber-belt
+       weigh unders total 8 +- 2% scale unders-belt
+       weigh bottles total 6 +- 2% scale bottles-belt
+       weigh rejects total 2 +- 2% scale rejects-belt
+
+   The last line is `recovery total from feed to fiber at least 72%`.
+
+   - **Right:** both feed-belt and fiber-belt are named. Without either one's five readings the rest
+     balance exactly, so the data can't tell them apart. SPEC.md and rule 6 in NOTES.md then ask for
+     both. The verdict is `depends on the suspects`, and with `--drop-suspects` both flows are
+     undetermined. With four rounds, the program gives just that.
+   - **Seen:** each feed-belt reading stands alone under "Faulty:", and fiber-belt isn't named. The
+     target is `met`, with or without `--drop-suspects`, which gives feed as 23.000 ± 0.158. The
+     `--brief` line lists feed-belt five times, and ends with `targets met: 1 of 1`.
+   - **Two scales are enough.** Take one machine, with `in` at 100 ± 1 and `out` at 110 ± 1 in turn,
+     nine times each. Only the scale whose line comes first is named, so `--drop-suspects` gives
+     110.0 ± 0.3 or 100.0 ± 0.3 by the order of the lines. With eight of each, both are named.
+   - **Noisy logs do it too.** With fiber 20% high, every reading of feed was blamed, in logs of 6,
+     8, 16, 48 and 480 rounds.
+   - It does say that not every set was tried, and the owner has accepted that limit. I count it
+     because SPEC.md and rule 6, unlike rules 7 and 8, make no exception for the warning, and one
+     bad scale that's read hourly is an ordinary fault. It differs from the second review's bug:
+     there a smaller explanation is missed, and here one of the same size.
+
+### For the owner to decide
+The second review's three questions, and the two in NOTES.md, are still open.
+
+1. **Should a percentage be of the flow, and not of each reading?** A low reading gets a smaller
+   uncertainty, so it counts for more, and repeats come out low. Weigh a stream's total as
+   100 ± 0.1, and its PET as `1.65 +- 20%` and `2.45 +- 20%`, 50 times each. Those average 2.05, but
+   the purity is 1.90 ± 0.04, and `at most 2%` is `met`, with no suspects and no warning.
+2. **Is 11 minutes all right for a long log of sound scales?** Five scales read every second for
+   eight hours give 144,000 readings. Ordinary noise made 387 of them suspects, and `--brief` took
+   660 s. 57,600 readings took 52 s, and 28,800 took 7 s. You've accepted the speed with hundreds of
+   suspects, but here no scale or uncertainty is wrong. With `--threshold 5` it takes 0.4 s.
+3. **Should a last line with no newline get a warning?** It's the only sign of a file that was cut
+   short inside a number. With `in` at 500 ± 2 and `out` at `515 +- 2%` there are no suspects, but
+   without the file's final `%` both are named.
