@@ -29,6 +29,16 @@ test "a negative flow could be 0 up to three standard deviations, whatever the t
   }
 }
 
+test "a flow that's exactly three standard deviations below 0 could be 0" {
+  total = each(10, 20)
+  report = report_of([
+    "materials paper pet",
+    "weigh feed total {total} +- 0.03",
+    "weigh feed paper {total}.15 +- 0.04",
+  ])
+  expect report.count("negative, but could be 0") == 1 and not report.contains("check the layout")
+}
+
 test "neither table shows an uncertainty as 0" {
   expect report_of(["weigh feed total 100 +- 0.01"]).count(" 100.0  <0.1") == 2
 }
