@@ -39,6 +39,21 @@ test "a flow that's exactly three standard deviations below 0 could be 0" {
   expect report.count("negative, but could be 0") == 1 and not report.contains("check the layout")
 }
 
+// The paper is 15 units over the total, give or take 5. The rest is one flow, or a sum of two.
+test "a flow or a sum is only called a mistake past three standard deviations, in any unit" (
+  total: u16,
+) {
+  (unit, rest) = ("e{each(-7, -2, -1, 3)}", each("pet", "pet hdpe"))
+  for (excess, is_past) in [("", false), (".000001", true)] {
+    report = report_of([
+      "materials paper {rest}",
+      "weigh feed total {total}{unit} +- 3{unit}",
+      "weigh feed paper {Int(total) + 15}{excess}{unit} +- 4{unit}",
+    ])
+    expect report.contains("check the layout and the scales") == is_past
+  }
+}
+
 test "neither table shows an uncertainty as 0" {
   expect report_of(["weigh feed total 100 +- 0.01"]).count(" 100.0  <0.1") == 2
 }
