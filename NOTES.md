@@ -44,14 +44,13 @@
 - Where the search stops short, a weighing that rounding puts over the threshold while it's kept,
   but not once it's set aside, is kept and isn't named as a fault.
 - A negative flow is printed as it is, and marked. Within three standard deviations of 0 the mark
-  says that it could be 0, whatever the threshold. It doesn't change the exit code. At exactly
-  three, rounding can give it either mark.
+  says that it could be 0, whatever the threshold. It doesn't change the exit code.
 - An uncertainty that would round to 0 is printed as, for example, `<0.01`.
 - A disagreement has to pass the threshold by a billionth of it, and by at least 1e-9, so that
   rounding doesn't accuse a scale that's exactly on it. That margin can be too small where an
   uncertainty is under about a millionth of its reading.
-- A negative sum has to pass three standard deviations by the same margin, so that rounding doesn't
-  mark one that's exactly on the limit.
+- A negative flow or sum has to pass three standard deviations by the same margin, so that rounding
+  doesn't pick the mark of one that's exactly on the limit.
 - A figure and its bottom have to pass each of their limits by that margin too. A figure that the
   balances fix exactly on its target is `too close to call`.
 - If `--drop-suspects` would exit with 4, it would give no verdict. So without it, a figure that

@@ -4,12 +4,15 @@ import ./fit { Fit, RoundingTrouble }
 import ./plant { Part, Plant }
 import ./possible
 import ./structure { Structure }
+import ./trial { exceeds }
 
 // An undetermined flow holds no number, so there's none to print by mistake.
 pub type Flow = undetermined | known(amount: F64, uncertainty: F64)
 
-// A flow that's this many standard deviations below 0 is hard to put down to noise.
-pub const clearly_negative = 3.0
+// More than three standard deviations below 0 is hard to put down to noise.
+pub fn is_clearly_below_zero(amount: F64, uncertainty: F64) -> Bool {
+  exceeds(-amount / uncertainty, 3.0)
+}
 
 // A machine may be out of balance by this fraction of the plant's largest flow, for rounding.
 const balance_tolerance = 1e-9

@@ -1,9 +1,8 @@
 // Finds the undetermined flows that one balance shows to have a negative sum.
 import ./fit { Fit }
-import ./flows { Flows, clearly_negative }
+import ./flows { Flows, is_clearly_below_zero }
 import ./plant { FlowId, Part, Plant }
 import ./structure { Structure }
-import ./trial
 
 // The flows on its two sides have the same sum.
 type Balance { left: List<FlowId>, right: List<FlowId> }
@@ -93,5 +92,5 @@ fn is_undetermined(flows: Flows, flow: FlowId) -> Bool {
 fn is_clearly_negative(plant: Plant, structure: Structure, fit: Fit, terms: [FlowId]) -> Bool {
   sum = structure.formula_of_sum(plant, terms)
   if not sum.is_determined { panic("the rest of the balance determines the sum") }
-  trial.exceeds(-fit.value_of(sum.shares) / fit.uncertainty_of(sum.shares), clearly_negative)
+  is_clearly_below_zero(fit.value_of(sum.shares), fit.uncertainty_of(sum.shares))
 }

@@ -2,7 +2,7 @@
 import unicode
 import ./assessment { Assessment, Verdict }
 import ./figures { Decimals }
-import ./flows { Flow, clearly_negative }
+import ./flows { Flow, is_clearly_below_zero }
 import ./plant { Figure, FlowId, Part, Plant, Weighing }
 import ./reconciliation { Reconciliation }
 import ./scores { Score }
@@ -84,7 +84,10 @@ fn sign_note(flow: Flow, is_in_negative_sum: Bool, decimals: Decimals) -> Text {
     return if is_in_negative_sum { negative_in_sum } else { "" }
   }
 
-  if amount < -clearly_negative * uncertainty { return "negative: check the layout and the scales" }
+  if is_clearly_below_zero(amount, uncertainty) {
+    return "negative: check the layout and the scales"
+  }
+
   if amount < 0.0 and not figures.rounds_to_zero(amount, decimals) {
     return "negative, but could be 0"
   }
