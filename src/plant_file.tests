@@ -106,6 +106,12 @@ test "a mistake in the layout is refused with its line" {
   expect parse("") fails Mistake { line_number: none, .. }
 }
 
+test "a material isn't lost to a # or a zero-width space" {
+  expect complaint("materials tin# hdpe#")
+    == "'tin#' ends with #, which would start a comment. Remove it, or put a space before it"
+  expect complaint("materials tin\u{200b}hdpe") == "the line has an invisible character, U+200B"
+}
+
 test "a mistake in a weighing is refused with its line" {
   expect complaint("weigh feed total 1") == "expected: {weigh_usage}"
   expect complaint("weigh feed total 1 +- 1 belt") == "expected: {weigh_usage}"
