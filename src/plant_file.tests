@@ -246,6 +246,32 @@ fn answer(text: Str) -> Answer {
   :accepted(plant)
 }
 
+const invisible: List<Text> = ["\u{200b}", "\u{2060}", "\u{feff}"]
+
+test "a line that seems to list two materials declares both, or is refused" {
+  gap = each(invisible + ["", "#", "##"]) + each(invisible + [" ", "\t", "\u{a0}"])
+  expect match answer(layout + "materials tin{gap}hdpe") {
+    :accepted(plant) => plant.materials == ["paper", "pet", "tin", "hdpe"]
+    :refused(mistake) => mistake.line_number == 7 and gap != " "
+  }
+}
+
+test "an invisible character is refused anywhere but in a comment, or as a byte-order mark" {
+  text = layout + "weigh feed pet 1 +- 1 scale belt # a#\n# note\npurity pet in feed"
+  char = each(invisible)
+  for at in 0..=text.size {
+    lines = text[..at].split('\n').list()
+    found = answer(text[..at] + char + text[at..])
+    if lines[lines.size - 1].has('#') or (at == 0 and char == "\u{feff}") {
+      expect found == answer(text)
+    } else {
+      expect found is :refused(mistake)
+        and mistake.line_number == lines.size
+        and mistake.message.contains("invisible")
+    }
+  }
+}
+
 test "swapping spaces for other kinds changes neither a plant nor a complaint" (seed: Int) {
   var rng = random.new(seed), text = copy layout
   text.add("materials tin\nweigh feed tin 1200 +- 2% scale belt#2 # note\n")
