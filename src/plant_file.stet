@@ -62,8 +62,13 @@ fn read_line(edit plant: Plant, line: Str, line_number: Int) {
   }
 
   words = words_before_comment(line)
-  if words.any(word => word.chars.any(char => char.is_unsafe_to_print())) {
-    reject("the line has a control character")
+  for word in words {
+    for char in word.chars {
+      if char.is_unsafe_to_print() { reject("the line has a control character") }
+      if char is '\u{200b}' | '\u{2060}' | '\u{feff}' {
+        reject("the line has an invisible character, U+{Int(char).hex(4).upper_ascii()}")
+      }
+    }
   }
 
   match words {
@@ -72,7 +77,16 @@ fn read_line(edit plant: Plant, line: Str, line_number: Int) {
       if plant.unit is not none { reject("the unit is given twice") }
       plant.unit = words[1..].join(" ")
     }
-    ["materials", _, ..] => declare(edit plant.materials, words[1..], "material", reserved: "total")
+    ["materials", _, ..] => {
+      // The materials after it would be lost, and the rest of a total put down to those before.
+      if line.words().get(words.size - 1) is some(word) and word.ends_with("#") {
+        reject(
+          "'{word}' ends with #, which would start a comment. Remove it, or put a space before it"
+        )
+      }
+
+      declare(edit plant.materials, words[1..], "material", reserved: "total")
+    }
     ["machines", _, ..] => declare(edit plant.machines, words[1..], "machine", reserved: "outside")
     ["stream", name, source, "->", target] => {
       if plant.streams.any(stream => stream.name == name) {

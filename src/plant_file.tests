@@ -57,7 +57,7 @@ test "every name is read whole, and no comment is read at all" (marks: Marks, ma
   comment = each("", " #", " # a{number} b", "\t#{number} b", "# b", "## b")
   lines = [
     "unit t{number}",
-    "materials a{number} b{number}",
+    "materials a{number} b{number} ",  // Here, a # can't come straight after a name.
     "machines c{number} d{number}",
     "stream e{number} d{number} -> d{number}",
     "weigh e{number} b{number} 1 +- 1 scale f{number}",
