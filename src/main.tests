@@ -427,6 +427,20 @@ test "--brief only counts a target that the suspects decide once they're dropped
   expect_line(options, plant, 1, "Faulty: fiber-belt (line 15); targets met: {met_count} of 3")
 }
 
+test "--brief says when the readings are impossible, and still exits with 0" with scenarios {
+  plant = """
+    materials paper pet
+    machines m
+    stream in outside -> m
+    stream out m -> outside
+    weigh in total 10 +- 0.1
+    weigh in paper 15 +- 0.1
+    purity paper in in at least 90%
+    """
+  line = "No suspects, 2 unchecked; check the layout and the scales; targets met: 0 of 1"
+  expect_line("", plant, 0, line)
+}
+
 test "--brief gives the same message for bad input or rounding trouble, and no line"
     with scenarios {
   with_tool(() => {
