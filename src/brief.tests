@@ -124,6 +124,37 @@ test "no scale of a smallest explanation is hidden, and none is blamed alone on 
   }
 }
 
+const advice = "check the layout and the scales"
+
+test "a flow, a sum or a figure is enough for the advice, by the fit that the report uses" {
+  (total, paper) = ("weigh feed total 10 +- 0.1", "weigh feed paper 15 +- 0.1")
+
+  // No flow is three deviations below 0, and no one balance has both of the figure's.
+  figure_alone = loop_plant([
+    "materials paper pet",
+    "weigh feed pet 5 +- 0.1",
+    "weigh unders pet -0.25 +- 0.1",
+    "weigh return pet -0.25 +- 0.1",
+    "recovery pet from feed to unders + return",
+  ])
+  sound = "weigh feed paper 9 +- 0.1"
+  drop_suspects = each(false, true)
+  for (plant, count) in [
+    (loop_plant(["materials paper pet", total, paper]), 1),
+    (loop_plant(["materials paper pet tin", total, paper]), 1),
+    (figure_alone, 1),
+    (loop_plant(["materials paper pet", total, "weigh feed paper 10.3 +- 0.1"]), 0),
+    (
+      loop_plant(["materials paper pet", total, paper, sound, sound]),
+      if drop_suspects { 0 } else { 1 },
+    ),
+  ] {
+    outcome = Reconciliation(plant, 3.0, drop_suspects)
+    expect report.write(plant, outcome, none).contains(advice) == (count == 1)
+    expect write(plant, outcome).count(advice) == count
+  }
+}
+
 // Works the line out by hand from the report on a numbered plant, whose figures all have targets.
 fn copied_from(report: Str) -> Text {
   lines = report.lines()
@@ -149,6 +180,7 @@ fn copied_from(report: Str) -> Text {
   }
 
   if report.contains("Not every set") { line.add("; not every set of scales was tried") }
+  if report.contains(advice) { line.add("; {advice}") }
   "{line}; targets met: {lines.count(each => each.ends_with("  met"))} of 10\n"
 }
 
