@@ -29,6 +29,7 @@
 13. No target is called met or missed unless it still would be with the suspects dropped.
 14. `--brief` prints exactly one line wherever I'd have had a report.
 15. The exit code is the same with `--brief` as without.
+16. `--brief` says to check the layout and the scales exactly when the report does.
 
 ## Other rules
 - Lines end with LF or CR LF. Any other line break inside a line is refused, even in a comment.

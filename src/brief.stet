@@ -6,6 +6,7 @@ import ./scores { Score }
 import ./suspects { Diagnosis, Finding }
 
 const not_all_tried = "; not every set of scales was tried"
+const check_the_layout = "; check the layout and the scales"
 
 spec fn has_one_line_names(plant: Plant) -> Bool {
   every material in plant.materials { not material.has('\n') }
@@ -14,12 +15,13 @@ spec fn has_one_line_names(plant: Plant) -> Bool {
 }
 
 pub fn write(plant: Plant, outcome: Reconciliation) -> Text {
-  // No suspect is left out, and nor is the warning.
+  // No suspect is left out, and nor is the warning or the advice.
   claim every finding in outcome.diagnosis.findings {
     every suspect in finding.suspects { result.contains(suspect_name(plant, suspect)) }
   }
 
   claim if not outcome.diagnosis.is_complete { result.contains(not_all_tried) }
+  claim if outcome.looks_impossible() { result.contains(check_the_layout) }
   claim result.starts_with("No suspects") == outcome.diagnosis.findings.is_empty()
 
   // It's exactly one line.
@@ -27,7 +29,8 @@ pub fn write(plant: Plant, outcome: Reconciliation) -> Text {
   claim if has_one_line_names(plant) { not result.bytes[..result.size - 1].has('\n') }
 
   warning = if outcome.diagnosis.is_complete { "" } else { not_all_tried }
-  suspect_part(plant, outcome.diagnosis) + warning + target_part(plant, outcome) + "\n"
+  advice = if outcome.looks_impossible() { check_the_layout } else { "" }
+  suspect_part(plant, outcome.diagnosis) + warning + advice + target_part(plant, outcome) + "\n"
 }
 
 fn suspect_part(plant: Plant, diagnosis: Diagnosis) -> Text {

@@ -1,6 +1,8 @@
 import ./samples { extreme_plant, line_plant, loop_plant, repeated, small_plants, with_figures }
 import ./verdict_model as model
 
+const advice = "check the layout and the scales"
+
 fn line_for(plant: Plant) -> Text { write(plant, Reconciliation(plant, 3.0)) }
 
 test "with no suspects, it counts the weighings that nothing checks" {
@@ -9,7 +11,7 @@ test "with no suspects, it counts the weighings that nothing checks" {
   expect line_for(loop_plant([feed])) == "No suspects, 1 unchecked\n"
   expect line_for(loop_plant([feed, feed])) == "No suspects\n"
   expect line_for(loop_plant([feed, feed, "weigh overs total 9 +- 1", "weigh unders total 9 +- 1"]))
-    == "No suspects, 2 unchecked\n"
+    == "No suspects, 2 unchecked; {advice}\n"
 }
 
 test "a weighing with no scale goes by its stream and material" {
@@ -86,7 +88,7 @@ test "a target with no number, or an impossible one, counts and isn't met" {
     "purity paper in overs at least 0%",
     "recovery total from return to feed at least 0%",
   ])
-  expect line_for(plant) == "No suspects, 3 unchecked; targets met: 0 of 3\n"
+  expect line_for(plant) == "No suspects, 3 unchecked; {advice}; targets met: 0 of 3\n"
 }
 
 test "the targets end the line, even after the warning" {
@@ -123,8 +125,6 @@ test "no scale of a smallest explanation is hidden, and none is blamed alone on 
     }
   }
 }
-
-const advice = "check the layout and the scales"
 
 test "a flow, a sum or a figure is enough for the advice, by the fit that the report uses" {
   (total, paper) = ("weigh feed total 10 +- 0.1", "weigh feed paper 15 +- 0.1")

@@ -14,6 +14,10 @@ pub fn is_clearly_below_zero(amount: F64, uncertainty: F64) -> Bool {
   exceeds(-amount / uncertainty, 3.0)
 }
 
+pub fn Flow.is_clearly_negative(self) -> Bool {
+  self is :known(amount, uncertainty) and is_clearly_below_zero(amount, uncertainty)
+}
+
 // A machine may be out of balance by this fraction of the plant's largest flow, for rounding.
 const balance_tolerance = 1e-9
 

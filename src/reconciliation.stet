@@ -113,6 +113,13 @@ pub fn Reconciliation.new(
   Reconciliation { diagnosis, dropped, fit, flows, in_negative_sums, assessments }
 }
 
+// Does any flow, sum or figure point to a mistake in the layout or the scales?
+pub fn Reconciliation.looks_impossible(self) -> Bool {
+  @flows.by_stream.any(row => row.any(flow => flow.is_clearly_negative()))
+    or not @in_negative_sums.is_empty()
+    or @assessments.any(each => each.verdict == :impossible)
+}
+
 // No target is called met or missed unless a run that drops the suspects says the same.
 pub proof fn verdicts_stand(plant: Plant, threshold: Threshold) {
   claim if Reconciliation(plant, threshold, false) returns kept

@@ -2,7 +2,7 @@
 import unicode
 import ./assessment { Assessment, Verdict }
 import ./figures { Decimals }
-import ./flows { Flow, is_clearly_below_zero }
+import ./flows { Flow }
 import ./plant { Figure, FlowId, Part, Plant, Weighing }
 import ./reconciliation { Reconciliation }
 import ./scores { Score }
@@ -80,13 +80,11 @@ fn flow_row(
 
 // A negative flow is shown as it is, since raising it to 0 would unbalance its machines.
 fn sign_note(flow: Flow, is_in_negative_sum: Bool, decimals: Decimals) -> Text {
-  :known(amount, uncertainty) = flow else {
+  :known(amount, _) = flow else {
     return if is_in_negative_sum { negative_in_sum } else { "" }
   }
 
-  if is_clearly_below_zero(amount, uncertainty) {
-    return "negative: check the layout and the scales"
-  }
+  if flow.is_clearly_negative() { return "negative: check the layout and the scales" }
 
   if amount < 0.0 and not figures.rounds_to_zero(amount, decimals) {
     return "negative, but could be 0"
