@@ -441,6 +441,90 @@ test "--brief says when the readings are impossible, and still exits with 0" wit
   expect_line("", plant, 0, line)
 }
 
+// Five belt scales are read in turn. The true flows are 20, 14, 8, 6 and 2.
+fn shift_log(rounds: Size, fiber: Int = 14, bottles: Int = 6) -> Text {
+  layout = """
+    machines screen optical
+    stream feed outside -> screen
+    stream fiber screen -> outside
+    stream unders screen -> optical
+    stream bottles optical -> outside
+    stream rejects optical -> screen
+
+    """
+  round = """
+    weigh feed total 20 +- 2% scale feed-belt
+    weigh fiber total {fiber} +- 2% scale fiber-belt
+    weigh unders total 8 +- 2% scale unders-belt
+    weigh bottles total {bottles} +- 2% scale bottles-belt
+    weigh rejects total 2 +- 2% scale rejects-belt
+
+    """
+  layout + round.repeat(rounds) + "recovery total from feed to fiber at least 72%\n"
+}
+
+test "two scales that the data can't tell apart all shift are both named" with scenarios {
+  expected = """
+    The data can't tell which 5 of these 10 are faulty:
+      feed-belt (feed total, line 7) disagrees by 6.97
+      fiber-belt (fiber total, line 8) disagrees by 7.76
+      feed-belt (feed total, line 12) disagrees by 6.97
+      fiber-belt (fiber total, line 13) disagrees by 7.76
+      feed-belt (feed total, line 17) disagrees by 6.97
+      fiber-belt (fiber total, line 18) disagrees by 7.76
+      feed-belt (feed total, line 22) disagrees by 6.97
+      fiber-belt (fiber total, line 23) disagrees by 7.76
+      feed-belt (feed total, line 27) disagrees by 6.97
+      fiber-belt (fiber total, line 28) disagrees by 7.76
+    Not every set of scales was tried, so others may explain the data as well.
+    """
+  with_tool(() => {
+    result = run_command("", input: shift_log(5, fiber: 17))
+    expect result.exit_code == 1 and result.stdout.contains("standard deviations\n{expected}")
+    expect result.stdout.contains("72.79  0.22  at least 72%  depends on the suspects\n")
+  })
+}
+
+test "reading one scale twice doesn't outvote another, but a second scale does" with scenarios {
+  (second, line) = each(
+    ("infeed", "Faulty: outfeed (line 6) or infeed (line 4) or infeed (line 5)"),
+    ("spare", "Faulty: outfeed (line 6)"),
+  )
+  plant = """
+    machines m
+    stream in outside -> m
+    stream out m -> outside
+    weigh in total 110 +- 1 scale infeed
+    weigh in total 110 +- 1 scale {second}
+    weigh out total 100 +- 1 scale outfeed
+    """
+  expect_line("", plant, 1, line)
+}
+
+test "repeats that name no scale are one series, and are dropped as rivals" with scenarios {
+  plant = """
+    materials paper pet hdpe
+    machines baler
+    stream feed outside -> baler
+    stream bales baler -> outside
+    weigh feed total 10 +- 0.1
+    weigh feed paper 4.0 +- 0.1
+    weigh feed paper 4.2 +- 0.1
+    weigh bales paper 41 +- 0.1
+    """
+  expected = """
+    The data can't tell which 1 of these 3 is faulty:
+      feed paper (line 6) disagrees by 261.63
+      feed paper (line 7) disagrees by 260.22
+      bales paper (line 8) disagrees by 301.29
+    """
+  with_tool(() => {
+    result = run_command("--drop-suspects", input: plant)
+    expect result.exit_code == 1 and result.stdout.contains(expected)
+    expect result.stdout.contains("feed    paper     undetermined\n")
+  })
+}
+
 test "--brief gives the same message for bad input or rounding trouble, and no line"
     with scenarios {
   with_tool(() => {
