@@ -8,7 +8,7 @@ test "a fault's rivals are those that the model finds" (seed: Int) {
     set = model.smallest_explanations(plant)[0]
     for fault in start.without(set).faults {
       restored = start.without(set.filter(other => other != fault.weighing))
-      expected = model.rivals(plant, [set])
+      expected = model.lone_rivals(plant, [set])
         .filter(rival => rival.fault == fault.weighing)
         .map(rival => rival.weighing)
       expect weighings_of(with_rivals(restored, [fault], 3.0)).sorted()

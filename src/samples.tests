@@ -145,11 +145,32 @@ fn line_with_faults(seed: Int) -> Plant {
   line_plant(List.filled_by(truth.size, at => truth[at] + errors[at] * line_uncertainties[at]))
 }
 
+// A few scales are each read up to four times. Some are off throughout, and some readings stray.
+pub fn short_log(seed: Int) -> Plant {
+  truth = [100.0, 40.0, 80.0, 60.0, 20.0]
+  var plant = loop_plant([]), rng = random.stream(seed, 4)
+  while plant.weighings.size < 10 {
+    stream = rng.below(truth.size)
+    scale: Text? = if rng.chance(0.5) { "belt{rng.below(2)}" } else { none }
+    bias = if rng.chance(0.3) { 10.0 * rng.normal() } else { 0.0 }
+    for _ in 0..rng.between(1, 4) {
+      uncertainty = F64(rng.between(2, 6)) / 4.0
+      noise = rng.normal() * if rng.chance(0.1) { 8.0 } else { uncertainty }
+      reading = truth[stream] + bias + noise
+      plant.weighings.push(Weighing { stream, part: :total, reading, uncertainty, scale })
+    }
+  }
+
+  plant.weighings.truncate(10)
+  rng.shuffle(edit plant.weighings)
+  plant
+}
+
 // Faulty plants that are small enough to try every set of their weighings.
 pub fn small_plants(seed: Int) -> List<Plant> {
   var any_layout = plant_with_faults(seed)
   any_layout.weighings.truncate(11)
-  [line_with_faults(seed), any_layout]
+  [line_with_faults(seed), any_layout, short_log(seed)]
 }
 
 // Its numbers are from all over the allowed range.

@@ -48,10 +48,14 @@ pub fn smallest_explanations(plant: Plant) -> List<List<Size>> {
   panic("every plant has an explanation")
 }
 
-// A weighing that's over the threshold, and would clear a fault if it were set aside in its place.
 pub data Rival { weighing: Size, fault: Size, disagreement: F64 }
 
 pub fn rivals(plant: Plant, explanations: [List<Size>]) -> List<Rival> {
+  lone_rivals(plant, explanations) + explanations.flat_map(set => series_rivals(plant, set))
+}
+
+// Weighings that are over the threshold, and would clear a fault if set aside in its place.
+pub fn lone_rivals(plant: Plant, explanations: [List<Size>]) -> List<Rival> {
   var found = List<Rival>()
   for set in explanations {
     for fault in set {
@@ -62,6 +66,43 @@ pub fn rivals(plant: Plant, explanations: [List<Size>]) -> List<Rival> {
         if not disagrees(fit_with_member(plant, set + [weighing], fault), fault) {
           found.push(Rival { weighing, fault, disagreement })
         }
+      }
+    }
+  }
+
+  found
+}
+
+fn all_series(plant: Plant) -> List<List<Size>> {
+  indexes: List<Size> = List.filled_by(plant.weighings.size, index => index)
+  var found = List<List<Size>>()
+  for one in plant.weighings {
+    found.push_unique(indexes.filter(index => {
+      other = plant.weighings[index]
+      other.stream == one.stream and other.part == one.part and other.scale == one.scale
+    }))
+  }
+
+  found
+}
+
+// Puts back one series' K faults, and sets aside all of another series. That's a rival if fewer
+// than K/2 of the kept readings are then over the threshold.
+pub fn series_rivals(plant: Plant, set: [Size]) -> List<Rival> {
+  var found = List<Rival>()
+  for series in all_series(plant) {
+    faults = set.filter(each => series.has(each))
+    if faults.is_empty() { continue }
+    for other in all_series(plant).filter(other => other != series) {
+      left_out = set.filter(each => not series.has(each)) + other
+      rest = fit_without(plant, left_out)
+      over_count = List.filled_by(plant.weighings.size, at => at).count(at => disagrees(rest, at))
+      if F64(over_count) >= F64(faults.size) / 2.0 { continue }
+      for weighing in other.filter(each => not set.has(each)) {
+        disagreement =
+          fit_with_member(plant, left_out, weighing).disagreement(weighing) else continue
+        if disagreement <= threshold { continue }
+        for fault in faults { found.push(Rival { weighing, fault, disagreement }) }
       }
     }
   }
