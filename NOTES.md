@@ -7,6 +7,11 @@
   `Faulty: infeed (line 4) or outfeed (line 5)`, or for two faults, `2 of A or B or C`.
 - **And where the search stops short?** Rules 7 and 8 need the warning, and the line is all that you
   see. So it has `; not every set of scales was tried`, before any targets.
+- **Is it all right that a very large plant's rival series aren't sought in every explanation?** You
+  asked for them in any that's found, and for nothing to get much slower. With over 100 series,
+  where the search stops short, those clash, as 32 faults took three times as long. So there, the
+  same faults of a series are only tried in the first explanation that has them, as a lone fault's
+  rivals already were. The report has the search's warning whenever this applies.
 
 ## Rules that must always hold
 1. Every material balances at every machine, including around loops.
@@ -30,6 +35,8 @@
 14. `--brief` prints exactly one line wherever I'd have had a report.
 15. The exit code is the same with `--brief` as without.
 16. `--brief` says to check the layout and the scales exactly when the report does.
+17. If the data can't tell two series apart, by the rule in README.md, both are named, whichever was
+    read more often.
 
 ## Other rules
 - Lines end with LF or CR LF. Any other line break inside a line is refused, even in a comment.
@@ -38,6 +45,8 @@
 - A rival that's in no smallest explanation goes under its fault's heading, with the largest
   disagreement that it has as a rival. It isn't counted as a choice when headings are split, but a
   weighing that belongs under two headings joins them, so that it's named once.
+- A rival series' reading shows its disagreement with all of that series set aside. If nothing else
+  checks its flow then, it isn't over the threshold, so it isn't named.
 - Where the search stops short, the suspects and their disagreements come from the explanations that
   it found, and suspects share a heading if they were seen to change together.
 - Weighings that are only ever checked together show the same disagreement, so rounding at the

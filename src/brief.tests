@@ -63,7 +63,7 @@ test "an entry of several suspects goes where its worst would" {
     "weigh feed total 120 +- 1 scale b",
     "weigh feed total 101 +- 10",
     "weigh return total 10 +- 1",
-    "weigh return total 10 +- 1",
+    "weigh return total 10 +- 1 scale spare",
     "weigh return total {reading} +- 1 scale hopper",
   ])
   expect line_for(plant) == "Faulty: {expected}\n"

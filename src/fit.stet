@@ -32,8 +32,9 @@ pub type Fit {
   row_count: Size,
   factor: Cholesky,
 
-  // Each weighing's adjustment, in its own standard deviations.
+  // Each weighing's adjustment, in its own standard deviations, and the same for the pools' means.
   steps: List<F64>,
+  mean_steps: List<F64>,
 }
 
 pub fn Fit.new(weighings: [Weighing], checks: [Check]) -> Fit fails RoundingTrouble {
@@ -70,7 +71,7 @@ pub fn Fit.new(weighings: [Weighing], checks: [Check]) -> Fit fails RoundingTrou
     member.to_mean / member.uncertainty + member.part_in_mean() * mean_steps[member.leader]
   })
 
-  Fit { check_count: checks.size, members, columns, row_count, factor, steps }
+  Fit { check_count: checks.size, members, columns, row_count, factor, steps, mean_steps }
 }
 
 // Returns what's added to a weighing's reading.
@@ -117,7 +118,9 @@ pub fn Fit.is_checked(self, weighing: Size) -> Bool {
 pub fn Fit.disagreement(self, weighing: Size) -> F64? fails RoundingTrouble {
   if not @is_checked(weighing) { return none }
 
-  variance = @members[weighing].others_weight + @factor.inverse_form(@full_column(weighing))
+  member = @members[weighing]
+  column = @part_of_column(member.leader, member.part_in_mean())
+  variance = member.others_weight + @factor.inverse_form(column)
   disagreement = @steps[weighing].abs() / variance.sqrt()
   if not disagreement.is_finite() { fail RoundingTrouble {} }
   disagreement
@@ -125,16 +128,79 @@ pub fn Fit.disagreement(self, weighing: Size) -> F64? fails RoundingTrouble {
 
 // How a weighing's step depends on the readings' errors: by way of the checks between pools, and
 // by its place in its own pool. Its disagreement is the step over the divisor.
-pub type Direction { weighing: Size, member: Member, between_pools: List<F64>, divisor: F64 }
+pub type Direction {
+  weighing: Size,
+  leader: Size,
+  part_in_mean: F64,
+  between_pools: List<F64>,
+  divisor: F64,
+}
 
 // The weighing has to be one that's checked.
 pub fn Fit.direction(self, weighing: Size) -> Direction {
   member = @members[weighing]
-  var between_pools = @full_column(weighing)
+  @direction_for(weighing, member.part_in_mean(), member.others_weight, @steps[weighing])
+}
+
+fn Fit.direction_for(
+  self,
+  weighing: Size,
+  part_in_mean: F64,
+  others_weight: F64,
+  step: F64,
+) -> Direction {
+  leader = @members[weighing].leader
+  var between_pools = @part_of_column(leader, part_in_mean)
   @factor.solve_lower(edit between_pools)
-  deviation = (member.others_weight + math.dot(between_pools, between_pools)).sqrt()
-  divisor = if @steps[weighing] < 0.0 { -deviation } else { deviation }
-  Direction { weighing, member, between_pools, divisor }
+  deviation = (others_weight + math.dot(between_pools, between_pools)).sqrt()
+  divisor = if step < 0.0 { -deviation } else { deviation }
+  Direction { weighing, leader, part_in_mean, between_pools, divisor }
+}
+
+// Some weighings of one flow, taken as one. The other weighings only feel their weighted mean, so
+// setting them all aside is like setting aside a single reading of that.
+pub data Joint {
+  direction: Direction,
+  disagreement: F64,
+  worst_outsider: F64,  // the largest disagreement that any would have, with them all set aside
+}
+
+// Returns none if nothing else checks them.
+pub fn Fit.joint(self, weighings: [Size]) -> Joint? {
+  members = weighings.map(weighing => @members[weighing])
+  leader = members[0].leader
+  (weight, pull) = pools.weight_and_pull(members)
+  var others_weight = 1.0 - weight, others_pull = -pull
+  if weight > 0.5 {  // Those two could be all rounding.
+    (others_weight, others_pull) = pools.weight_and_pull(@others_in_pool(leader, weighings))
+  }
+
+  if others_weight == 0.0 and @columns[leader].is_empty() { return none }
+
+  part = weight.sqrt()
+  step = part * @mean_steps[leader] - others_pull / part
+  direction = @direction_for(weighings[0], part, others_weight, step)
+  disagreement = step / direction.divisor
+  leverage = max(1.0 - direction.divisor.powi(2), 0.0)
+  var worst_outsider = 0.0
+  for weighing in weighings {
+    share = @members[weighing].part_in_mean() / part
+    gap = @steps[weighing] * direction.divisor + disagreement * share * leverage
+    worst_outsider =
+      max(worst_outsider, gap.abs() / direction.divisor.hypot(share * leverage.sqrt()))
+  }
+
+  Joint { direction, disagreement, worst_outsider }
+}
+
+fn Fit.others_in_pool(self, leader: Size, weighings: [Size]) -> List<Member> {
+  left_out = Set.of(weighings)
+  var others = List<Member>()
+  for index, member in @members {
+    if member.leader == leader and not left_out.has(index) { others.push(member) }
+  }
+
+  others
 }
 
 // Returns the correlation between two weighings' disagreements.
@@ -142,19 +208,13 @@ pub fn Direction.correlation(self, other: Direction) -> F64 {
   if @weighing == other.weighing { return 1.0 }
 
   var covariance = math.dot(@between_pools, other.between_pools)
-  if @member.leader == other.member.leader {
-    covariance -= @member.part_in_mean() * other.member.part_in_mean()
-  }
-
+  if @leader == other.leader { covariance -= @part_in_mean * other.part_in_mean }
   covariance / @divisor / other.divisor
 }
 
-// Returns a weighing's part of its pool's column.
-fn Fit.full_column(self, weighing: Size) -> List<F64> {
-  member = @members[weighing]
-  part = member.part_in_mean()
+fn Fit.part_of_column(self, leader: Size, part: F64) -> List<F64> {
   var column = List.filled(@row_count, 0.0)
-  for entry in @columns[member.leader] { column[entry.index] = part * entry.value }
+  for entry in @columns[leader] { column[entry.index] = part * entry.value }
   column
 }
 

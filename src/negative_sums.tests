@@ -113,7 +113,7 @@ test "dropping a suspect can add a mark" {
   plant = plant_file.parse(
     baler + """
       weigh feed paper 12.0 +- 0.1
-      weigh feed paper 12.2 +- 0.1
+      weigh feed paper 12.2 +- 0.1 scale spare
       weigh bales paper 1.2 +- 0.1
       """
   )

@@ -16,6 +16,13 @@ pub data Member {
 // The fraction of the mean that comes from this member is the square of this.
 pub fn Member.part_in_mean(self) -> F64 { @mean_uncertainty / @uncertainty }
 
+// Returns the fraction of their pool's mean that comes from these members, and how far they're
+// moved to reach it, with each weighted by its part in it. For a whole pool, those are 1 and 0.
+pub fn weight_and_pull(members: [Member]) -> (F64, F64) {
+  weight = members.sum(member => member.part_in_mean().powi(2))
+  (weight, members.sum(member => member.part_in_mean() * member.to_mean / member.uncertainty))
+}
+
 // Sums over a pool, leaving out its leader. They're relative to the leader's weight and reading, so
 // that rough weighings aren't lost in rounding beside it.
 type Sums { weight: F64 = 0.0, weighted_offset: F64 = 0.0 }

@@ -69,7 +69,7 @@ test "each finding names its scales" {
     "weigh feed total 100 +- 3",
     "weigh feed total 150 +- 4 scale belt",
     "weigh return total 10 +- 1",
-    "weigh return total 10 +- 1",
+    "weigh return total 10 +- 1 scale spare",
     "weigh return total 20 +- 1 scale hopper",
   ])
   expected = """

@@ -1,6 +1,6 @@
-// A quick test of whether setting one weighing aside could bring another within the threshold,
-// which saves a new fit for most of them. It only ever rules a weighing out, and a fit decides on
-// the others.
+// A quick test of whether setting one weighing or series aside could bring another weighing within
+// the threshold, which saves a new fit for most of them. It only ever rules one out, and a fit
+// decides on the others.
 import ./fit { Direction }
 import ./scores { Score, are_over }
 import ./trial { Threshold, Trial, exceeds }
@@ -50,10 +50,35 @@ pub fn Screen.might_clear_any(self, weighings: [Size]) -> List<Score> {
     .map(rival => rival.score)
 }
 
+// Takes some of one series' weighings, from the trial that was screened. If they were set aside,
+// might one of them be over the threshold, and fewer than this many of the others?
+pub fn Screen.might_leave_fewer(self, trial: Trial, weighings: [Size], than: Int) -> Bool {
+  joint = trial.fit.joint(weighings) else return false
+  if joint.worst_outsider + @slack <= @threshold { return false }
+
+  left_out = Set.of(weighings)
+  var count = 0
+  for accused in @accused {
+    if left_out.has(accused.score.weighing) { continue }
+    if not @might_be_cleared(accused, joint.direction, joint.disagreement) { count += 1 }
+    if count >= than { return false }
+  }
+
+  true
+}
+
+fn Screen.might_clear(self, rival: Accused, accused: Accused) -> Bool {
+  @might_be_cleared(accused, rival.direction, rival.score.disagreement)
+}
+
 // With the rival set aside, the accused would disagree by |left| / √(1 - correlation²). That root
 // can be all rounding, but it's at most 1, so leaving it out errs on the safe side.
-fn Screen.might_clear(self, rival: Accused, accused: Accused) -> Bool {
-  correlation = rival.direction.correlation(accused.direction)
-  left = accused.score.disagreement - correlation * rival.score.disagreement
+fn Screen.might_be_cleared(
+  self,
+  accused: Accused,
+  rival: Direction,
+  its_disagreement: F64,
+) -> Bool {
+  left = accused.score.disagreement - rival.correlation(accused.direction) * its_disagreement
   not exceeds(left.abs() - @slack, @threshold)
 }

@@ -1,6 +1,6 @@
 import random
 import ./plant { Plant }
-import ./samples { extreme_plant, plant_with_faults, repeated }
+import ./samples { extreme_plant, plant_with_faults, repeated, short_log }
 import ./scores { weighings_of }
 import ./structure { Structure }
 
@@ -36,4 +36,32 @@ test "a rival that clears a weighing is never ruled out" (seed: Int) {
       }
     }
   }
+}
+
+test "a series is never ruled out if it disagrees, and leaves few enough that do" (seed: Int) {
+  threshold = each(1e-6, 3.0)
+  for plant in [short_log(seed), plant_with_faults(seed), nearly_twins(seed), extreme_plant(seed)] {
+    start = start_of(plant)
+    screen = Screen(start, threshold)
+    for series in start.kept_by_series() {
+      // The last of them is only checked without the others if another series checks them all.
+      is_checked = start.without(series[1..]).disagreement(series[0]) is not none
+      expect (start.fit.joint(series) is not none) == is_checked
+      if not is_checked { continue }
+      rest = start.without(series)
+      left = rest.kept.count(score => exceeds(score.disagreement, threshold))
+      if rest.faults.any(score => exceeds(score.disagreement, threshold)) {
+        expect screen.might_leave_fewer(start, series, than: left + 1)
+      }
+    }
+  }
+}
+
+test "a sound series is ruled out, though it disagrees" {
+  start =
+    start_of(repeated(["100 +- 1 scale a", "100 +- 1 scale a", "150 +- 1", "101 +- 1 scale b"]))
+  screen = Screen(start, 3.0)
+  expect screen.accused.size == 4
+  expect start.kept_by_series().filter(series => screen.might_leave_fewer(start, series, than: 1))
+    == [[2]]
 }

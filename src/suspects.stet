@@ -1,6 +1,7 @@
 // Decides which scales to name: the faults of the smallest explanations, and their rivals.
 import ./headings { are_apart, are_together }
 import ./plant { Weighing }
+import ./rival_series
 import ./rivals { with_rivals }
 import ./scores { Score, are_over, has_score, weighings_of }
 import ./search { Search, all_are_over }
@@ -122,7 +123,8 @@ fn is_surer_than_the_data(finding: Finding, found: Search) -> Bool {
   not found.explanations.all(each => weighings_of(each.faults).has(alone.weighing))
 }
 
-// Each group has some faults that can stand in for each other, and their rivals.
+// Each group has some faults, which can stand in for each other or are of one series, and their
+// rivals.
 fn group_rivals(start: Trial, found: Search, threshold: Threshold) -> List<List<Score>> {
   proved require all_are_over(found.explanations, threshold)
   claim if succeeds {
@@ -144,6 +146,14 @@ fn group_rivals(start: Trial, found: Search, threshold: Threshold) -> List<List<
     }
   }
 
+  claim if succeeds {
+    every rival_series.find(_, _, _) returned of_series {
+      every rivals in of_series {
+        any group in result { identical(group, rivals) }
+      }
+    }
+  }
+
   by_others = faults_by_others(found)
   var groups = List<List<Score>>()
   for others, faults in by_others {
@@ -158,7 +168,7 @@ fn group_rivals(start: Trial, found: Search, threshold: Threshold) -> List<List<
     groups.push(with_rivals(start.without(others), faults, threshold))
   }
 
-  groups
+  groups + rival_series.find(start, found, threshold)
 }
 
 // The faults are those of the explanation that fits best.

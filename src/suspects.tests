@@ -42,7 +42,8 @@ test "rounding alone accuses nobody, however low the threshold is" {
 test "scales that are only checked together are all named" {
   ends = ["weigh feed total 130 +- 1", "weigh unders total 40 +- 9", "weigh product total 60 +- 1"]
   expect verdict(loop_plant(ends + ["weigh return total 999 +- 1"])) == "1 of [0, 1, 2]"
-  expect verdict(loop_plant(ends + ["weigh feed total 130 +- 1"])) == "1 of [1, 2]"
+  expect verdict(loop_plant(ends + ["weigh feed total 130 +- 1 scale spare"])) == "1 of [1, 2]"
+  expect verdict(loop_plant(ends + ["weigh feed total 130 +- 1"])) == "1 of [0, 1, 2, 3]"
 }
 
 test "a referee that's too rough to decide leaves both named" {
@@ -213,8 +214,10 @@ test "with one fault, every scale that disagrees and could be the fault is named
     _ = without.weighings.remove(weighing)
     if fit.disagreement(weighing) is some(found) and found > 3.0 {
       if worst_disagreement(without) <= 3.0 { expect named(diagnosis).has(weighing) }
-    } else {
-      expect not named(diagnosis).has(weighing)
+    } else if named(diagnosis).has(weighing) {
+      expect model.smallest_explanations(plant)
+        .flat_map(set => model.series_rivals(plant, set))
+        .any(rival => rival.weighing == weighing)
     }
   }
 }

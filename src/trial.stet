@@ -3,6 +3,7 @@
 import ./fit { Fit }
 import ./plant { Weighing }
 import ./scores { Score, are_over, weighings_of }
+import ./series { SeriesList }
 import ./structure { Check }
 
 // A number of standard deviations.
@@ -17,6 +18,7 @@ pub type Trial {
   // Trials are copied often, and all share these.
   weighings: Frozen<List<Weighing>>,
   all_checks: Frozen<List<Check>>,
+  pub readonly series: Frozen<SeriesList>,
 
   // The checks among the weighings that are kept, and one that ties each fault to those.
   checks: List<Check>,
@@ -42,6 +44,7 @@ pub fn Trial.new(weighings: [Weighing], checks: [Check]) -> Trial {
   var trial = Trial {
     weighings: Frozen.of(copy weighings),
     all_checks: Frozen.of(copy checks),
+    series: Frozen.of(SeriesList(weighings)),
     checks,
     fit: Frozen.of(Fit(weighings, checks)),
   }
@@ -106,6 +109,11 @@ pub fn Trial.put_back(edit self, fault: Size) {
 // Returns a kept weighing's disagreement, or none if nothing checks it any more.
 pub fn Trial.disagreement(self, weighing: Size) -> F64? {
   @kept.first_where(score => score.weighing == weighing)?.disagreement
+}
+
+// Returns the weighings in `kept`, for each series that has any.
+pub fn Trial.kept_by_series(self) -> List<List<Size>> {
+  weighings_of(@kept).group_by(weighing => @series.of(weighing)).values()
 }
 
 pub fn Trial.agrees(self, threshold: Threshold) -> Bool {

@@ -1,0 +1,81 @@
+// Put back one series' K faults, and set aside all of another series. If fewer than K/2 of the kept
+// readings are then over the threshold, the other is a *rival series*.
+import ./scores { Score, are_over, weighings_of }
+import ./screen { Screen }
+import ./search { Search, all_are_over }
+import ./trial { Threshold, Trial, exceeds }
+
+// An incomplete search can find about as many explanations as faults. In a plant with more series
+// than this, a fit for each pair would take many times as long as the search.
+const max_series_to_recheck = 100
+
+// Each group has one series' faults in some explanation, and the readings of their rival series
+// that are over the threshold and aren't in that explanation.
+pub fn find(start: Trial, found: Search, threshold: Threshold) -> List<List<Score>> {
+  proved require all_are_over(found.explanations, threshold)
+  claim if succeeds {
+    every group in result { are_over(group, threshold) }
+  }
+
+  var groups = List<List<Score>>()
+  if not start.series.has_repeats() { return groups }
+
+  for others, choices in series_faults_by_others(start, found) {
+    restored = start.without(others)
+    fault_count = choices[0].size  // The explanations are all of one size.
+
+    // A full search has already tried each weighing in place of each fault.
+    candidates = restored.kept_by_series()
+      .filter(series => not found.is_complete or fault_count > 1 or series.size > 1)
+    rivals = rival_readings(restored, candidates, fault_count, threshold)
+    for faults in choices {
+      own = start.series.of(faults[0].weighing)
+      named = rivals.filter(rival => start.series.of(rival.weighing) != own)
+      if not named.is_empty() { groups.push(faults + named) }
+    }
+  }
+
+  groups
+}
+
+// Lists each series' faults under the other faults of their explanation, so that explanations which
+// differ in just one series share their fits. Where there are too many series to recheck, the
+// same faults are only listed for the first explanation that has them.
+fn series_faults_by_others(start: Trial, found: Search) -> Map<List<Size>, List<List<Score>>> {
+  rechecks = found.is_complete or start.series.all.size <= max_series_to_recheck
+  var by_others = Map<List<Size>, List<List<Score>>>(), seen = Set<List<Size>>()
+  for explanation in found.explanations {
+    for series, faults in explanation.faults.group_by(fault => start.series.of(fault.weighing)) {
+      weighings = weighings_of(faults).sorted()
+      if not rechecks and seen.has(weighings) { continue }
+      seen.add(weighings)
+      others = weighings_of(explanation.faults).filter(other => start.series.of(other) != series)
+      by_others.get_or_insert(others.sorted(), []).push(faults)
+    }
+  }
+
+  by_others
+}
+
+fn rival_readings(
+  restored: Trial,
+  candidates: [List<Size>],
+  fault_count: Size,
+  threshold: Threshold,
+) -> List<Score> {
+  claim if succeeds { are_over(result, threshold) }
+
+  screen = Screen(restored, threshold)
+  limit = fault_count.ceil_div(2)
+  var rivals = List<Score>()
+  for series in candidates {
+    if not screen.might_leave_fewer(restored, series, than: limit) { continue }
+    rest = restored.without(series)
+    if rest.kept.count(score => exceeds(score.disagreement, threshold)) < limit {
+      readings = rest.faults.last_items(series.size)
+      rivals.extend(readings.filter(score => exceeds(score.disagreement, threshold)))
+    }
+  }
+
+  rivals
+}

@@ -1,0 +1,27 @@
+// A *series* is all the weighings of one flow with the same scale name, or with none. One bad scale
+// can spoil every reading in its series.
+import ./plant { FlowId, Weighing }
+
+pub type SeriesList {
+  // Each series' weighings are in line order.
+  pub readonly all: List<List<Size>> = [],
+  positions: List<Size> = [],
+}
+
+pub fn SeriesList.new(weighings: [Weighing]) -> SeriesList {
+  var series = SeriesList {}, by_name = Map<(FlowId, Text?), Size>()
+  for index, weighing in weighings {
+    flow = FlowId { stream: weighing.stream, part: weighing.part }
+    position = by_name.get_or_insert((flow, weighing.scale), series.all.size)
+    if position == series.all.size { series.all.push([]) }
+    series.all[position].push(index)
+    series.positions.push(position)
+  }
+
+  series
+}
+
+// Returns the position in `all` of a weighing's series.
+pub fn SeriesList.of(self, weighing: Size) -> Size { @positions[weighing] }
+
+pub fn SeriesList.has_repeats(self) -> Bool { @all.size < @positions.size }
