@@ -191,7 +191,7 @@ fn explain_otherwise(trial: Trial, fault: Score, threshold: Threshold) -> List<T
   }
 
   var restored = copy trial
-  restored.put_back(fault.weighing)
+  restored.put_back([fault.weighing])
   var choices: List<List<Size>> = [[fault.weighing]]
   choices.push_unique(weighings_of(with_rivals(restored, [fault], threshold)))
 

@@ -271,6 +271,19 @@ pub fn set_aside(edit checks: List<Check>, weighing: Size) -> Equation? {
   spent.equation
 }
 
+// A redundant weighing is only in its own check, so any number of them can be set aside in one
+// pass. Removes and returns the checks of those that are among these weighings.
+pub fn set_aside_redundant(edit checks: List<Check>, weighings: [Size]) -> List<Check> {
+  claim every values: Values {
+    (all_pass(checks, values) and all_pass(result, values)) == all_pass(old checks, values)
+  }
+
+  chosen = Set.of(weighings)
+  spent = checks.filter(check => chosen.has(check.weighing))
+  checks.retain(check => not chosen.has(check.weighing))
+  spent
+}
+
 // Solves an equation for a flow that was free. If it has none, returns what it says of weighings.
 fn Structure.learn(edit self, plant: Plant, equation: Equation) -> Equation? {
   proved require are_flows(plant, @solved_flows)

@@ -53,9 +53,9 @@ pub fn Trial.new(weighings: [Weighing], checks: [Check]) -> Trial {
   trial
 }
 
-// Sets aside one of the weighings in `kept`.
-fn Trial.set_aside(edit self, weighing: Size) {
-  @detach(weighing)
+// Sets aside some of the weighings in `kept`.
+fn Trial.set_aside(edit self, weighings: [Size]) {
+  @detach(weighings)
   @refit()
 }
 
@@ -66,12 +66,7 @@ pub fn Trial.without(self, weighings: [Size]) -> Trial {
   }
 
   var trial = copy self
-  for at, weighing in weighings {
-    invariant trial.set_aside_weighings() == @set_aside_weighings() + weighings[..at]
-
-    trial.detach(weighing)
-  }
-
+  trial.detach(weighings)
   if not weighings.is_empty() { trial.refit() }
   trial
 }
@@ -97,12 +92,11 @@ fn Trial.twins_of(self, candidate: Score, rest: Trial) -> List<Score> {
   @kept.filter_map(score => candidate.shared_with(score.weighing, rest.fit))
 }
 
-pub fn Trial.put_back(edit self, fault: Size) {
+pub fn Trial.put_back(edit self, faults: [Size]) {
+  restored = Set.of(faults)
+  others = replace(edit @ties, []).map(tie => tie.weighing).filter(other => not restored.has(other))
   @checks = copy @all_checks
-  for tie in replace(edit @ties, []) {
-    if tie.weighing != fault { @detach(tie.weighing) }
-  }
-
+  @detach(others)
   @refit()
 }
 
@@ -132,7 +126,7 @@ pub fn Trial.settle(edit self, threshold: Threshold, trusted: [Size] = []) {
     candidates = @kept.filter(score => not spared.has(score.weighing))
     worst = candidates.max_by(score => score.disagreement)
     if worst is some(score) and exceeds(score.disagreement, threshold) {
-      @set_aside(score.weighing)
+      @set_aside([score.weighing])
       continue
     }
 
@@ -147,17 +141,25 @@ pub fn Trial.settle(edit self, threshold: Threshold, trusted: [Size] = []) {
     faults = weighings_of(@faults).sorted()
     if tried.has(faults) { spared.push(mildest.weighing) }
     tried.add(faults)
-    @put_back(mildest.weighing)
+    @put_back([mildest.weighing])
   }
 }
 
-fn Trial.detach(edit self, weighing: Size) {
-  claim @set_aside_weighings() == (old self).set_aside_weighings() + [weighing]
+fn Trial.detach(edit self, weighings: [Size]) {
+  claim @set_aside_weighings() == (old self).set_aside_weighings() + weighings
 
-  equation = structure.set_aside(edit @checks, weighing)
-    else panic("only a weighing that's checked is set aside")
-  for edit tie in @ties { tie.equation.eliminate(weighing, using: equation) }
-  @ties.push(Check { weighing, equation })
+  redundant = structure.set_aside_redundant(edit @checks, weighings)
+  var added = Map.of(redundant, check => (check.weighing, check.equation))
+  for weighing in weighings {
+    if added.has(weighing) { continue }
+    equation = structure.set_aside(edit @checks, weighing)
+      else panic("only a weighing that's checked is set aside")
+    for edit tie in @ties { tie.equation.eliminate(weighing, using: equation) }
+    for _, edit tie in added { tie.eliminate(weighing, using: equation) }
+    added[weighing] = equation
+  }
+
+  @ties.append(weighings.map(weighing => Check { weighing, equation: added[weighing] }))
 }
 
 fn Trial.refit(edit self) {

@@ -1,5 +1,7 @@
+import random
+import ./equation { Share }
 import ./plant { Plant }
-import ./samples { loop_plant, plant_with_faults, repeated }
+import ./samples { loop_plant, plant_with_faults, repeated, short_log }
 import ./structure { Structure }
 
 fn faults_of(plant: Plant) -> List<Size> {
@@ -55,8 +57,30 @@ test "in the end the kept weighings agree, and each fault would disagree if it w
   for fault in settled.faults {
     expect fault.disagreement > 3.0
     var restored = copy settled
-    restored.put_back(fault.weighing)
+    restored.put_back([fault.weighing])
     expect restored.disagreement(fault.weighing) is some(found)
       and found.is_near(fault.disagreement, 1e-9)
   }
+}
+
+test "setting many weighings aside at once leaves the checks that there would be without them" (
+  seed: Int,
+) {
+  var rng = random.new(seed)
+  for plant in [plant_with_faults(seed), short_log(seed)] {
+    start = Trial(plant.weighings, Structure(plant).checks)
+    var one_by_one = copy start
+    while not one_by_one.kept.is_empty() and rng.chance(0.85) {
+      one_by_one.set_aside([one_by_one.kept[rng.below(one_by_one.kept.size)].weighing])
+    }
+
+    weighings = weighings_of(one_by_one.faults)
+    at_once = start.without(weighings)
+    expect solved(at_once.checks) == solved(Structure(plant, weighings).checks)
+    expect solved(at_once.ties) == solved(one_by_one.ties)
+  }
+}
+
+fn solved(checks: [Check]) -> List<(Size, List<Share>)> {
+  checks.map(check => (check.weighing, check.equation.solve_for(check.weighing)))
 }
