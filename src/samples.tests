@@ -20,6 +20,9 @@ pub const overs = 2
 pub const product = 3
 pub const returned = 4
 
+// Some flows that balance.
+pub const loop_flows: List<F64> = [100.0, 40.0, 80.0, 60.0, 20.0]
+
 pub fn loop_plant(lines: [Str]) -> Plant { plant_file.parse(loop_layout + lines.join("\n")) }
 
 // A plant, and the true amount of each material in each of its streams.
@@ -147,16 +150,15 @@ fn line_with_faults(seed: Int) -> Plant {
 
 // A few scales are each read up to four times. Some are off throughout, and some readings stray.
 pub fn short_log(seed: Int) -> Plant {
-  truth = [100.0, 40.0, 80.0, 60.0, 20.0]
   var plant = loop_plant([]), rng = random.stream(seed, 4)
   while plant.weighings.size < 10 {
-    stream = rng.below(truth.size)
+    stream = rng.below(loop_flows.size)
     scale: Text? = if rng.chance(0.5) { "belt{rng.below(2)}" } else { none }
     bias = if rng.chance(0.3) { 10.0 * rng.normal() } else { 0.0 }
     for _ in 0..rng.between(1, 4) {
       uncertainty = F64(rng.between(2, 6)) / 4.0
       noise = rng.normal() * if rng.chance(0.1) { 8.0 } else { uncertainty }
-      reading = truth[stream] + bias + noise
+      reading = loop_flows[stream] + bias + noise
       plant.weighings.push(Weighing { stream, part: :total, reading, uncertainty, scale })
     }
   }
@@ -164,6 +166,24 @@ pub fn short_log(seed: Int) -> Plant {
   plant.weighings.truncate(10)
   rng.shuffle(edit plant.weighings)
   plant
+}
+
+// The five belts of the loop are read in turn, to 2%, each by a scale of its own. Each reads its
+// true flow times its gain, with this many times the noise that it should have.
+pub fn long_log(rounds: Size, gains: [F64], noise: F64, seed: Int) -> Plant {
+  var plant = loop_plant([]), rng = random.stream(seed, 5)
+  for _ in 0..rounds {
+    for stream, flow in loop_flows {
+      reading = flow * gains[stream] * (1.0 + 0.02 * noise * rng.normal())
+      plant.weighings.push(belt_reading(stream, reading))
+    }
+  }
+
+  plant
+}
+
+pub fn belt_reading(stream: Size, reading: F64) -> Weighing {
+  Weighing { stream, part: :total, reading, uncertainty: 0.02 * reading, scale: "belt{stream}" }
 }
 
 // Faulty plants that are small enough to try every set of their weighings.

@@ -165,15 +165,14 @@ fn likely_explanations(start: Trial, threshold: Threshold) -> List<Explanation> 
   var best = copy start
   best.settle(threshold)
 
-  var explanations: List<Explanation> = [Explanation.of(best)], next = 0
-  while next < best.faults.size {
-    others = explain_otherwise(best, best.faults[next], threshold)
-    next += 1
+  var explanations: List<Explanation> = [Explanation.of(best)], untried = doubtful_faults(best)
+  while untried.pop() is some(fault) {
+    others = explain_otherwise(best, fault, threshold)
     for other in take others {
       if other.faults.size < best.faults.size {
         best = other
         explanations = [Explanation.of(best)]
-        next = 0
+        untried = doubtful_faults(best)
       } else if other.faults.size == best.faults.size {
         explanations.push(Explanation.of(other))
       }
@@ -181,6 +180,12 @@ fn likely_explanations(start: Trial, threshold: Threshold) -> List<Explanation> 
   }
 
   explanations
+}
+
+// The first that was set aside comes last, so that it's popped first.
+fn doubtful_faults(trial: Trial) -> List<Score> {
+  mildest = trial.mildest_in_each_series(trial.faults)
+  trial.faults.filter(fault => mildest.has(fault.weighing)).reversed()
 }
 
 // Returns explanations that do without one of a trial's faults. Trusting just that weighing tends

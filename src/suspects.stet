@@ -154,21 +154,16 @@ fn group_rivals(start: Trial, found: Search, threshold: Threshold) -> List<List<
     }
   }
 
-  by_others = faults_by_others(found)
-  var groups = List<List<Score>>()
-  for others, faults in by_others {
-    invariant every key, listed in by_others {
-      if not _rest.has(key) {
-        every fault in listed {
-          any group in groups { has_score(group, fault.weighing) }
-        }
-      }
-    }
-
+  var groups = each_alone(found)
+  for others, faults in faults_by_others(start, found) {
     groups.push(with_rivals(start.without(others), faults, threshold))
   }
 
   groups + rival_series.find(start, found, threshold)
+}
+
+fn each_alone(found: Search) -> List<List<Score>> {
+  largest(found.explanations.flat_map(each => each.faults)).values().map(fault => [fault])
 }
 
 // The faults are those of the explanation that fits best.
@@ -247,21 +242,26 @@ pub fn Diagnosis.standing(self, weighing: Size) -> Standing {
 
 // Lists each fault under the other faults of its explanation, which are set aside to find its
 // rivals. An incomplete search can have hundreds of faults, and each entry costs a large fit. So
-// there, a fault of the first explanation is only listed for that one.
-fn faults_by_others(found: Search) -> Map<List<Size>, List<Score>> {
+// there, only the mildest of a series are listed, and a fault of the first explanation is only
+// listed for that one.
+fn faults_by_others(start: Trial, found: Search) -> Map<List<Size>, List<Score>> {
   claim every _, faults in result {
     every fault in faults { is_found(found, fault) }
   }
 
-  claim every explanation in found.explanations {
-    every fault in explanation.faults { is_listed(result, fault.weighing) }
+  claim if found.is_complete {
+    every explanation in found.explanations {
+      every fault in explanation.faults { is_listed(result, fault.weighing) }
+    }
   }
 
   first = weighings_of(found.explanations[0].faults)
   var by_others = Map<List<Size>, List<Score>>()
   for index, explanation in found.explanations {
+    mildest = start.mildest_in_each_series(explanation.faults)
     for fault in explanation.faults {
-      if not found.is_complete and index > 0 and first.has(fault.weighing) { continue }
+      is_needless = not mildest.has(fault.weighing) or (index > 0 and first.has(fault.weighing))
+      if is_needless and not found.is_complete { continue }
       others = weighings_of(explanation.faults).filter(other => other != fault.weighing).sorted()
       by_others.get_or_insert(others, []).push(fault)
     }

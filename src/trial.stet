@@ -14,6 +14,9 @@ pub fn exceeds(disagreement: F64, threshold: Threshold) -> Bool {
   disagreement > threshold and not disagreement.is_near(threshold, 1e-9 * max(threshold, 1.0))
 }
 
+// A series with more faults than this is handled in bulk. No full search has so many.
+const many_faults = 16
+
 pub type Trial {
   // Trials are copied often, and all share these.
   weighings: Frozen<List<Weighing>>,
@@ -121,28 +124,56 @@ pub fn Trial.agrees(self, threshold: Threshold) -> Bool {
 pub fn Trial.settle(edit self, threshold: Threshold, trusted: [Size] = []) {
   claim if succeeds { are_over(@faults, threshold) }
 
-  var tried = Set<List<Size>>(), spared = copy trusted
+  var tried = Set<List<Size>>(), spared = copy trusted, in_bulk = true
   loop {
-    candidates = @kept.filter(score => not spared.has(score.weighing))
-    worst = candidates.max_by(score => score.disagreement)
-    if worst is some(score) and exceeds(score.disagreement, threshold) {
-      @set_aside([score.weighing])
+    accused = @kept.filter(score => {
+      exceeds(score.disagreement, threshold) and not spared.has(score.weighing)
+    })
+
+    if accused.max_by(score => score.disagreement) is some(worst) {
+      // Taking only the worse half leaves a reading to check them against.
+      batch = @batch_for(worst, accused, in_bulk).sorted_by(score => -score.disagreement)
+      @set_aside(weighings_of(batch.first_items(batch.size.ceil_div(2))))
       continue
     }
 
-    mildest = @faults
-        .filter(score => not exceeds(score.disagreement, threshold))
-        .min_by(score => score.disagreement)
-      else return
+    cleared = @faults.filter(score => not exceeds(score.disagreement, threshold))
+    mildest = cleared.min_by(score => score.disagreement) else return
 
-    // Each step lowers chi-square plus the threshold squared for each fault. So the search can only
-    // come back to the same faults through rounding at the threshold. The weighing then gets the
-    // benefit of the doubt, and is kept for good.
+    // Each single step lowers chi-square plus the threshold squared for each fault. So without
+    // batches, the search can only come back to the same faults through rounding at the threshold.
+    // The weighing then gets the benefit of the doubt, and is kept for good.
     faults = weighings_of(@faults).sorted()
+    if tried.has(faults) and in_bulk {
+      in_bulk = false
+      tried.clear()
+    }
+
     if tried.has(faults) { spared.push(mildest.weighing) }
     tried.add(faults)
-    @put_back([mildest.weighing])
+    @put_back(weighings_of(@batch_for(mildest, cleared, in_bulk)))
   }
+}
+
+// A fit for each of a bad scale's readings would take minutes in a long log. So once a series has
+// many faults, the next weighing brings the others of its series that are in the same position.
+fn Trial.batch_for(self, next: Score, alike: [Score], in_bulk: Bool) -> List<Score> {
+  series = @series.of(next.weighing)
+  fault_count = @faults.count(fault => @series.of(fault.weighing) == series)
+  if not in_bulk or fault_count <= many_faults { return [next] }
+  alike.filter(score => @series.of(score.weighing) == series)
+}
+
+// Returns the faults that are worth trying to clear one at a time. One reading hardly moves a
+// series that's long enough to have many, so it could only clear the mildest.
+pub fn Trial.mildest_in_each_series(self, faults: [Score]) -> Set<Size> {
+  var mildest = Set<Size>()
+  for _, of_series in faults.group_by(fault => @series.of(fault.weighing)) {
+    in_order = of_series.sorted_by(fault => fault.disagreement)
+    mildest.extend(weighings_of(in_order.first_items(many_faults)))
+  }
+
+  mildest
 }
 
 fn Trial.detach(edit self, weighings: [Size]) {

@@ -1,7 +1,7 @@
 import random
 import ./equation { Share }
 import ./plant { Plant }
-import ./samples { loop_plant, plant_with_faults, repeated, short_log }
+import ./samples { long_log, loop_plant, plant_with_faults, repeated, short_log }
 import ./structure { Structure }
 
 fn faults_of(plant: Plant) -> List<Size> {
@@ -49,7 +49,16 @@ test "a sound scale that looked the worst is put back" {
 test "in the end the kept weighings agree, and each fault would disagree if it were put back" (
   seed: Int,
 ) {
-  plant = plant_with_faults(seed)
+  expect_settles(plant_with_faults(seed))
+}
+
+test "that holds too where a series has so many faults that they're handled in bulk" (seed: Int) {
+  var rng = random.new(seed)
+  gains = List.filled_by(5, _ => if rng.chance(0.3) { 0.5 + rng.float() } else { 1.0 })
+  expect_settles(long_log(30, gains, noise: 4.0 * rng.float(), seed))
+}
+
+fn expect_settles(plant: Plant) {
   structure = Structure(plant)
   var settled = Trial(plant.weighings, structure.checks)
   settled.settle(3.0)
