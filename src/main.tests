@@ -485,6 +485,12 @@ test "two scales that the data can't tell apart all shift are both named" with s
   })
 }
 
+test "one scale that's off all shift is named, and not two sound ones" with scenarios {
+  names = List.filled_by(8, round => "bottles-belt (line {10 + 5 * round})").join(", ")
+  line = "Faulty: {names}; not every set of scales was tried; targets met: 0 of 1"
+  expect_line("", shift_log(8, bottles: 3), 1, line)
+}
+
 test "reading one scale twice doesn't outvote another, but a second scale does" with scenarios {
   (second, line) = each(
     ("infeed", "Faulty: outfeed (line 6) or infeed (line 4) or infeed (line 5)"),
