@@ -1,6 +1,7 @@
+import random
 import ./fit { Fit }
 import ./plant { Plant, Stream }
-import ./samples { loop_plant, plant_with_faults, random_sample, repeated, small_plants }
+import ./samples { long_log, loop_plant, plant_with_faults, random_sample, repeated, small_plants }
 import ./structure { Structure }
 import ./trial { exceeds }
 import ./verdict_model as model
@@ -268,4 +269,49 @@ test "each weighing shows the disagreement that the explanations give it" (seed:
       }
     }
   }
+}
+
+// If the spoiled readings explain the data, no more than that many are blamed. Unless fewer will
+// do, they're all named.
+fn expect_found(plant: Plant, spoiled: [Size]) {
+  if not model.is_explanation(plant, spoiled) { return }
+  diagnosis = diagnose(plant)
+  fault_count = diagnosis.findings.sum(finding => finding.fault_count)
+  expect fault_count <= spoiled.size
+  if fault_count == spoiled.size { expect Set.of(named(diagnosis)).has_all(Set.of(spoiled)) }
+}
+
+fn spoil(edit weighing: Weighing, gain: F64) {
+  weighing.reading *= gain
+  weighing.uncertainty *= gain
+}
+
+const bad_gains: List<F64> = [0.0005, 0.1, 0.5, 0.7, 1.4, 2.0, 1000.0]
+
+test "a scale that's off for all or part of a log is found, even among strays" (seed: Int) {
+  var rng = random.new(seed)
+  rounds = rng.between(9, 30)
+  var plant = long_log(rounds, [1.0; 5], noise: 0.5 * rng.float(), seed)
+  (stream, gain) = (each(0..5), bad_gains[rng.below(bad_gains.size)])
+  first_round = if rng.chance(0.6) { 0 } else { rng.below(rounds) }
+  var spoiled = List<Size>()
+  for round in first_round..rounds {
+    spoiled.push(5 * round + stream)
+    spoil(edit plant.weighings[5 * round + stream], gain)
+  }
+
+  for _ in 0..rng.below(4) {
+    stray = rng.below(plant.weighings.size)
+    if spoiled.has(stray) { continue }
+    spoiled.push(stray)
+    spoil(edit plant.weighings[stray], 1.3 + rng.float())
+  }
+
+  expect_found(plant, spoiled)
+}
+
+test "a scale that steps halfway through a log has both halves named" {
+  half = each(9, 20)
+  plant = repeated(List.filled(half, "100 +- 1") + List.filled(half, "110 +- 1"))
+  expect verdict(plant) == "{half} of {List.filled_by(2 * half, index => index)}"
 }

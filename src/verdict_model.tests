@@ -19,7 +19,7 @@ fn fit_with_member(plant: Plant, set: [Size], member: Size) -> Fit {
   fit_without(plant, set.filter(other => other != member))
 }
 
-fn is_explanation(plant: Plant, set: [Size]) -> Bool {
+pub fn is_explanation(plant: Plant, set: [Size]) -> Bool {
   rest = fit_without(plant, set)
   for weighing in 0..plant.weighings.size {
     if disagrees(rest, weighing) { return false }
