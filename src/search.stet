@@ -158,21 +158,25 @@ fn faults_with(trial: Trial, added: Score) -> List<Size> {
 }
 
 // Settles on one explanation, and replaces it for as long as a smaller one turns up. Returns it
-// first, and then the others of its size that were found by doing without one of its faults.
+// first, and then the others of its size that were found by doing without some of its faults.
 fn likely_explanations(start: Trial, threshold: Threshold) -> List<Explanation> {
   claim if succeeds { not result.is_empty() and all_are_over(result, threshold) }
 
   var best = copy start
   best.settle(threshold)
 
-  var explanations: List<Explanation> = [Explanation.of(best)], untried = doubtful_faults(best)
-  while untried.pop() is some(fault) {
-    others = explain_otherwise(best, fault, threshold)
+  var explanations: List<Explanation> = [Explanation.of(best)], untried = doubts_about(best)
+  while untried.pop() is some(doubt) {
+    others = match doubt {
+      :series(faults) => blame_another_series(best, faults, threshold)
+      :fault(fault) => explain_otherwise(best, fault, threshold)
+    }
+
     for other in take others {
       if other.faults.size < best.faults.size {
         best = other
         explanations = [Explanation.of(best)]
-        untried = doubtful_faults(best)
+        untried = doubts_about(best)
       } else if other.faults.size == best.faults.size {
         explanations.push(Explanation.of(other))
       }
@@ -182,10 +186,49 @@ fn likely_explanations(start: Trial, threshold: Threshold) -> List<Explanation> 
   explanations
 }
 
-// The first that was set aside comes last, so that it's popped first.
-fn doubtful_faults(trial: Trial) -> List<Score> {
+// What an explanation might do without: all of one series' faults, or just one fault.
+type Doubt = series(List<Score>) | fault(Score)
+
+// They're tried from the end. The series go first, since they can gain the most.
+fn doubts_about(trial: Trial) -> List<Doubt> {
+  var doubts = List<Doubt>()
+  if trial.series.has_repeats() {
+    for _, faults in trial.faults.group_by(fault => trial.series.of(fault.weighing)) {
+      doubts.push(:series(faults))
+    }
+  }
+
   mildest = trial.mildest_in_each_series(trial.faults)
-  trial.faults.filter(fault => mildest.has(fault.weighing)).reversed()
+  for fault in trial.faults {
+    if mildest.has(fault.weighing) { doubts.push(:fault(fault)) }
+  }
+
+  doubts.reversed()
+}
+
+// Puts back one series' faults, and starts again from each series that might leave fewer readings
+// over the threshold in their place. That can be the rest of their own.
+fn blame_another_series(trial: Trial, faults: [Score], threshold: Threshold) -> List<Trial> {
+  claim if succeeds {
+    every other in result { are_over(other.faults, threshold) }
+  }
+
+  var restored = copy trial
+  restored.put_back(weighings_of(faults))
+  trusted = Set.of(weighings_of(faults))
+  screen = Screen(restored, threshold)
+
+  var explanations = List<Trial>()
+  for series in restored.kept_by_series() {
+    blamed = series.filter(weighing => not trusted.has(weighing))
+    if blamed.is_empty() or (blamed.size == 1 and faults.size == 1) { continue }
+    if not screen.might_leave_fewer(restored, blamed, than: faults.size) { continue }
+    var other = restored.without(blamed)
+    other.settle(threshold)
+    if other.agrees(threshold) { explanations.push(other) }
+  }
+
+  explanations
 }
 
 // Returns explanations that do without one of a trial's faults. Trusting just that weighing tends
