@@ -491,6 +491,44 @@ test "one scale that's off all shift is named, and not two sound ones" with scen
   expect_line("", shift_log(8, bottles: 3), 1, line)
 }
 
+const one_screen = """
+  machines screen
+  stream feed outside -> screen
+  stream fiber screen -> outside
+  stream rest screen -> outside
+
+  """
+
+const sound_round = """
+  weigh feed total 20 +- 2%
+  weigh fiber total 14 +- 2%
+  weigh rest total 6 +- 2%
+
+  """
+
+const after_wild_readings = "; not every set of scales was tried; check the layout and the scales"
+
+test "a few near-zero readings are named, and not the rounds that outvote them" with scenarios {
+  (wild_count, rounds) = each((2, 100), (4, 13), (2, 800))
+  plant =
+    one_screen + "weigh feed total 0.01 +- 2%\n".repeat(wild_count) + sound_round.repeat(rounds)
+  names = List.filled_by(wild_count, at => "feed total (line {5 + at})").join(", ")
+  expect_line("", plant, 1, "Faulty: {names}{after_wild_readings}")
+}
+
+test "near-zero readings are named even if they balance each other" with scenarios {
+  wild = """
+    weigh feed total 0.02 +- 2%
+    weigh fiber total 0.014 +- 2%
+    weigh rest total 0.006 +- 2%
+
+    """
+  with_tool(() => {
+    line = run_command("--brief", input: one_screen + wild + sound_round.repeat(100)).stdout
+    expect line.count("(line") == 3 and [5, 6, 7].all(number => line.contains("(line {number})"))
+  })
+}
+
 test "reading one scale twice doesn't outvote another, but a second scale does" with scenarios {
   (second, line) = each(
     ("infeed", "Faulty: outfeed (line 6) or infeed (line 4) or infeed (line 5)"),
