@@ -310,6 +310,28 @@ test "a scale that's off for all or part of a log is found, even among strays" (
   expect_found(plant, spoiled)
 }
 
+test "wild readings that their series outvote are found, however fine they look" (seed: Int) {
+  var rng = random.new(seed)
+  rounds = rng.between(13, 30)
+  var plant = long_log(rounds, [1.0; 5], noise: 0.5 * rng.float(), seed)
+  gain = bad_gains[each(0..3)]
+  var spoiled = List<Size>()
+  for _ in 0..rng.between(4, 6) { spoiled.push_unique(rng.below(plant.weighings.size)) }
+
+  // They may come on top of a scale that's off throughout.
+  off: Size? = if rng.chance(0.3) { rng.below(5) } else { none }
+  for index, edit weighing in plant.weighings {
+    if spoiled.has(index) {
+      spoil(edit weighing, gain)
+    } else if weighing.stream == off {
+      spoil(edit weighing, 1.4)
+      spoiled.push(index)
+    }
+  }
+
+  expect_found(plant, spoiled)
+}
+
 test "a scale that steps halfway through a log has both halves named" {
   half = each(9, 20)
   plant = repeated(List.filled(half, "100 +- 1") + List.filled(half, "110 +- 1"))
