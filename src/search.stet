@@ -166,8 +166,10 @@ fn likely_explanations(start: Trial, threshold: Threshold) -> List<Explanation> 
   best.settle(threshold)
 
   var explanations: List<Explanation> = [Explanation.of(best)], untried = doubts_about(best)
+  if start.series.has_repeats() { untried.push(:everything) }
   while untried.pop() is some(doubt) {
     others = match doubt {
+      :everything => start_afresh(start, threshold)
       :series(faults) => blame_another_series(best, faults, threshold)
       :fault(fault) => explain_otherwise(best, fault, threshold)
     }
@@ -186,8 +188,8 @@ fn likely_explanations(start: Trial, threshold: Threshold) -> List<Explanation> 
   explanations
 }
 
-// What an explanation might do without: all of one series' faults, or just one fault.
-type Doubt = series(List<Score>) | fault(Score)
+// What an explanation might do without: all its faults, those of one series, or just one.
+type Doubt = everything | series(List<Score>) | fault(Score)
 
 // They're tried from the end. The series go first, since they can gain the most.
 fn doubts_about(trial: Trial) -> List<Doubt> {
@@ -206,6 +208,47 @@ fn doubts_about(trial: Trial) -> List<Doubt> {
   doubts.reversed()
 }
 
+// Each costs as much as the first explanation did. With no other faults, a bad scale's series is
+// the worst, or ties with it.
+const series_to_start_from = 3
+
+// Bad readings that agree with each other can make the sound ones look worse. So this starts
+// without those that are outvoted, and then also without each of the series that disagree most as a
+// whole.
+fn start_afresh(start: Trial, threshold: Threshold) -> List<Trial> {
+  claim if succeeds {
+    every other in result { are_over(other.faults, threshold) }
+  }
+
+  outvoted = start.outvoted(threshold)
+  voted = start.without(outvoted)
+  var accused = List<(F64, List<Size>)>()
+  for series in voted.kept_by_series().filter(series => series.size > 1) {
+    joint = voted.fit.joint(series) else continue
+    if joint.disagreement > threshold { accused.push((joint.disagreement, series)) }
+  }
+
+  accused.sort_by(each => -each.0)
+  var choices = accused.first_items(series_to_start_from).map(each => each.1)
+  if not outvoted.is_empty() { choices.push([]) }
+  settle_without_each(voted, choices, threshold)
+}
+
+fn settle_without_each(trial: Trial, choices: [List<Size>], threshold: Threshold) -> List<Trial> {
+  claim if succeeds {
+    every other in result { are_over(other.faults, threshold) }
+  }
+
+  var explanations = List<Trial>()
+  for blamed in choices {
+    var other = trial.without(blamed)
+    other.settle(threshold)
+    if other.agrees(threshold) { explanations.push(other) }
+  }
+
+  explanations
+}
+
 // Puts back one series' faults, and starts again from each series that might leave fewer readings
 // over the threshold in their place. That can be the rest of their own.
 fn blame_another_series(trial: Trial, faults: [Score], threshold: Threshold) -> List<Trial> {
@@ -217,18 +260,11 @@ fn blame_another_series(trial: Trial, faults: [Score], threshold: Threshold) -> 
   restored.put_back(weighings_of(faults))
   trusted = Set.of(weighings_of(faults))
   screen = Screen(restored, threshold)
-
-  var explanations = List<Trial>()
-  for series in restored.kept_by_series() {
-    blamed = series.filter(weighing => not trusted.has(weighing))
-    if blamed.is_empty() or (blamed.size == 1 and faults.size == 1) { continue }
-    if not screen.might_leave_fewer(restored, blamed, than: faults.size) { continue }
-    var other = restored.without(blamed)
-    other.settle(threshold)
-    if other.agrees(threshold) { explanations.push(other) }
-  }
-
-  explanations
+  choices = restored.kept_by_series()
+    .map(series => series.filter(weighing => not trusted.has(weighing)))
+    .filter(blamed => blamed.size > 1 or (blamed.size == 1 and faults.size > 1))
+    .filter(blamed => screen.might_leave_fewer(restored, blamed, than: faults.size))
+  settle_without_each(restored, choices, threshold)
 }
 
 // Returns explanations that do without one of a trial's faults. Trusting just that weighing tends

@@ -113,6 +113,10 @@ pub fn Trial.kept_by_series(self) -> List<List<Size>> {
   weighings_of(@kept).group_by(weighing => @series.of(weighing)).values()
 }
 
+pub fn Trial.outvoted(self, threshold: Threshold) -> List<Size> {
+  @series.outvoted(@weighings, threshold)
+}
+
 pub fn Trial.agrees(self, threshold: Threshold) -> Bool {
   not @kept.any(score => exceeds(score.disagreement, threshold))
 }

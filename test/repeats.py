@@ -19,23 +19,43 @@ def report(lines, *options):
     return [row.split() for row in flows[2:]], [row.split() for row in weighings[2:-1]]
 
 
+STREAMS = [
+    ("feed", "outside -> screen", 20),
+    ("fiber", "screen -> outside", 14),
+    ("unders", "screen -> optical", 8),
+    ("bottles", "optical -> outside", 6),
+    ("rejects", "optical -> screen", 2),
+]
+LAYOUT = ["machines screen optical"] + [f"stream {name} {ends}" for name, ends, _ in STREAMS]
+
+
 def check_log_of_sound_scales():
     """Five belt scales log 800 readings each. By chance, a few of those are over the threshold."""
-    streams = [
-        ("feed", "outside -> screen", 20),
-        ("fiber", "screen -> outside", 14),
-        ("unders", "screen -> optical", 8),
-        ("bottles", "optical -> outside", 6),
-        ("rejects", "optical -> screen", 2),
-    ]
     rng = random.Random(1)
-    lines = ["machines screen optical"] + [f"stream {name} {ends}" for name, ends, _ in streams]
-    for name, _, flow in streams * 800:
+    lines = LAYOUT.copy()
+    for name, _, flow in STREAMS * 800:
         lines.append(f"weigh {name} total {rng.gauss(flow, 0.3):.2f} +- 0.3")
 
     flows, weighings = report(lines)
-    assert [round(float(row[2]), 1) for row in flows] == [flow for *_, flow in streams]
+    assert [round(float(row[2]), 1) for row in flows] == [flow for *_, flow in STREAMS]
     assert 2 < sum(row[-1] == "suspect" for row in weighings) < 30
+
+
+def check_log_with_faults(gains, wild, blamed):
+    """Five scales log 800 noisy readings each, times their gains, after some near-zero ones. Those
+    are named, and so are the blamed scales' readings, and otherwise only the few that noise puts
+    over the threshold.
+    """
+    rng = random.Random(1)
+    lines = LAYOUT + [f"weigh {name} total 0.01 +- 2%" for name in wild]
+    for name, _, flow in STREAMS * 800:
+        lines.append(f"weigh {name} total {flow * gains.get(name, 1) * rng.gauss(1, 0.02)} +- 2%")
+
+    _, weighings = report(lines)
+    assert all(row[-1] == "suspect" for row in weighings[:len(wild)])
+    for name, *_ in STREAMS:
+        count = sum(row[2] == name and row[-1] == "suspect" for row in weighings[len(wild):])
+        assert count == 800 if name in blamed else count < 10, (gains, wild, name, count)
 
 
 def check_random_plant(rng):
@@ -80,3 +100,9 @@ for seed in range(8):
     except AssertionError as error:
         raise AssertionError(f"the plant from seed {seed} failed") from error
 check_log_of_sound_scales()
+check_log_with_faults({}, ["feed"] * 2, blamed=[])
+check_log_with_faults({}, ["feed", "feed", "fiber", "bottles"], blamed=[])
+check_log_with_faults({"fiber": 1.3}, [], blamed=["feed", "fiber"])
+check_log_with_faults({"feed": 0.0005}, [], blamed=["feed", "fiber"])
+check_log_with_faults({"bottles": 0.5}, [], blamed=["bottles"])
+check_log_with_faults({"bottles": 0.5}, ["feed", "fiber"], blamed=["bottles"])
