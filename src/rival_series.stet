@@ -2,7 +2,7 @@
 // readings are then over the threshold, the other is a *rival series*.
 import ./scores { Score, are_over, weighings_of }
 import ./screen { Screen }
-import ./search { Search, all_are_over }
+import ./search { Search, all_are_over, is_found }
 import ./trial { Threshold, Trial, exceeds }
 
 // An incomplete search can find about as many explanations as faults. In a plant with more series
@@ -42,10 +42,17 @@ pub fn find(start: Trial, found: Search, threshold: Threshold) -> List<List<Scor
 // differ in just one series share their fits. Where there are too many series to recheck, the
 // same faults are only listed for the first explanation that has them.
 fn series_faults_by_others(start: Trial, found: Search) -> Map<List<Size>, List<List<Score>>> {
+  claim every _, choices in result {
+    every faults in choices {
+      every fault in faults { is_found(found, fault) }
+    }
+  }
+
   rechecks = found.is_complete or start.series.all.size <= max_series_to_recheck
   var by_others = Map<List<Size>, List<List<Score>>>(), seen = Set<List<Size>>()
   for explanation in found.explanations {
-    for series, faults in explanation.faults.group_by(fault => start.series.of(fault.weighing)) {
+    for series in Set.of(explanation.faults.map(fault => start.series.of(fault.weighing))) {
+      faults = explanation.faults.filter(fault => start.series.of(fault.weighing) == series)
       weighings = weighings_of(faults).sorted()
       if not rechecks and seen.has(weighings) { continue }
       seen.add(weighings)

@@ -15,6 +15,12 @@ pub spec fn all_are_over(explanations: [Explanation], threshold: F64) -> Bool {
   every explanation in explanations { are_over(explanation.faults, threshold) }
 }
 
+pub spec fn is_found(found: Search, score: Score) -> Bool {
+  any explanation in found.explanations {
+    any fault in explanation.faults { identical(fault, score) }
+  }
+}
+
 // Every set of up to this many weighings is tried, which takes a few seconds at most.
 pub table max_faults_for(weighing_count: Size) -> Size {
   0..=16    => 16

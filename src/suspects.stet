@@ -4,7 +4,7 @@ import ./plant { Weighing }
 import ./rival_series
 import ./rivals { with_rivals }
 import ./scores { Score, are_over, has_score, weighings_of }
-import ./search { Search, all_are_over }
+import ./search { Search, all_are_over, is_found }
 import ./structure { Check }
 import ./trial { Threshold, Trial }
 
@@ -258,8 +258,18 @@ fn faults_by_others(start: Trial, found: Search) -> Map<List<Size>, List<Score>>
   first = weighings_of(found.explanations[0].faults)
   var by_others = Map<List<Size>, List<Score>>()
   for index, explanation in found.explanations {
+    invariant if found.is_complete {
+      every done in found.explanations[..index] {
+        every fault in done.faults { is_listed(by_others, fault.weighing) }
+      }
+    }
+
     mildest = start.mildest_in_each_series(explanation.faults)
-    for fault in explanation.faults {
+    for at, fault in explanation.faults {
+      invariant if found.is_complete {
+        every done in explanation.faults[..at] { is_listed(by_others, done.weighing) }
+      }
+
       is_needless = not mildest.has(fault.weighing) or (index > 0 and first.has(fault.weighing))
       if is_needless and not found.is_complete { continue }
       others = weighings_of(explanation.faults).filter(other => other != fault.weighing).sorted()
@@ -268,12 +278,6 @@ fn faults_by_others(start: Trial, found: Search) -> Map<List<Size>, List<Score>>
   }
 
   by_others
-}
-
-spec fn is_found(found: Search, score: Score) -> Bool {
-  any explanation in found.explanations {
-    any fault in explanation.faults { identical(fault, score) }
-  }
 }
 
 spec fn is_listed(by_others: Map<List<Size>, List<Score>>, weighing: Size) -> Bool {
