@@ -5,10 +5,6 @@ import ./screen { Screen }
 import ./search { Search, all_are_over, is_found }
 import ./trial { Threshold, Trial, exceeds }
 
-// An incomplete search can find about as many explanations as faults. In a plant with more series
-// than this, a fit for each pair would take many times as long as the search.
-const max_series_to_recheck = 100
-
 // Each group has one series' faults in some explanation, and the readings of their rival series
 // that are over the threshold and aren't in that explanation.
 pub fn find(start: Trial, found: Search, threshold: Threshold) -> List<List<Score>> {
@@ -39,8 +35,9 @@ pub fn find(start: Trial, found: Search, threshold: Threshold) -> List<List<Scor
 }
 
 // Lists each series' faults under the other faults of their explanation, so that explanations which
-// differ in just one series share their fits. Where there are too many series to recheck, the
-// same faults are only listed for the first explanation that has them.
+// differ in just one series share their fits. An incomplete search can find about as many
+// explanations as faults, and a large plant can't afford a fit for each pair. So there, a series'
+// only fault is just listed for the first explanation that has it.
 fn series_faults_by_others(start: Trial, found: Search) -> Map<List<Size>, List<List<Score>>> {
   claim every _, choices in result {
     every faults in choices {
@@ -48,14 +45,16 @@ fn series_faults_by_others(start: Trial, found: Search) -> Map<List<Size>, List<
     }
   }
 
-  rechecks = found.is_complete or start.series.all.size <= max_series_to_recheck
-  var by_others = Map<List<Size>, List<List<Score>>>(), seen = Set<List<Size>>()
+  rechecks = found.is_complete or start.series.are_few()
+  var by_others = Map<List<Size>, List<List<Score>>>(), seen_alone = Set<Size>()
   for explanation in found.explanations {
     for series in Set.of(explanation.faults.map(fault => start.series.of(fault.weighing))) {
       faults = explanation.faults.filter(fault => start.series.of(fault.weighing) == series)
-      weighings = weighings_of(faults).sorted()
-      if not rechecks and seen.has(weighings) { continue }
-      seen.add(weighings)
+      if not rechecks and faults.size == 1 {
+        if seen_alone.has(faults[0].weighing) { continue }
+        seen_alone.add(faults[0].weighing)
+      }
+
       others = weighings_of(explanation.faults).filter(other => start.series.of(other) != series)
       by_others.get_or_insert(others.sorted(), []).push(faults)
     }

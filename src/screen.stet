@@ -53,6 +53,10 @@ pub fn Screen.might_clear_any(self, weighings: [Size]) -> List<Score> {
 // Takes some of one series' weighings, from the trial that was screened. If they were set aside,
 // might one of them be over the threshold, and fewer than this many of the others?
 pub fn Screen.might_leave_fewer(self, trial: Trial, weighings: [Size], than: Int) -> Bool {
+  if weighings is [alone] and not @accused.any(each => each.score.weighing == alone) {
+    return false
+  }
+
   joint = trial.fit.joint(weighings) else return false
   if joint.worst_outsider + @slack <= @threshold { return false }
 

@@ -214,10 +214,6 @@ fn doubts_about(trial: Trial) -> List<Doubt> {
   doubts.reversed()
 }
 
-// Each costs as much as the first explanation did. With no other faults, a bad scale's series is
-// the worst, or ties with it.
-const series_to_start_from = 3
-
 // Bad readings that agree with each other can make the sound ones look worse. So this starts
 // without those that are outvoted, and then also without each of the series that disagree most as a
 // whole.
@@ -226,16 +222,19 @@ fn start_afresh(start: Trial, threshold: Threshold) -> List<Trial> {
     every other in result { are_over(other.faults, threshold) }
   }
 
+  // Each start costs as much as the first explanation did. With no other faults, a bad scale's
+  // series is the worst, or ties with it.
+  (start_count, min_readings) = if start.series.are_few() { (6, 2) } else { (3, 3) }
   outvoted = start.outvoted(threshold)
   voted = start.without(outvoted)
   var accused = List<(F64, List<Size>)>()
-  for series in voted.kept_by_series().filter(series => series.size > 1) {
+  for series in voted.kept_by_series().filter(series => series.size >= min_readings) {
     joint = voted.fit.joint(series) else continue
     if joint.disagreement > threshold { accused.push((joint.disagreement, series)) }
   }
 
   accused.sort_by(each => -each.0)
-  var choices = accused.first_items(series_to_start_from).map(each => each.1)
+  var choices = accused.first_items(start_count).map(each => each.1)
   if not outvoted.is_empty() { choices.push([]) }
   settle_without_each(voted, choices, threshold)
 }

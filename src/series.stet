@@ -4,7 +4,7 @@ import ./plant { FlowId, Weighing }
 
 pub type SeriesList {
   // Each series' weighings are in line order.
-  pub readonly all: List<List<Size>> = [],
+  all: List<List<Size>> = [],
   positions: List<Size> = [],
 }
 
@@ -24,6 +24,9 @@ pub fn SeriesList.new(weighings: [Weighing]) -> SeriesList {
 pub fn SeriesList.of(self, weighing: Size) -> Size { @positions[weighing] }
 
 pub fn SeriesList.has_repeats(self) -> Bool { @all.size < @positions.size }
+
+// With no more series than this a fit is quick, so a search can afford many more of them.
+pub fn SeriesList.are_few(self) -> Bool { @all.size <= 100 }
 
 // Returns the readings that most of their series is well above, or well below. Each reading gets
 // one vote, since a wild one can claim any precision, as a percentage of almost nothing does. A

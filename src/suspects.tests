@@ -170,7 +170,10 @@ test "twins are named together or not at all, even on the very edge of the thres
 // checks, so they count toward the plant's size and cost the search little.
 fn padded_plant(weighing_count: Size, fault_count: Size) -> Plant {
   faults = List.filled_by(fault_count, index => "{200 + 100 * index} +- 1")
-  var plant = repeated(faults + ["100 +- 1", "100 +- 1"])
+  padded(repeated(faults + ["100 +- 1", "100 +- 1"]), weighing_count)
+}
+
+fn padded(take plant: Plant, weighing_count: Size) -> Plant {
   while plant.weighings.size < weighing_count {
     plant.weighings.push(Weighing { ..plant.weighings[0], stream: plant.streams.size })
     plant.streams.push(Stream { name: "bypass", source: :outside, target: :outside })
@@ -330,6 +333,14 @@ test "wild readings that their series outvote are found, however fine they look"
   }
 
   expect_found(plant, spoiled)
+}
+
+test "a bad scale and its rivals are named however many other series the plant has" {
+  stream = each(0..5)
+  var plant = long_log(9, List.filled_by(5, at => if at == stream { 0.5 } else { 1.0 }), 0.0, 0)
+  spoil(edit plant.weighings[(stream + 1) % 5], 0.01)
+  expect named(diagnose(plant)).has(stream)
+  expect verdict(padded(plant, 200)) == verdict(plant)
 }
 
 test "a scale that steps halfway through a log has both halves named" {
