@@ -338,8 +338,9 @@ test "wild readings that their series outvote are found, however fine they look"
 test "a bad scale and its rivals are named however many other series the plant has" {
   stream = each(0..5)
   var plant = long_log(9, List.filled_by(5, at => if at == stream { 0.5 } else { 1.0 }), 0.0, 0)
-  spoil(edit plant.weighings[(stream + 1) % 5], 0.01)
-  expect named(diagnose(plant)).has(stream)
+  stray = (stream + 1) % 5
+  spoil(edit plant.weighings[stray], 0.01)
+  expect_found(padded(plant, 200), List.filled_by(9, round => 5 * round + stream) + [stray])
   expect verdict(padded(plant, 200)) == verdict(plant)
 }
 
