@@ -1,17 +1,17 @@
 # Notes
 
 ## Open questions
-- **Is this the wording that you want where `--brief` can't give one scale for each fault?** You
-  asked for one, but where the data can't tell suspects apart, picking one could send maintenance to
-  a sound scale and hide the bad one. That would break rules 6 to 8, so the line names them all:
-  `Faulty: infeed (line 4) or outfeed (line 5)`, or for two faults, `2 of A or B or C`.
-- **And where the search stops short?** Rules 7 and 8 need the warning, and the line is all that you
-  see. So it has `; not every set of scales was tried`, before any targets.
-- **Is it all right that a very large plant's rival series aren't sought in every explanation?** You
-  asked for them in any that's found, and for nothing to get much slower. With over 100 series,
-  where the search stops short, those clash, as 32 faults took three times as long. So there, the
-  same faults of a series are only tried in the first explanation that has them, as a lone fault's
-  rivals already were. The report has the search's warning whenever this applies.
+- **In a very large plant, is it enough to seek a lone fault's rivals in one explanation?** You
+  asked for rival series in any explanation that's found, and for nothing to get much slower. Those
+  clash where the search stops short in a plant of over 100 series: with 61 faults among 1,650
+  weighings, trying them all took seven times as long. So there, a fault that's the only one in its
+  series is just tried in the first explanation that has it, as it is in a plant without repeats.
+  That can leave out a rival that rule 17 would name. The report always has the search's warning
+  then.
+- **Should one wild reading be able to hide a rival series?** Say feed is off all shift, the data
+  can't tell it from fiber, and fiber also reads almost nothing once. Fiber's readings alone are
+  then the smallest explanation. Putting them back brings the wild one too, so by your rule feed
+  isn't a rival, and only fiber is named. The program follows the rule.
 
 ## Rules that must always hold
 1. Every material balances at every machine, including around loops.
@@ -49,6 +49,8 @@
   checks its flow then, it isn't over the threshold, so it isn't named.
 - Where the search stops short, the suspects and their disagreements come from the explanations that
   it found, and suspects share a heading if they were seen to change together.
+- Where the search stops short, a series with more than 16 faults only has single weighings tried in
+  place of its 16 mildest. Rival series are tried in place of them all.
 - Weighings that are only ever checked together show the same disagreement, so rounding at the
   threshold names all of them or none.
 - Where the search stops short, a weighing that rounding puts over the threshold while it's kept,

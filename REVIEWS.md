@@ -64,7 +64,7 @@ byte-order mark, links, pipes, a full disk, a file given twice and a report fed 
 of the search's limits; plants of up to 300 machines or 30 materials; and shift logs of up to 4,000
 readings with a biased scale or a few bad readings.
 
-### Bugs
+### Bugs, since fixed
 1. **Two near-zero readings in a shift log take minutes, and get 1,600 sound ones blamed in their
    place.** The feed belt reads almost nothing twice, and every other reading balances exactly:
 
@@ -96,8 +96,8 @@ readings with a biased scale or a few bad readings.
      hundreds, and "others may explain the data as well" doesn't warn that every name is wrong.
 
 ### For the owner to decide
-These follow the rules as written, but could hurt. The two questions in NOTES.md are still open, and
-the program does as they say.
+The owner has since settled them all. 2, 3 and the repeats in 1 were faults, and are mended. The
+small bias in 1 stays as it is. README.md and NOTES.md have today's rules.
 
 1. **Should a scale's readings also be tested together?** You settled that each is tested by itself.
    In a log of five scales with 480 readings each, all ± 2%, I made the feed scale read 4% high all
@@ -123,9 +123,7 @@ shuffling the lines or changing the unit never changed who was named, though it 
 of one where the search stopped short. Also both examples cut short at every byte, an idle plant, a
 stoppage in mid-shift, logs of up to 144,000 readings, and one scale that's badly off all shift.
 
-### Bugs
-The second review's bug is still open.
-
+### Bugs, since fixed
 1. **One scale that's off all shift gets a sound scale blamed in its place, and a missed target
    called `met`.** The true flows are 20, 14, 8, 6 and 2, so the recovery is 70%. The fiber scale
    reads 17 for 14:
@@ -165,7 +163,7 @@ The second review's bug is still open.
      there a smaller explanation is missed, and here one of the same size.
 
 ### For the owner to decide
-The second review's three questions, and the two in NOTES.md, are still open.
+The owner has since settled them all as the program has them. README.md gives 1 and 2 as limits.
 
 1. **Should a percentage be of the flow, and not of each reading?** A low reading gets a smaller
    uncertainty, so it counts for more, and repeats come out low. Weigh a stream's total as
