@@ -1,7 +1,9 @@
 import random
 import ./fit { Fit }
 import ./plant { Plant, Stream }
-import ./samples { long_log, loop_plant, plant_with_faults, random_sample, repeated, small_plants }
+import ./samples {
+  long_log, loop_plant, plant_with_faults, random_sample, repeated, short_log, small_plants,
+}
 import ./structure { Structure }
 import ./trial { exceeds }
 import ./verdict_model as model
@@ -207,7 +209,7 @@ fn worst_disagreement(plant: Plant) -> F64 {
 }
 
 test "with one fault, every scale that disagrees and could be the fault is named" (seed: Int) {
-  plant = plant_with_faults(seed)
+  plant = if each(false, true) { short_log(seed) } else { plant_with_faults(seed) }
   diagnosis = diagnose(plant)
   expect diagnosis.findings.is_empty() == (worst_disagreement(plant) <= 3.0)
   if diagnosis.findings.sum(finding => finding.fault_count) != 1 { return }
