@@ -1,4 +1,7 @@
-import ./samples { extreme_plant, line_plant, loop_plant, repeated, small_plants, with_figures }
+import ./samples {
+  crowded_feed, extreme_plant, line_with_no_sure_fault, loop_plant, repeated, small_plants,
+  with_figures,
+}
 import ./verdict_model as model
 
 const advice = "check the layout and the scales"
@@ -45,10 +48,7 @@ test "suspects that the data can't tell apart are all named" {
 }
 
 test "a scale that one explanation keeps doesn't stand alone" {
-  plant = line_plant([
-    30.46, 1.90, 28.12, 4.00, 28.56, 15.48, 15.72, 12.46,
-    2.05, 1.47, 14.36, 5.00, 12.49, 3.56, 4.48,
-  ])
+  plant = line_with_no_sure_fault()
   expect line_for(plant)
     == "Faulty: 2 of rest total (line 29) or residue total (line 31) or pet total (line 28) "
       + "or return total (line 30)\n"
@@ -70,11 +70,9 @@ test "an entry of several suspects goes where its worst would" {
 }
 
 test "it says when there are too many faults to try every set" {
-  sound = List.filled_by(15, _ => "100 +- 1")
-  faults = ["10 +- 1", "20 +- 1", "30 +- 1", "40 +- 1", "50 +- 1", "60 +- 1"]
   five = "Faulty: " + List.filled_by(5, at => "feed total (line {22 + at})").join(", ")
-  expect line_for(repeated(sound + faults[..5])) == "{five}\n"
-  expect line_for(repeated(sound + faults))
+  expect line_for(crowded_feed(5)) == "{five}\n"
+  expect line_for(crowded_feed(6))
     == "{five}, feed total (line 27); not every set of scales was tried\n"
 }
 
@@ -92,10 +90,7 @@ test "a target with no number, or an impossible one, counts and isn't met" {
 }
 
 test "the targets end the line, even after the warning" {
-  sound = List.filled_by(15, _ => "weigh feed total 100 +- 1")
-  faults = List.filled_by(6, at => "weigh feed total {10 + 10 * at} +- 1")
-  lines = sound + faults + ["recovery total from feed to unders + product at least 99%"]
-  expect line_for(loop_plant(lines.map(line => line[..])))
+  expect line_for(crowded_feed(6, ["recovery total from feed to unders + product at least 99%"]))
     .ends_with("(line 27); not every set of scales was tried; targets met: 1 of 1\n")
 }
 

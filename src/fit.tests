@@ -1,9 +1,6 @@
 import ./equation { Equation }
-import ./plant { Plant }
-import ./samples { loop_plant, random_sample }
+import ./samples { fit_of, loop_plant, random_sample }
 import ./structure { Structure }
-
-fn fit_of(plant: Plant) -> Fit { Fit(plant.weighings, Structure(plant).checks) }
 
 test "a gap is shared out in proportion to the variances" {
   fit = fit_of(loop_plant([

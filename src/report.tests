@@ -1,5 +1,7 @@
 import ./plant_file
-import ./samples { extreme_plant, line_plant, loop_plant, repeated, with_figures }
+import ./samples {
+  crowded_feed, extreme_plant, line_plant, line_with_no_sure_fault, loop_plant, with_figures,
+}
 
 fn report_of(lines: [Str]) -> Text {
   plant = loop_plant(lines)
@@ -221,10 +223,7 @@ test "every three that explain the data are named" {
 }
 
 test "a scale that one explanation keeps doesn't stand alone" {
-  plant = line_plant([
-    30.46, 1.90, 28.12, 4.00, 28.56, 15.48, 15.72, 12.46,
-    2.05, 1.47, 14.36, 5.00, 12.49, 3.56, 4.48,
-  ])
+  plant = line_with_no_sure_fault()
   expected = """
     The data can't tell which 2 of these 4 are faulty:
       pet total (line 28) disagrees by 11.46
@@ -261,12 +260,10 @@ test "faults that have nothing to do with each other get separate headings" {
 }
 
 test "the report says when there are too many faults to try every set" {
-  sound = List.filled_by(15, _ => "100 +- 1")
-  faults = ["10 +- 1", "20 +- 1", "30 +- 1", "40 +- 1", "50 +- 1", "60 +- 1"]
   warning = "\nNot every set of scales was tried, so others may explain the data as well."
-  expect verdict(repeated(sound + faults)).ends_with(warning)
-  expect verdict(repeated(sound + faults)).count("Faulty:") == 6
-  expect not verdict(repeated(sound + faults[..5])).contains(warning)
+  expect verdict(crowded_feed(6)).ends_with(warning)
+  expect verdict(crowded_feed(6)).count("Faulty:") == 6
+  expect not verdict(crowded_feed(5)).contains(warning)
 }
 
 const example: [u8] = embed "../examples/line.plant"

@@ -1,10 +1,9 @@
-import ./samples { small_plants }
-import ./structure { Structure }
+import ./samples { small_plants, start_of }
 import ./verdict_model as model
 
 test "a fault's rivals are those that the model finds" (seed: Int) {
   for plant in small_plants(seed) {
-    start = Trial(plant.weighings, Structure(plant).checks)
+    start = start_of(plant)
     set = model.smallest_explanations(plant)[0]
     for fault in start.without(set).faults {
       restored = start.without(set.filter(other => other != fault.weighing))

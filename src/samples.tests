@@ -1,7 +1,15 @@
-// Plants for the other tests.
+// Plants for the other tests, and the first steps that those take with one.
 import random
+import ./fit { Fit }
 import ./plant { Figure, FlowId, Part, Place, Plant, Stream, Target, Weighing }
 import ./plant_file
+import ./structure { Structure }
+import ./trial { Trial }
+
+pub fn fit_of(plant: Plant) -> Fit { Fit(plant.weighings, Structure(plant).checks) }
+
+// The trial that a search starts from, with nothing set aside.
+pub fn start_of(plant: Plant) -> Trial { Trial(plant.weighings, Structure(plant).checks) }
 
 // The screen's unders leave. The sorter picks a product from its overs, and sends the rest back.
 const loop_layout = """
@@ -80,6 +88,14 @@ pub fn repeated(readings: [Str]) -> Plant {
   plant_file.parse(loop_layout + readings.map(each => "weigh feed total {each}").join("\n"))
 }
 
+// The feed has 15 sound readings and some faulty ones, from line 22 on. Every set is tried for up
+// to five of those, and not for six.
+pub fn crowded_feed(fault_count: Size, more_lines: [Text] = []) -> Plant {
+  sound = List.filled_by(15, _ => "weigh feed total 100 +- 1")
+  faults = List.filled_by(fault_count, at => "weigh feed total {10 + 10 * at} +- 1")
+  plant_file.parse(loop_layout + (sound + faults + more_lines).join("\n"))
+}
+
 pub fn plant_with_faults(seed: Int) -> Plant {
   var plant = random_sample(seed).plant, rng = random.stream(seed, 1)
   for edit weighing in plant.weighings {
@@ -138,6 +154,15 @@ pub fn line_plant(readings: [F64]) -> Plant {
   }
 
   plant_file.parse(text)
+}
+
+// Its two faults are among pet, rest, return and residue, and no one of those is in every pair that
+// explains the data.
+pub fn line_with_no_sure_fault() -> Plant {
+  line_plant([
+    30.46, 1.90, 28.12, 4.00, 28.56, 15.48, 15.72, 12.46,
+    2.05, 1.47, 14.36, 5.00, 12.49, 3.56, 4.48,
+  ])
 }
 
 // The line, with honest noise and two or three bad scales.

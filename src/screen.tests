@@ -1,10 +1,7 @@
 import random
 import ./plant { Plant }
-import ./samples { extreme_plant, plant_with_faults, repeated, short_log }
+import ./samples { extreme_plant, plant_with_faults, repeated, short_log, start_of }
 import ./scores { weighings_of }
-import ./structure { Structure }
-
-fn start_of(plant: Plant) -> Trial { Trial(plant.weighings, Structure(plant).checks) }
 
 test "a fault's sound neighbors are ruled out, though they disagree" {
   screen = Screen(start_of(repeated(["100 +- 1", "150 +- 1", "101 +- 1"])), 3.0)

@@ -1,9 +1,5 @@
-import ./plant { Plant }
-import ./samples { repeated, small_plants }
-import ./structure { Structure }
+import ./samples { repeated, small_plants, start_of }
 import ./verdict_model as model
-
-fn start_of(plant: Plant) -> Trial { Trial(plant.weighings, Structure(plant).checks) }
 
 fn sets(explanations: [Explanation]) -> List<List<Size>> {
   explanations.map(explanation => weighings_of(explanation.faults).sorted()).sorted()

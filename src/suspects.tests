@@ -1,8 +1,8 @@
 import random
-import ./fit { Fit }
 import ./plant { Plant, Stream }
 import ./samples {
-  long_log, loop_plant, plant_with_faults, random_sample, repeated, short_log, small_plants,
+  fit_of, long_log, loop_plant, plant_with_faults, random_sample, repeated, short_log, small_plants,
+  start_of,
 }
 import ./structure { Structure }
 import ./trial { exceeds }
@@ -14,7 +14,7 @@ fn diagnose(plant: Plant, threshold: Threshold = 3.0) -> Diagnosis {
 
 // Treats a plant as if it were too large to try any sets.
 fn diagnose_as_large(plant: Plant, threshold: Threshold = 3.0) -> Diagnosis {
-  start = Trial(plant.weighings, Structure(plant).checks)
+  start = start_of(plant)
   Diagnosis.of(start, Search(start, threshold, max_faults: 0), threshold)
 }
 
@@ -86,7 +86,7 @@ test "a lone fault is named whenever it's checked, and the rest then agree" (see
 
   fault = Int(pick) % plant.weighings.size
   plant.weighings[fault].reading += each(8.0, -30.0, 1e6)
-  disagreement = Fit(plant.weighings, Structure(plant).checks).disagreement(fault)
+  disagreement = fit_of(plant).disagreement(fault)
   diagnosis = diagnose(plant)
   if disagreement is some(found) and exceeds(found, 3.0) {
     expect diagnosis.findings.size == 1 and named(diagnosis).has(fault)
@@ -100,8 +100,7 @@ test "every weighing that's checked is either named once or within the threshold
   diagnosis = if each(false, true) { diagnose_as_large(plant) } else { diagnose(plant) }
   suspects = named(diagnosis)
   expect Set.of(suspects).size == suspects.size
-  structure = Structure(plant)
-  for checked in Trial(plant.weighings, structure.checks).kept {
+  for checked in start_of(plant).kept {
     if suspects.has(checked.weighing) { continue }
     expect diagnosis.kept.any(
       kept => kept.weighing == checked.weighing and kept.disagreement <= 3.0
@@ -199,7 +198,7 @@ test "a plant of 16 weighings is searched past the limit for 17" {
 
 // The plain model deletes a weighing from the plant, and starts again.
 fn worst_disagreement(plant: Plant) -> F64 {
-  fit = Fit(plant.weighings, Structure(plant).checks)
+  fit = fit_of(plant)
   var worst = 0.0
   for weighing in 0..plant.weighings.size {
     if fit.disagreement(weighing) is some(found) { worst = max(worst, found) }
@@ -214,7 +213,7 @@ test "with one fault, every scale that disagrees and could be the fault is named
   expect diagnosis.findings.is_empty() == (worst_disagreement(plant) <= 3.0)
   if diagnosis.findings.sum(finding => finding.fault_count) != 1 { return }
 
-  fit = Fit(plant.weighings, Structure(plant).checks)
+  fit = fit_of(plant)
   for weighing in 0..plant.weighings.size {
     var without = copy plant
     _ = without.weighings.remove(weighing)
@@ -257,7 +256,7 @@ test "a scale stands alone only if every smallest explanation has it" (seed: Int
 
 test "the check on every run objects to a lone suspect that some explanation keeps" {
   plant = repeated(["100 +- 1", "120 +- 1", "999 +- 1"])
-  start = Trial(plant.weighings, Structure(plant).checks)
+  start = start_of(plant)
   found = Search(start, 3.0, max_faults: 2)
   expect is_surer_than_the_data(Finding { suspects: [start.kept[2]], fault_count: 1 }, found)
   expect not is_surer_than_the_data(Finding { suspects: start.kept, fault_count: 2 }, found)

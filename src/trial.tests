@@ -1,12 +1,11 @@
 import random
 import ./equation { Share }
 import ./plant { Plant }
-import ./samples { long_log, loop_plant, plant_with_faults, repeated, short_log }
+import ./samples { long_log, loop_plant, plant_with_faults, repeated, short_log, start_of }
 import ./structure { Structure }
 
 fn faults_of(plant: Plant) -> List<Size> {
-  structure = Structure(plant)
-  var trial = Trial(plant.weighings, structure.checks)
+  var trial = start_of(plant)
   trial.settle(3.0)
   trial.faults.map(fault => fault.weighing).sorted()
 }
@@ -40,8 +39,7 @@ test "a sound scale that looked the worst is put back" {
     "weigh feed pet 40 +- 1.5",
     "weigh feed tin 40 +- 1.5",
   ])
-  structure = Structure(plant)
-  at_first = Trial(plant.weighings, structure.checks)
+  at_first = start_of(plant)
   expect at_first.kept.max_by(score => score.disagreement)?.weighing == 0
   expect faults_of(plant) == [1, 2, 3]
 }
@@ -59,8 +57,7 @@ test "that holds too where a series has so many faults that they're handled in b
 }
 
 fn expect_settles(plant: Plant) {
-  structure = Structure(plant)
-  var settled = Trial(plant.weighings, structure.checks)
+  var settled = start_of(plant)
   settled.settle(3.0)
   expect settled.kept.all(score => score.disagreement <= 3.0)
   for fault in settled.faults {
@@ -77,7 +74,7 @@ test "setting many weighings aside at once leaves the checks that there would be
 ) {
   var rng = random.new(seed)
   for plant in [plant_with_faults(seed), short_log(seed)] {
-    start = Trial(plant.weighings, Structure(plant).checks)
+    start = start_of(plant)
     var one_by_one = copy start
     while not one_by_one.kept.is_empty() and rng.chance(0.85) {
       one_by_one.set_aside([one_by_one.kept[rng.below(one_by_one.kept.size)].weighing])
