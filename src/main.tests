@@ -59,6 +59,23 @@ test "the report has the flows and the weighings" with scenarios {
   })
 }
 
+test "a plant with no weighings has no table of them" with scenarios {
+  plant = "machines m\nstream in outside -> m\nstream out m -> outside\n"
+  expected = """
+    Corrected flows, with one standard deviation
+    stream  material          flow  +-
+    in      total     undetermined
+    out     total     undetermined
+
+    Suspect scales, at a threshold of 3 standard deviations
+    None.
+
+    """
+  with_tool(() => {
+    expect run_command("", input: plant) == CommandResult { stdout: expected }
+  })
+}
+
 test "the user's threshold decides who is named, and suspects exit with 1" with scenarios {
   with_tool(() => {
     expect run_command("belt -t 1").exit_code == 0
@@ -170,6 +187,53 @@ test "a pasted space parts two words, as an ordinary one does" with scenarios {
   })
 }
 
+test "a byte-order mark, CR LF, a # in a name and any way to write +- are read" with scenarios {
+  lines = [
+    "\u{feff}unit kg / h",
+    "machines m#1",
+    "stream in outside -> m#1",
+    "stream out m#1 -> outside# to the baler",
+    "weigh in total 100.2 ± 0.3 scale belt#2",
+    "weigh out total 100.7 +/- 0.4",
+  ]
+  expected = """
+    Corrected flows in kg / h, with one standard deviation
+    stream  material  flow  +-
+    in      total      100  <1
+    out     total      100  <1
+
+    Weighings
+    line  scale   stream  material  reading  +-  adjustment  disagreement
+       5  belt#2  in      total         100  <1           0          1.00
+       6  -       out     total         101  <1           0          1.00
+    Chi-square is 1.00, from 1 independent check.
+
+    Suspect scales, at a threshold of 3 standard deviations
+    None.
+
+    """
+  with_tool(() => {
+    expect run_command("- --decimals 0", input: lines.join("\r\n"))
+      == CommandResult { stdout: expected }
+  })
+}
+
+test "a stream that leads nowhere is refused with its line" with scenarios {
+  plant = """
+    machines m bin
+    stream in outside -> m
+    stream out m -> outside
+    stream spill m -> bin
+    weigh in total 10 +- 1
+    """
+  with_tool(() => {
+    expect run_command("", input: plant) == refusal(
+      "line 4: nothing can flow through 'spill', since it's neither on a way through the plant "
+        + "nor on a loop. Is a stream missing or reversed?"
+    )
+  })
+}
+
 test "bad input exits with 2 and prints no report" with scenarios {
   with_tool(() => {
     expect run_command("x") == refusal("\"x\": no such file or folder")
@@ -193,7 +257,7 @@ test "equations that are too ill conditioned exit with 4 and print no report" wi
   product = "weigh product total 3 +- 1"
   with_tool(() => {
     expect run_command("", input: amplifier(9) + product).exit_code == 0
-    expect run_command("", input: amplifier(10) + product) == spoiled
+    expect run_command("", input: amplifier(each(10, 12)) + product) == spoiled
   })
 }
 

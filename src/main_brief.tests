@@ -36,6 +36,18 @@ test "--brief lists each faulty weighing, worst first, whatever the decimals" wi
   expect_line("--decimals {each(0, 5)}", plant, 1, line)
 }
 
+test "--brief says how many are faulty, of scales that it can't tell apart" with scenarios {
+  plant = """
+    machines m
+    stream in outside -> m
+    stream out m -> outside
+    weigh in total 100 +- 1 scale a
+    weigh in total 120 +- 1 scale b
+    weigh out total 150 +- 1 scale c
+    """
+  expect_line("", plant, 1, "Faulty: 2 of a (line 4) or c (line 6) or b (line 5)")
+}
+
 test "--brief counts only the figures that have a target" with scenarios {
   expect_line("", contract_example, 0, "No suspects, 7 unchecked; targets met: 1 of 3")
 }
