@@ -4,12 +4,11 @@
 The plants are random, and their uncertainties are up to 14 orders of magnitude apart.
 """
 import math
-import os
 import random
-import re
-import subprocess
 from collections import Counter
 from fractions import Fraction
+
+from program import Report
 
 
 def random_plant(rng):
@@ -118,48 +117,43 @@ def determined_sums(model, materials, machines, streams):
             yield set(unknown), *model.estimate_sum(others)
 
 
-def report_sections(plant, options, figure_lines=()):
+def report_on(plant, options, figure_lines=()):
     materials, machines, streams, weighings = plant
     lines = [f"materials {' '.join(materials)}", f"machines {' '.join(machines)}"]
     lines += [f"stream {at} {source} -> {target}" for at, (source, target) in enumerate(streams)]
     lines += ["weigh {} {} {} +- {}".format(*weighing) for weighing in weighings]
-    run = subprocess.run(
-        [os.environ["PROGRAM"], "--decimals", "30", *options],
-        input="\n".join([*lines, *figure_lines]), capture_output=True, text=True,
-    )
-    assert run.returncode == (1 if " suspect\n" in run.stdout else 0), run.stderr
-    return [section.splitlines() for section in run.stdout.split("\n\n")]
+    return Report([*lines, *figure_lines], "--decimals", "30", *options)
 
 
-def run_program(*plant):
-    """Returns the rows of the report's two tables. The threshold is too high to name anyone."""
-    flows, adjusted, suspects = report_sections(plant, ["--threshold", "1e30"])
-    assert suspects[1].startswith("None")
-    return [row.split() for row in flows[2:]], [row.split() for row in adjusted[2:-1]]
+def report_without_suspects(plant):
+    """The threshold is too high to name anyone."""
+    report = report_on(plant, ["--threshold", "1e30"])
+    assert not report.headings and report.notes[0].startswith("None")
+    return report
 
 
 def compare(plant):
     materials, _, streams, weighings = plant
     model = Model(*plant)
-    flow_rows, weighing_rows = run_program(*plant)
-    assert (len(flow_rows), len(weighing_rows)) == (len(streams) * (len(materials) + 1), len(weighings))
+    report = report_without_suspects(plant)
+    assert len(report.flows) == len(streams) * (len(materials) + 1)
 
-    for stream, part, amount, *rest in flow_rows:
-        expected = model.estimate(int(stream), part)
-        assert (amount == "undetermined") == (expected is None)
+    for row in report.flows:
+        expected = model.estimate(int(row.stream), row.part)
+        assert (row.amount == "undetermined") == (expected is None)
         if expected:
             uncertainty = math.sqrt(expected[1])
-            assert abs(float(amount) - expected[0]) <= 1e-5 * uncertainty
-            assert math.isclose(float(rest[0]), uncertainty, rel_tol=1e-12)
+            assert abs(float(row.amount) - expected[0]) <= 1e-5 * uncertainty
+            assert math.isclose(float(row.uncertainty), uncertainty, rel_tol=1e-12)
 
-    for (stream, part, reading, uncertainty), row in zip(weighings, weighing_rows):
+    for (stream, part, reading, uncertainty), row in zip(weighings, report.weighings, strict=True):
         flow, variance = model.estimate(stream, part)
-        assert abs(float(row[-2]) - (flow - reading)) <= 1e-5 * float(uncertainty)
+        assert abs(float(row.adjustment) - (flow - reading)) <= 1e-5 * float(uncertainty)
         spare = Fraction(uncertainty) ** 2 - variance
         if spare:
-            assert abs(float(row[-1]) - abs(flow - reading) / math.sqrt(spare)) <= 0.0051
+            assert abs(float(row.disagreement) - abs(flow - reading) / math.sqrt(spare)) <= 0.0051
         else:
-            assert row[-1] == "unchecked"
+            assert row.disagreement == "unchecked"
 
 
 def compare_marks(plant):
@@ -174,7 +168,7 @@ def compare_marks(plant):
         for _, amount, variance in sums if amount
         for deviations in (2.99, 3.01)
     }
-    mark = "undetermined negative in sum: check the layout and the scales"
+    mark = "negative in sum: check the layout and the scales"
     marked_count = 0
     for scale in scales:
         scaled = [(*flow, float(scale * reading), spread) for *flow, reading, spread in weighings]
@@ -186,11 +180,13 @@ def compare_marks(plant):
             if scale * amount < 0 and (scale * amount) ** 2 > 9 * variance
             for flow in flows
         }
-        for stream, part, *rest in run_program(*layout, scaled)[0]:
-            if (int(stream), part) in expected:
-                assert " ".join(rest) == mark, f"{stream} {part} isn't marked"
+        for row in report_without_suspects((*layout, scaled)).flows:
+            if (int(row.stream), row.part) in expected:
+                assert (row.amount, row.mark) == ("undetermined", mark), f"{row} isn't marked"
+            elif row.amount == "undetermined":
+                assert not row.mark, row
             else:
-                assert rest == ["undetermined"] or not {"undetermined", "sum:"} & set(rest)
+                assert "sum:" not in row.mark, row
         marked_count += bool(expected)
     return marked_count
 
@@ -264,8 +260,8 @@ def compare_figures(plant, rng):
     """
     materials, machines, streams, weighings = plant
     options = ["--threshold", rng.choice(["3", "15", "40"])]
-    rows = report_sections(plant, options)[1][2:-1]
-    kept = [weighing for weighing, row in zip(weighings, rows) if not row.endswith("suspect")]
+    rows = report_on(plant, options).weighings
+    kept = [weighing for weighing, row in zip(weighings, rows) if not row.is_suspect]
     models = Model(*plant), Model(materials, machines, streams, kept)
 
     lines, expected = [], []
@@ -282,20 +278,19 @@ def compare_figures(plant, rng):
 
     seen = Counter()
     for flags, figures in zip([[], ["--drop-suspects"]], zip(*expected)):
-        rows = report_sections(plant, options + flags, lines)[1][2:]
+        rows = report_on(plant, options + flags, lines).figures
         for row, (estimate, verdict) in zip(rows, figures, strict=True):
-            _, _, percent, *rest = re.split(" {2,}", row.strip())
             seen[verdict or estimate] += 1
             if isinstance(estimate, str):
-                assert (percent, len(rest)) == (estimate, 1), row
+                assert (row.percent, row.verdict) == (estimate, "") and row.target, row
                 continue
-            assert rest[2] == verdict, (row, verdict)
+            assert row.verdict == verdict, (row, verdict)
             if uncertainty := math.sqrt(estimate[1]):
-                assert abs(float(percent) - estimate[0]) <= 1e-5 * uncertainty, row
-                assert math.isclose(float(rest[0]), uncertainty, rel_tol=1e-6), (row, uncertainty)
+                assert abs(float(row.percent) - estimate[0]) <= 1e-5 * uncertainty, row
+                assert math.isclose(float(row.uncertainty), uncertainty, rel_tol=1e-6), row
             else:
-                assert math.isclose(float(percent), estimate[0], rel_tol=1e-15), row
-                assert rest[0].startswith("<"), row
+                assert math.isclose(float(row.percent), estimate[0], rel_tol=1e-15), row
+                assert row.uncertainty.startswith("<"), row
     return seen
 
 

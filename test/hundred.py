@@ -3,16 +3,14 @@
 which three are faulty.
 """
 import itertools
-import os
 import random
-import resource
-import subprocess
 
-NOT_ALL_TRIED = "Not every set of scales was tried, so others may explain the data as well."
+from program import Report
+
 rng = random.Random(1)
 
 
-def headings(streams):
+def headings(streams, is_complete=True):
     """Takes (source, target, reading, uncertainty) for each stream. Returns the headings."""
     assert len(streams) == 100
     machines = sorted({end for stream in streams for end in stream[:2]} - {"outside"})
@@ -21,14 +19,10 @@ def headings(streams):
         lines.append(f"stream s{index} {source} -> {target}")
         lines.append(f"weigh s{index} total {reading} +- {uncertainty}")
 
-    # Processor time, unlike the clock's, doesn't depend on what else the machine is doing.
-    before = resource.getrusage(resource.RUSAGE_CHILDREN).ru_utime
-    run = subprocess.run(os.environ["PROGRAM"], input="\n".join(lines), capture_output=True, text=True)
-    seconds = resource.getrusage(resource.RUSAGE_CHILDREN).ru_utime - before
-    print(f"{seconds:.1f} s")
-    assert run.returncode == 1, run.stderr
-    assert seconds < 10
-    return [line for line in run.stdout.split("\n\n")[2].splitlines()[1:-2] if line[0] != " "]
+    report = Report(lines, max_seconds=10)
+    print(f"{report.seconds:.1f} s")
+    assert report.exit_code == 1 and report.is_complete == is_complete
+    return [heading.text for heading in report.headings]
 
 
 def chain(source, target, name, readings):
@@ -83,7 +77,7 @@ def tangle():
 
 assert headings(long_line([5, 6, -7])) == ["Faulty:"] * 3
 assert headings(long_line([5, 1e4, -1e9])) == ["Faulty:"] * 3
-assert headings(long_line([6] * 10)) == ["Faulty:"] * 10 + [NOT_ALL_TRIED]
+assert headings(long_line([6] * 10), is_complete=False) == ["Faulty:"] * 10
 assert headings(twins()) == ["The data can't tell which 1 of these 33 is faulty:"] * 3
 assert headings(nearly_twins()) == ["The data can't tell which 1 of these 29 is faulty:"] * 3
 assert headings(tangle()) == ["The data can't tell which 3 of these 84 are faulty:"]

@@ -2,23 +2,12 @@
 """Runs the built program on plants whose streams are weighed thousands of times."""
 import itertools
 import math
-import os
 import random
-import resource
-import subprocess
+from dataclasses import astuple
 
+from program import Report
 
-def report(lines, *options):
-    """Returns the rows of the report's two tables. A run gets 20 s of processor time."""
-    run = subprocess.run(
-        [os.environ["PROGRAM"], *options], input="\n".join(lines), capture_output=True, text=True,
-        preexec_fn=lambda: resource.setrlimit(resource.RLIMIT_CPU, (20, 20)),
-    )
-    assert run.returncode in (0, 1), run.stderr or "it ran out of time"
-    flows, weighings, _ = (section.splitlines() for section in run.stdout.split("\n\n"))
-    return [row.split() for row in flows[2:]], [row.split() for row in weighings[2:-1]]
-
-
+MAX_SECONDS = 20
 STREAMS = [
     ("feed", "outside -> screen", 20),
     ("fiber", "screen -> outside", 14),
@@ -36,9 +25,9 @@ def check_log_of_sound_scales():
     for name, _, flow in STREAMS * 800:
         lines.append(f"weigh {name} total {rng.gauss(flow, 0.3):.2f} +- 0.3")
 
-    flows, weighings = report(lines)
-    assert [round(float(row[2]), 1) for row in flows] == [flow for *_, flow in STREAMS]
-    assert 2 < sum(row[-1] == "suspect" for row in weighings) < 30
+    report = Report(lines, max_seconds=MAX_SECONDS)
+    assert [round(float(row.amount), 1) for row in report.flows] == [flow for *_, flow in STREAMS]
+    assert 2 < sum(row.is_suspect for row in report.weighings) < 30
 
 
 def check_log_with_faults(gains, wild, blamed):
@@ -51,10 +40,10 @@ def check_log_with_faults(gains, wild, blamed):
     for name, _, flow in STREAMS * 800:
         lines.append(f"weigh {name} total {flow * gains.get(name, 1) * rng.gauss(1, 0.02)} +- 2%")
 
-    _, weighings = report(lines)
-    assert all(row[-1] == "suspect" for row in weighings[:len(wild)])
+    weighings = Report(lines, max_seconds=MAX_SECONDS).weighings
+    assert all(row.is_suspect for row in weighings[:len(wild)])
     for name, *_ in STREAMS:
-        count = sum(row[2] == name and row[-1] == "suspect" for row in weighings[len(wild):])
+        count = sum(row.stream == name and row.is_suspect for row in weighings[len(wild):])
         assert count == 800 if name in blamed else count < 10, (gains, wild, name, count)
 
 
@@ -73,15 +62,15 @@ def check_random_plant(rng):
         error = rng.uniform(-1, 1) + (50 if rng.random() < 0.003 else 0)
         weighings.append((stream, part, truth[part] + error * uncertainty, uncertainty))
 
-    def run(weighings):
+    def report_on(weighings):
         lines = layout + ["weigh {} {} {} +- {}".format(*weighing) for weighing in weighings]
-        return report(lines, "--drop-suspects", "--decimals", "12")
+        return Report(lines, "--drop-suspects", "--decimals", "12", max_seconds=MAX_SECONDS)
 
-    flow_rows, weighing_rows = run(weighings)
+    report = report_on(weighings)
     kept = []
-    for (stream, part, reading, uncertainty), row in zip(weighings, weighing_rows):
-        assert ("dropped" in row) == (reading - truth[part] > 40 * uncertainty)
-        if "dropped" not in row:
+    for (stream, part, reading, uncertainty), row in zip(weighings, report.weighings):
+        assert (row.adjustment == "dropped") == (reading - truth[part] > 40 * uncertainty)
+        if row.adjustment != "dropped":
             kept.append(((stream, part), reading, uncertainty ** -2))
 
     means = []
@@ -89,8 +78,8 @@ def check_random_plant(rng):
         _, readings, weights = zip(*repeats)
         mean = sum(reading * weight for reading, weight in zip(readings, weights)) / sum(weights)
         means.append((*flow, mean, sum(weights) ** -0.5))
-    for row, expected in zip(flow_rows, run(means)[0], strict=True):
-        for shown, right in zip(row, expected, strict=True):
+    for row, expected in zip(report.flows, report_on(means).flows, strict=True):
+        for shown, right in zip(astuple(row), astuple(expected), strict=True):
             assert shown == right or math.isclose(float(shown), float(right), abs_tol=1e-9)
 
 

@@ -8,11 +8,10 @@ of a reading that's outside the subspace, over the standard deviation of that pa
 """
 import itertools
 import math
-import os
 import random
-import re
-import subprocess
 from operator import mul
+
+from program import Report
 
 THRESHOLD = 3
 MATERIALS = ["paper", "pet"]
@@ -20,7 +19,7 @@ ROUNDING = 1e-9
 
 
 def random_plant(rng, weighing_count, fault_count):
-    """Returns a plant's text, its readings and some balanced readings that span all the others."""
+    """Returns a plant's lines, its readings and some balanced readings that span all the others."""
     # A tree of streams reaches every machine, and each further stream closes one loop with it.
     machines = [f"m{index}" for index in range(weighing_count // 5)]
     streams, route_to = [], {"outside": set()}
@@ -57,7 +56,7 @@ def random_plant(rng, weighing_count, fault_count):
         lines.append(f"weigh s{at} {part} {reading} +- {uncertainty} scale w{index}")
         readings.append(reading / uncertainty)
     balanced = [[a / b for a, b in zip(effect, uncertainties)] for effect in effects]
-    return "\n".join(lines), readings, balanced
+    return lines, readings, balanced
 
 
 def dot(left, right):
@@ -161,29 +160,27 @@ def verdict(start, explanations):
 
 def compare(rng, weighing_count, max_faults):
     """Returns how many faults the plant's smallest explanations have."""
-    text, readings, balanced = random_plant(rng, weighing_count, max_faults + rng.randint(0, 1))
-    run = subprocess.run(os.environ["PROGRAM"], input=text, capture_output=True, text=True)
-    _, table, section = run.stdout.split("\n\n")
+    lines, readings, balanced = random_plant(rng, weighing_count, max_faults + rng.randint(0, 1))
+    report = Report(lines)
     start = Fit.of(readings, balanced)
     explanations = smallest_explanations(start, max_faults)
-    assert ("Not every set of scales was tried" in section) == (explanations is None)
+    assert report.is_complete == (explanations is not None)
     if explanations is None:
         return None
 
     headings, disagreements = verdict(start, explanations)
-    assert run.returncode == (1 if headings else 0)
+    assert report.exit_code == (1 if headings else 0)
     assert headings == {
-        (int(count or 1), frozenset(map(int, re.findall(r"  w(\d+) ", lines))))
-        for count, lines in re.findall(r"(?:Faulty|which (\d+) of .*):\n((?:  .*\n)+)", section)
+        (each.fault_count, frozenset(int(scale.removeprefix("w")) for scale in each.suspects))
+        for each in report.headings
     }
-    rows = [row.split()[7:] for row in table.splitlines()[2:-1]]
-    assert len(rows) == weighing_count
-    for weighing, (shown, *mark) in enumerate(rows):
-        assert (mark == ["suspect"]) == any(weighing in suspects for _, suspects in headings)
+    assert len(report.weighings) == weighing_count
+    for weighing, row in enumerate(report.weighings):
+        assert row.is_suspect == any(weighing in suspects for _, suspects in headings)
         if weighing in disagreements:
-            assert abs(float(shown) - disagreements[weighing]) <= 0.0051
+            assert abs(float(row.disagreement) - disagreements[weighing]) <= 0.0051
         else:
-            assert shown == "unchecked"
+            assert row.disagreement == "unchecked"
     return len(explanations[0])
 
 
