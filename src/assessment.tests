@@ -1,4 +1,4 @@
-import ./figures { Decimals }
+import ./numbers { Decimals }
 import ./plant_file
 import ./reconciliation { Reconciliation }
 import ./report

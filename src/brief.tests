@@ -2,7 +2,7 @@ import ./samples {
   crowded_feed, extreme_plant, line_with_no_sure_fault, loop_plant, repeated, small_plants,
   with_figures,
 }
-import ./verdict_model as model
+import ./diagnosis_model as model
 
 const advice = "check the layout and the scales"
 

@@ -162,7 +162,7 @@ fn Fit.direction_for(
 pub data Joint {
   direction: Direction,
   disagreement: F64,
-  worst_outsider: F64,  // the largest disagreement that any would have, with them all set aside
+  worst_set_aside: F64,  // the largest disagreement that any would have, with them all set aside
 }
 
 // Returns none if nothing else checks them.
@@ -182,15 +182,15 @@ pub fn Fit.joint(self, weighings: [Size]) -> Joint? {
   direction = @direction_for(weighings[0], part, others_weight, step)
   disagreement = step / direction.divisor
   leverage = max(1.0 - direction.divisor.powi(2), 0.0)
-  var worst_outsider = 0.0
+  var worst_set_aside = 0.0
   for weighing in weighings {
     share = @members[weighing].part_in_mean() / part
     gap = @steps[weighing] * direction.divisor + disagreement * share * leverage
-    worst_outsider =
-      max(worst_outsider, gap.abs() / direction.divisor.hypot(share * leverage.sqrt()))
+    worst_set_aside =
+      max(worst_set_aside, gap.abs() / direction.divisor.hypot(share * leverage.sqrt()))
   }
 
-  Joint { direction, disagreement, worst_outsider }
+  Joint { direction, disagreement, worst_set_aside }
 }
 
 fn Fit.others_in_pool(self, leader: Size, weighings: [Size]) -> List<Member> {
@@ -220,9 +220,9 @@ fn Fit.part_of_column(self, leader: Size, part: F64) -> List<F64> {
 
 // Returns the disagreement of a weighing that's been set aside, from the equation that ties it to
 // the rest. It's what `disagreement` would be if the weighing were put back.
-pub fn Fit.disagreement_of_outsider(self, outsider: Check) -> F64 fails RoundingTrouble {
-  member = @members[outsider.weighing]
-  shares = outsider.equation.solve_for(outsider.weighing)
+pub fn Fit.disagreement_of_set_aside(self, tie: Check) -> F64 fails RoundingTrouble {
+  member = @members[tie.weighing]
+  shares = tie.equation.solve_for(tie.weighing)
   gap = member.reading - @value_of(shares)
   disagreement = gap.abs() / member.uncertainty.hypot(@uncertainty_of(shares))
   if not disagreement.is_finite() { fail RoundingTrouble {} }

@@ -84,7 +84,7 @@ test "leaving a weighing out lowers chi-square by its disagreement squared" (see
   }
 }
 
-// The screen relies on this to rule a rival out without a new fit.
+// The quick test relies on this to rule a rival out without a new fit.
 test "a correlation gives a disagreement with the other weighing left out" (seed: Int) {
   plant = random_sample(seed).plant
   fit = fit_of(plant)

@@ -110,7 +110,7 @@ pub fn Flows.new(plant: Plant, structure: Structure, fit: Fit) -> Flows fails Ro
 
       formula = structure.formula(plant, stream, part)
       amount = fit.value_of(formula.shares)
-      flows.push(flow_of(formula.is_determined, amount, fit.uncertainty_of(formula.shares)))
+      flows.push(Flow.of(formula.is_determined, amount, fit.uncertainty_of(formula.shares)))
       row.push(amount)
     }
 
@@ -129,7 +129,7 @@ pub fn Flows.get(self, stream: Size, part: Part) -> Flow {
   }
 }
 
-fn flow_of(is_determined: Bool, amount: F64, uncertainty: F64) -> Flow fails RoundingTrouble {
+fn Flow.of(is_determined: Bool, amount: F64, uncertainty: F64) -> Flow fails RoundingTrouble {
   claim if not is_determined { succeeds and result is :undetermined }
   claim if is_determined { succeeds == (amount.is_finite() and uncertainty.is_finite()) }
   claim if is_determined and succeeds { identical(result, :known(amount, uncertainty)) }

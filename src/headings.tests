@@ -1,5 +1,5 @@
 import random
-import ./verdict_model as model
+import ./diagnosis_model as model
 
 const pairs: List<Group> = [[0, 1], [2, 3], [4, 5]]
 

@@ -3,7 +3,7 @@ import cli
 import io
 import system
 import ./brief
-import ./figures
+import ./numbers
 import ./fit
 import ./plant { Plant }
 import ./plant_file
@@ -16,7 +16,7 @@ data Options {
   file: cli.FileOrDash?,  // the plant's layout and weighings, or standard input if there's none
   threshold: Threshold = 3.0,  // suspect a scale that disagrees by more standard deviations
   drop_suspects: Bool,  // work out the flows without the suspect weighings
-  decimals: figures.Decimals?,  // how many to print, or else as the scales need, and 2 for a %
+  decimals: numbers.Decimals?,  // how many to print, or else as the scales need, and 2 for a %
   brief: Bool,  // print one line for the shift log, in place of the report
 }
 

@@ -1,7 +1,7 @@
 // Lays out the report.
 import unicode
 import ./assessment { Assessment, Verdict }
-import ./figures { Decimals }
+import ./numbers { Decimals }
 import ./flows { Flow }
 import ./plant { Figure, FlowId, Part, Plant, Weighing }
 import ./reconciliation { Reconciliation }
@@ -18,7 +18,7 @@ pub fn write(plant: Plant, outcome: Reconciliation, chosen_decimals: Decimals?) 
   claim list_findings.calls.size == 1
   claim result.bytes.ends_with(suspect_section(plant, outcome).bytes)
 
-  decimals = chosen_decimals else figures.decimals_for(plant.weighings)
+  decimals = chosen_decimals else numbers.decimals_for(plant.weighings)
   var text = flow_section(plant, outcome, decimals) + "\n"
   if not plant.figures.is_empty() {
     text.add(figure_section(plant, outcome, chosen_decimals else percent_decimals) + "\n")
@@ -63,12 +63,12 @@ fn flow_row(
       and result[3] == ""
       and result[4]
         == if outcome.in_negative_sums.has(FlowId { stream, part }) { negative_in_sum } else { "" }
-    :known(amount, uncertainty) => result[2] == figures.amount(amount, decimals)
-      and result[3] == figures.uncertainty(uncertainty, decimals)
+    :known(amount, uncertainty) => result[2] == numbers.amount(amount, decimals)
+      and result[3] == numbers.uncertainty(uncertainty, decimals)
   }
 
   flow = outcome.flows.get(stream, part)
-  (amount, uncertainty) = figures.flow(flow, decimals)
+  (amount, uncertainty) = numbers.flow(flow, decimals)
   [
     plant.streams[stream].name,
     part_name(plant, part),
@@ -86,7 +86,7 @@ fn sign_note(flow: Flow, is_in_negative_sum: Bool, decimals: Decimals) -> Text {
 
   if flow.is_clearly_negative() { return "negative: check the layout and the scales" }
 
-  if amount < 0.0 and not figures.rounds_to_zero(amount, decimals) {
+  if amount < 0.0 and not numbers.rounds_to_zero(amount, decimals) {
     return "negative, but could be 0"
   }
 
@@ -116,14 +116,14 @@ fn figure_row(figure: Figure, assessment: Assessment, decimals: Decimals) -> Lis
   claim match assessment.estimate {
     :undetermined => result[2] == "undetermined" and result[3] == ""
     :too_little_flow => result[2] == "too little flow" and result[3] == ""
-    :known(value, spread) => result[2] == figures.amount(value, decimals)
-      and result[3] == figures.uncertainty(spread, decimals)
+    :known(value, spread) => result[2] == numbers.amount(value, decimals)
+      and result[3] == numbers.uncertainty(spread, decimals)
   }
 
   claim (result[5] == "met") == (assessment.verdict == :met)
   claim (result[5] == "missed") == (assessment.verdict == :missed)
 
-  (percent, uncertainty) = figures.estimate(assessment.estimate, decimals)
+  (percent, uncertainty) = numbers.estimate(assessment.estimate, decimals)
   target = figure.target?.wording else ""
   verdict = assessment.verdict.map(verdict_text) else ""
   ["{figure.line_number}", figure.wording, percent, uncertainty, target, verdict]
@@ -167,15 +167,15 @@ fn weighing_row(
   claim result[8] == if outcome.diagnosis.names(index) { "suspect" } else { "" }
 
   weighing = plant.weighings[index]
-  adjustment = figures.amount(outcome.fit.adjustment(index), decimals)
+  adjustment = numbers.amount(outcome.fit.adjustment(index), decimals)
   (disagreement, mark) = describe(outcome.diagnosis.standing(index))
   [
     "{weighing.line_number}",
     weighing.scale else "-",
     plant.streams[weighing.stream].name,
     part_name(plant, weighing.part),
-    figures.amount(weighing.reading, decimals),
-    figures.uncertainty(weighing.uncertainty, decimals),
+    numbers.amount(weighing.reading, decimals),
+    numbers.uncertainty(weighing.uncertainty, decimals),
     if outcome.dropped.has(index) { "dropped" } else { adjustment },
     disagreement,
     mark,

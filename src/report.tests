@@ -88,7 +88,7 @@ test "each finding names its scales" {
 }
 
 // Returns the report's headings and the suspects under them.
-fn verdict(plant: Plant, threshold: F64 = 3.0) -> Text {
+fn listed_suspects(plant: Plant, threshold: F64 = 3.0) -> Text {
   section = suspect_section(plant, Reconciliation(plant, threshold))
   section.lines()[1..].join("\n").cut_text("\nEach disagreement above").0
 }
@@ -121,7 +121,7 @@ test "every pair that explains the data is named" {
       paper-back total (line 25) disagrees by 6.86
       steel total (line 26) disagrees by 7.32
     """
-  expect verdict(plant) == expected
+  expect listed_suspects(plant) == expected
   expect other_disagreements(plant) == "0.38 0.38 0.02 0.95 0.95 1.04 0.23 0.35"
 }
 
@@ -168,7 +168,7 @@ test "pairs that share no scale are all named" {
       rest total (line 29) disagrees by 7.47
       return total (line 30) disagrees by 8.40
     """
-  expect verdict(plant) == expected
+  expect listed_suspects(plant) == expected
   expect other_disagreements(plant) == "0.89 0.98 0.60 0.97 0.14 0.60 1.71 0.24"
 }
 
@@ -198,7 +198,7 @@ test "every pair is named where materials are weighed" {
       return paper (line 12) disagrees by 7.85
       product paper (line 15) disagrees by 4.54
     """
-  expect verdict(plant, 2.5) == expected
+  expect listed_suspects(plant, 2.5) == expected
   expect other_disagreements(plant, 2.5) == "unchecked 0.48 0.48"
 }
 
@@ -218,7 +218,7 @@ test "every three that explain the data are named" {
       return total (line 30) disagrees by 8.56
       residue total (line 31) disagrees by 8.56
     """
-  expect verdict(plant) == expected
+  expect listed_suspects(plant) == expected
   expect other_disagreements(plant) == "0.49 0.49 0.98 1.41 0.31 1.52 1.38"
 }
 
@@ -231,7 +231,7 @@ test "a scale that one explanation keeps doesn't stand alone" {
       return total (line 30) disagrees by 4.65
       residue total (line 31) disagrees by 19.06
     """
-  expect verdict(plant) == expected
+  expect listed_suspects(plant) == expected
   expect other_disagreements(plant) == "1.09 1.09 0.33 1.07 0.27 1.96 0.17 2.48 1.96 0.45 0.34"
 }
 
@@ -255,15 +255,15 @@ test "faults that have nothing to do with each other get separate headings" {
     Faulty:
       out2 total (line 10) disagrees by 24.09
     """
-  expect verdict(plant) == expected
+  expect listed_suspects(plant) == expected
   expect other_disagreements(plant) == "0.71 0.71"
 }
 
 test "the report says when there are too many faults to try every set" {
   warning = "\nNot every set of scales was tried, so others may explain the data as well."
-  expect verdict(crowded_feed(6)).ends_with(warning)
-  expect verdict(crowded_feed(6)).count("Faulty:") == 6
-  expect not verdict(crowded_feed(5)).contains(warning)
+  expect listed_suspects(crowded_feed(6)).ends_with(warning)
+  expect listed_suspects(crowded_feed(6)).count("Faulty:") == 6
+  expect not listed_suspects(crowded_feed(5)).contains(warning)
 }
 
 const example: [u8] = embed "../examples/line.plant"
@@ -279,6 +279,6 @@ test "a damaged plant is either refused or reported" (position: u16, new_byte: u
 test "numbers from all over the allowed range give a report" (seed: Int) {
   plant = with_figures(extreme_plant(seed), seed)
   outcome = Reconciliation(plant, 3.0, drop_suspects: each(false, true))
-  report = write(plant, outcome, figures.decimals_for(plant.weighings))
+  report = write(plant, outcome, numbers.decimals_for(plant.weighings))
   expect not report.contains("NaN") and not report.contains("Infinity")
 }

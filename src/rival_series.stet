@@ -1,7 +1,7 @@
 // Put back one series' K faults, and set aside all of another series. If fewer than K/2 of the kept
 // readings are then over the threshold, the other is a *rival series*.
 import ./scores { Score, are_over, weighings_of }
-import ./screen { Screen }
+import ./quick_test { QuickTest }
 import ./search { Search, all_are_over, is_found }
 import ./trial { Threshold, Trial, exceeds }
 
@@ -71,11 +71,11 @@ fn rival_readings(
 ) -> List<Score> {
   claim if succeeds { are_over(result, threshold) }
 
-  screen = Screen(restored, threshold)
+  quick_test = QuickTest(restored, threshold)
   limit = fault_count.ceil_div(2)
   var rivals = List<Score>()
   for series in candidates {
-    if not screen.might_leave_fewer(restored, series, than: limit) { continue }
+    if not quick_test.might_leave_fewer(restored, series, than: limit) { continue }
     rest = restored.without(series)
     if rest.kept.count(score => exceeds(score.disagreement, threshold)) < limit {
       readings = rest.faults.last_items(series.size)

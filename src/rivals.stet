@@ -1,7 +1,7 @@
 // A fault's *rivals* are the weighings that are over the threshold, and would clear it if they were
 // set aside in its place.
 import ./scores { Score, are_over, has_score, weighings_of }
-import ./screen { Screen }
+import ./quick_test { QuickTest }
 import ./trial { Threshold, Trial, exceeds }
 
 // Returns some faults that the trial has put back, and the rivals of any of them.
@@ -13,7 +13,7 @@ pub fn with_rivals(restored: Trial, faults: [Score], threshold: Threshold) -> Li
   claim if succeeds and are_over(faults, threshold) { are_over(result, threshold) }
 
   known = weighings_of(faults)
-  others = Screen(restored, threshold)
+  others = QuickTest(restored, threshold)
     .might_clear_any(known)
     .filter(candidate => not known.has(candidate.weighing))
 

@@ -1,5 +1,5 @@
 import ./samples { small_plants, start_of }
-import ./verdict_model as model
+import ./diagnosis_model as model
 
 test "a fault's rivals are those that the model finds" (seed: Int) {
   for plant in small_plants(seed) {

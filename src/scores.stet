@@ -14,14 +14,14 @@ pub type Score {
 // How a disagreement was found.
 spec type Basis =
   | kept(Fit)
-  | outsider(Fit, tie: Check)
+  | set_aside(Fit, tie: Check)
   | twin(other: Size, Basis, without_other: Fit)
 
 spec fn is_measured(weighing: Size, disagreement: F64, basis: Basis) -> Bool {
   match basis {
     :kept(fit) => fit.disagreement(weighing) returns some(found) and identical(found, disagreement)
-    :outsider(fit, tie) => tie.weighing == weighing
-      and fit.disagreement_of_outsider(tie) returns found
+    :set_aside(fit, tie) => tie.weighing == weighing
+      and fit.disagreement_of_set_aside(tie) returns found
       and identical(found, disagreement)
     :twin(other, its_basis, without_other) => is_measured(other, disagreement, its_basis)
       and without_other.disagreement(weighing) returns none
@@ -39,11 +39,11 @@ pub fn Score.of_kept(fit: Fit, weighing: Size) -> Score? {
 }
 
 // Scores a weighing that's been set aside, from the check that ties it to those that the fit uses.
-pub fn Score.of_outsider(fit: Fit, tie: Check) -> Score {
+pub fn Score.of_set_aside(fit: Fit, tie: Check) -> Score {
   claim if succeeds { result.weighing == tie.weighing }
 
-  disagreement = fit.disagreement_of_outsider(tie)
-  Score { weighing: tie.weighing, disagreement, basis: proof_only(:outsider(fit, tie)) }
+  disagreement = fit.disagreement_of_set_aside(tie)
+  Score { weighing: tie.weighing, disagreement, basis: proof_only(:set_aside(fit, tie)) }
 }
 
 // Gives this disagreement to another weighing, if setting this one aside has left it unchecked.

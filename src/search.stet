@@ -2,7 +2,7 @@
 // the other weighings agree, and each of which disagrees with those by more than the threshold.
 import ./rivals { with_rivals }
 import ./scores { Score, are_over, weighings_of }
-import ./screen { Screen }
+import ./quick_test { QuickTest }
 import ./trial { Threshold, Trial }
 
 // The chi-square is that of the weighings that it keeps.
@@ -71,9 +71,9 @@ fn every_explanation(start: Trial, size: Size, threshold: Threshold) -> List<Exp
   claim if succeeds { all_are_over(result, threshold) }
   claim if succeeds { tried_every_set(start, size) }
 
-  var tally = Tally { size, threshold, checked_count: start.kept.size }
-  tally.try_sets(start)
-  tally.agreeing.values().filter(explanation => explanation.faults.size == size)
+  var sets = AgreeingSets { size, threshold, checked_count: start.kept.size }
+  sets.try_sets(start)
+  sets.found.values().filter(explanation => explanation.faults.size == size)
 }
 
 // Each way to set aside all but one member of a set has been tried for a last member.
@@ -86,7 +86,7 @@ spec fn tried_every_set(start: Trial, size: Int) -> Bool {
 }
 
 spec fn was_tried(faults: [Size]) -> Bool {
-  any Tally.try_last_members(_, trial) returned _ { weighings_of(trial.faults) == faults }
+  any AgreeingSets.try_last_members(_, trial) returned _ { weighings_of(trial.faults) == faults }
 }
 
 // The weighings are in order, and something still checks each one when its turn comes. One that
@@ -102,18 +102,18 @@ spec fn can_set_aside(trial: Trial, weighings: [Size]) -> Bool {
 // The sets of one size without which the other weighings agree, and the members of each that have
 // been seen to disagree. A set is reached once for each such member. Its fit is the same each time,
 // so it's only fitted again to find a member's twins.
-type Tally {
+type AgreeingSets {
   size: Size,
   threshold: Threshold,
   checked_count: Size,  // with nothing set aside
-  agreeing: Map<List<Size>, Explanation> = Map(),
+  found: Map<List<Size>, Explanation> = Map(),
   twinless: Set<List<Size>> = Set(),
 }
-  claim every _, explanation in @agreeing { are_over(explanation.faults, @threshold) }
+  claim every _, explanation in @found { are_over(explanation.faults, @threshold) }
   claim every method { @size == old @size and identical(@threshold, old @threshold) }
 
 // Tries each set that begins with the trial's faults.
-fn Tally.try_sets(edit self, trial: Trial) {
+fn AgreeingSets.try_sets(edit self, trial: Trial) {
   proved require trial.is_scored()
   claim if succeeds { tried_every_set(trial, @size) }
 
@@ -134,11 +134,11 @@ fn Tally.try_sets(edit self, trial: Trial) {
   }
 }
 
-fn Tally.try_last_members(edit self, trial: Trial) {
+fn AgreeingSets.try_last_members(edit self, trial: Trial) {
   var untried = List<Score>()
-  for candidate in Screen(trial, @threshold).might_clear_all() {
+  for candidate in QuickTest(trial, @threshold).might_clear_all() {
     set = faults_with(trial, candidate)
-    if @twinless.has(set) { @agreeing[set].faults.push(candidate) } else { untried.push(candidate) }
+    if @twinless.has(set) { @found[set].faults.push(candidate) } else { untried.push(candidate) }
   }
 
   prove are_over(untried, @threshold)
@@ -148,13 +148,13 @@ fn Tally.try_last_members(edit self, trial: Trial) {
 }
 
 // Any one of the twins makes a set with the trial's faults, and `rest` is what that set leaves.
-fn Tally.add_last_members(edit self, trial: Trial, twins: [Score], rest: Trial) {
+fn AgreeingSets.add_last_members(edit self, trial: Trial, twins: [Score], rest: Trial) {
   proved require are_over(twins, @threshold)
 
   chi_square = rest.fit.chi_square()
   for twin in twins {
     set = faults_with(trial, twin)
-    @agreeing.get_or_insert(set, Explanation { faults: [], chi_square }).faults.push(twin)
+    @found.get_or_insert(set, Explanation { faults: [], chi_square }).faults.push(twin)
     if rest.kept.size + @size == @checked_count { @twinless.add(set) }
   }
 }
@@ -264,11 +264,11 @@ fn blame_another_series(trial: Trial, faults: [Score], threshold: Threshold) -> 
   var restored = copy trial
   restored.put_back(weighings_of(faults))
   trusted = Set.of(weighings_of(faults))
-  screen = Screen(restored, threshold)
+  quick_test = QuickTest(restored, threshold)
   choices = restored.kept_by_series()
     .map(series => series.filter(weighing => not trusted.has(weighing)))
     .filter(blamed => blamed.size > 1 or (blamed.size == 1 and faults.size > 1))
-    .filter(blamed => screen.might_leave_fewer(restored, blamed, than: faults.size))
+    .filter(blamed => quick_test.might_leave_fewer(restored, blamed, than: faults.size))
   settle_without_each(restored, choices, threshold)
 }
 

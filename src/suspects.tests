@@ -6,7 +6,7 @@ import ./samples {
 }
 import ./structure { Structure }
 import ./trial { exceeds }
-import ./verdict_model as model
+import ./diagnosis_model as model
 
 fn diagnose(plant: Plant, threshold: Threshold = 3.0) -> Diagnosis {
   Diagnosis(plant.weighings, Structure(plant).checks, threshold)
@@ -25,12 +25,14 @@ fn summary(diagnosis: Diagnosis) -> Text {
     .join("; ")
 }
 
-fn verdict(plant: Plant, threshold: Threshold = 3.0) -> Text { summary(diagnose(plant, threshold)) }
+fn summary_for(plant: Plant, threshold: Threshold = 3.0) -> Text {
+  summary(diagnose(plant, threshold))
+}
 
 test "the threshold decides whether anyone is named" {
   plant = repeated(["100 +- 3", "115 +- 4"])
-  expect verdict(plant, threshold: 3.0) == ""
-  expect verdict(plant, threshold: 2.99) == "1 of [0, 1]"
+  expect summary_for(plant, threshold: 3.0) == ""
+  expect summary_for(plant, threshold: 2.99) == "1 of [0, 1]"
 }
 
 test "rounding alone accuses nobody, however low the threshold is" {
@@ -39,37 +41,38 @@ test "rounding alone accuses nobody, however low the threshold is" {
     "weigh unders total 0.1 +- 0.1",
     "weigh product total 0.2 +- 0.1",
   ])
-  expect verdict(plant, threshold: 1e-300) == ""
+  expect summary_for(plant, threshold: 1e-300) == ""
 }
 
 test "scales that are only checked together are all named" {
   ends = ["weigh feed total 130 +- 1", "weigh unders total 40 +- 9", "weigh product total 60 +- 1"]
-  expect verdict(loop_plant(ends + ["weigh return total 999 +- 1"])) == "1 of [0, 1, 2]"
-  expect verdict(loop_plant(ends + ["weigh feed total 130 +- 1 scale spare"])) == "1 of [1, 2]"
-  expect verdict(loop_plant(ends + ["weigh feed total 130 +- 1"])) == "1 of [0, 1, 2, 3]"
+  expect summary_for(loop_plant(ends + ["weigh return total 999 +- 1"])) == "1 of [0, 1, 2]"
+  expect summary_for(loop_plant(ends + ["weigh feed total 130 +- 1 scale spare"])) == "1 of [1, 2]"
+  expect summary_for(loop_plant(ends + ["weigh feed total 130 +- 1"])) == "1 of [0, 1, 2, 3]"
 }
 
 test "a referee that's too rough to decide leaves both named" {
-  expect verdict(repeated(["100 +- 1", "120 +- 1", "101 +- 10"])) == "1 of [0, 1]"
-  expect verdict(repeated(["100 +- 1", "120 +- 1", "101 +- 5"])) == "1 of [1]"
-  expect verdict(repeated(["100 +- 1e-9", "101 +- 1e-9", "100 +- 1"])) == "1 of [0, 1]"
+  expect summary_for(repeated(["100 +- 1", "120 +- 1", "101 +- 10"])) == "1 of [0, 1]"
+  expect summary_for(repeated(["100 +- 1", "120 +- 1", "101 +- 5"])) == "1 of [1]"
+  expect summary_for(repeated(["100 +- 1e-9", "101 +- 1e-9", "100 +- 1"])) == "1 of [0, 1]"
 }
 
 test "when every reading differs, none is singled out" {
-  expect verdict(repeated(["100 +- 1", "120 +- 1", "150 +- 1"])) == "2 of [0, 1, 2]"
+  expect summary_for(repeated(["100 +- 1", "120 +- 1", "150 +- 1"])) == "2 of [0, 1, 2]"
 }
 
 test "two scales against two are all named" {
-  expect verdict(repeated(["100 +- 1", "100 +- 1", "150 +- 1", "150 +- 1"])) == "2 of [0, 1, 2, 3]"
+  expect summary_for(repeated(["100 +- 1", "100 +- 1", "150 +- 1", "150 +- 1"]))
+    == "2 of [0, 1, 2, 3]"
 }
 
 test "a majority of rough scales outweighs a pair of fine ones" {
   rough = ["150 +- 2", "150 +- 2", "150 +- 2"]
-  expect verdict(repeated(["100 +- 1", "100 +- 1"] + rough)) == "1 of [0]; 1 of [1]"
+  expect summary_for(repeated(["100 +- 1", "100 +- 1"] + rough)) == "1 of [0]; 1 of [1]"
 }
 
 test "two faults are found separately" {
-  expect verdict(repeated(["100 +- 1", "150 +- 1", "100 +- 1", "80 +- 1", "101 +- 1"]))
+  expect summary_for(repeated(["100 +- 1", "150 +- 1", "100 +- 1", "80 +- 1", "101 +- 1"]))
     == "1 of [1]; 1 of [3]"
 }
 
@@ -110,7 +113,7 @@ test "every weighing that's checked is either named once or within the threshold
 
 // Trying every pair of weighings shows that 1 and 9 explain this plant as well as 0 and 2 do.
 test "another explanation is found when each fault has rivals of its own" {
-  expect verdict(plant_with_faults(2513)) == "2 of [0, 1, 2, 4, 6, 7, 8, 9, 10]"
+  expect summary_for(plant_with_faults(2513)) == "2 of [0, 1, 2, 4, 6, 7, 8, 9, 10]"
   expect summary(diagnose_as_large(plant_with_faults(2513))) == "2 of [0, 1, 2, 4, 6, 7, 8, 9, 10]"
 }
 
@@ -196,7 +199,7 @@ test "a plant of 16 weighings is searched past the limit for 17" {
   expect diagnosis.is_complete and named(diagnosis) == [0, 1, 2, 3, 4, 5]
 }
 
-// The plain model deletes a weighing from the plant, and starts again.
+// Returns the largest disagreement with nothing set aside, or 0 if no weighing is checked.
 fn worst_disagreement(plant: Plant) -> F64 {
   fit = fit_of(plant)
   var worst = 0.0
@@ -207,6 +210,7 @@ fn worst_disagreement(plant: Plant) -> F64 {
   worst
 }
 
+// To try a weighing as the fault, this deletes it from the plant and starts again.
 test "with one fault, every scale that disagrees and could be the fault is named" (seed: Int) {
   plant = if each(false, true) { short_log(seed) } else { plant_with_faults(seed) }
   diagnosis = diagnose(plant)
@@ -240,7 +244,7 @@ test "headings are separate exactly where their choices go together" (seed: Int)
   for plant in small_plants(seed) {
     explanations = model.smallest_explanations(plant)
     expected = model.headings(explanations, model.rivals(plant, explanations))
-    expect verdict(plant) == expected.join("; ")
+    expect summary_for(plant) == expected.join("; ")
   }
 }
 
@@ -342,11 +346,11 @@ test "a bad scale and its rivals are named however many other series the plant h
   stray = (stream + 1) % 5
   spoil(edit plant.weighings[stray], 0.01)
   expect_found(padded(plant, 200), List.filled_by(9, round => 5 * round + stream) + [stray])
-  expect verdict(padded(plant, 200)) == verdict(plant)
+  expect summary_for(padded(plant, 200)) == summary_for(plant)
 }
 
 test "a scale that steps halfway through a log has both halves named" {
   half = each(9, 20)
   plant = repeated(List.filled(half, "100 +- 1") + List.filled(half, "110 +- 1"))
-  expect verdict(plant) == "{half} of {List.filled_by(2 * half, index => index)}"
+  expect summary_for(plant) == "{half} of {List.filled_by(2 * half, index => index)}"
 }

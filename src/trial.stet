@@ -58,7 +58,7 @@ pub fn Trial.new(weighings: [Weighing], checks: [Check]) -> Trial {
 
 // Sets aside some of the weighings in `kept`.
 fn Trial.set_aside(edit self, weighings: [Size]) {
-  @detach(weighings)
+  @set_aside_in_checks(weighings)
   @refit()
 }
 
@@ -69,7 +69,7 @@ pub fn Trial.without(self, weighings: [Size]) -> Trial {
   }
 
   var trial = copy self
-  trial.detach(weighings)
+  trial.set_aside_in_checks(weighings)
   if not weighings.is_empty() { trial.refit() }
   trial
 }
@@ -99,7 +99,7 @@ pub fn Trial.put_back(edit self, faults: [Size]) {
   restored = Set.of(faults)
   others = replace(edit @ties, []).map(tie => tie.weighing).filter(other => not restored.has(other))
   @checks = copy @all_checks
-  @detach(others)
+  @set_aside_in_checks(others)
   @refit()
 }
 
@@ -180,7 +180,8 @@ pub fn Trial.mildest_in_each_series(self, faults: [Score]) -> Set<Size> {
   mildest
 }
 
-fn Trial.detach(edit self, weighings: [Size]) {
+// This leaves the fit and the scores out of date.
+fn Trial.set_aside_in_checks(edit self, weighings: [Size]) {
   claim @set_aside_weighings() == (old self).set_aside_weighings() + weighings
 
   redundant = structure.set_aside_redundant(edit @checks, weighings)
@@ -212,5 +213,5 @@ fn Trial.score(edit self) {
     if Score.of_kept(@fit, weighing) is some(score) { @kept.push(score) }
   }
 
-  @faults = @ties.map(tie => Score.of_outsider(@fit, tie))
+  @faults = @ties.map(tie => Score.of_set_aside(@fit, tie))
 }

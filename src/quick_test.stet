@@ -10,7 +10,7 @@ const rounding = 1e-5
 
 type Accused { score: Score, direction: Direction }
 
-pub type Screen {
+pub type QuickTest {
   // The weighings that are over the threshold. The worst is first, as it's the hardest to clear.
   accused: List<Accused>,
   pub readonly threshold: Threshold,
@@ -18,10 +18,10 @@ pub type Screen {
 }
   claim every each in @accused { each.score.disagreement > @threshold }
 
-pub fn Screen.new(trial: Trial, threshold: Threshold) -> Screen {
+pub fn QuickTest.new(trial: Trial, threshold: Threshold) -> QuickTest {
   claim if succeeds { identical(result.threshold, threshold) }
 
-  Screen {
+  QuickTest {
     accused: trial.kept
       .filter(score => exceeds(score.disagreement, threshold))
       .sorted_by(score => -score.disagreement)
@@ -32,7 +32,7 @@ pub fn Screen.new(trial: Trial, threshold: Threshold) -> Screen {
 }
 
 // Returns the weighings that are over the threshold, and might make all the others agree.
-pub fn Screen.might_clear_all(self) -> List<Score> {
+pub fn QuickTest.might_clear_all(self) -> List<Score> {
   claim are_over(result, @threshold)
 
   @accused
@@ -41,7 +41,7 @@ pub fn Screen.might_clear_all(self) -> List<Score> {
 }
 
 // Returns the weighings that are over the threshold, and might make one of these agree.
-pub fn Screen.might_clear_any(self, weighings: [Size]) -> List<Score> {
+pub fn QuickTest.might_clear_any(self, weighings: [Size]) -> List<Score> {
   claim are_over(result, @threshold)
 
   targets = @accused.filter(accused => weighings.has(accused.score.weighing))
@@ -50,15 +50,15 @@ pub fn Screen.might_clear_any(self, weighings: [Size]) -> List<Score> {
     .map(rival => rival.score)
 }
 
-// Takes some of one series' weighings, from the trial that was screened. If they were set aside,
-// might one of them be over the threshold, and fewer than this many of the others?
-pub fn Screen.might_leave_fewer(self, trial: Trial, weighings: [Size], than: Int) -> Bool {
+// Takes some of one series' weighings, from the trial that the test was made for. If they were set
+// aside, might one of them be over the threshold, and fewer than this many of the others?
+pub fn QuickTest.might_leave_fewer(self, trial: Trial, weighings: [Size], than: Int) -> Bool {
   if weighings is [alone] and not @accused.any(each => each.score.weighing == alone) {
     return false
   }
 
   joint = trial.fit.joint(weighings) else return false
-  if joint.worst_outsider + @slack <= @threshold { return false }
+  if joint.worst_set_aside + @slack <= @threshold { return false }
 
   left_out = Set.of(weighings)
   var count = 0
@@ -71,13 +71,13 @@ pub fn Screen.might_leave_fewer(self, trial: Trial, weighings: [Size], than: Int
   true
 }
 
-fn Screen.might_clear(self, rival: Accused, accused: Accused) -> Bool {
+fn QuickTest.might_clear(self, rival: Accused, accused: Accused) -> Bool {
   @might_be_cleared(accused, rival.direction, rival.score.disagreement)
 }
 
 // With the rival set aside, the accused would disagree by |left| / √(1 - correlation²). That root
 // can be all rounding, but it's at most 1, so leaving it out errs on the safe side.
-fn Screen.might_be_cleared(
+fn QuickTest.might_be_cleared(
   self,
   accused: Accused,
   rival: Direction,

@@ -1,5 +1,5 @@
-// The right verdict, worked out the slow way: for every set of weighings, leave it out of the plant
-// and start again. It shares nothing with the search.
+// The right diagnosis, worked out the slow way: for every set of weighings, leave it out of the
+// plant and start again. It shares nothing with the search.
 import ./fit { Fit }
 import ./plant { Plant }
 import ./structure { Structure }

@@ -1,6 +1,6 @@
 #!/usr/bin/env python3
-"""Compares the built program's verdict with one that's found by trying every set, on plants of each
-size in README.md's table.
+"""Compares the built program's diagnosis with one that's found by trying every set, on plants of
+each size in README.md's table.
 
 The model has its own arithmetic. Counted in standard deviations, the readings that balance form a
 subspace, and setting a weighing aside adds that weighing's axis to it. A disagreement is the part
@@ -129,7 +129,7 @@ def smallest_explanations(start, max_faults):
     return None
 
 
-def verdict(start, explanations):
+def diagnose(start, explanations):
     """Returns the headings, as (fault count, suspects), and each checked weighing's disagreement."""
     as_fault, as_rival, groups = {}, {}, []
     for faults in explanations:
@@ -168,7 +168,7 @@ def compare(rng, weighing_count, max_faults):
     if explanations is None:
         return None
 
-    headings, disagreements = verdict(start, explanations)
+    headings, disagreements = diagnose(start, explanations)
     assert report.exit_code == (1 if headings else 0)
     assert headings == {
         (each.fault_count, frozenset(int(scale.removeprefix("w")) for scale in each.suspects))

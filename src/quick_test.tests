@@ -4,9 +4,9 @@ import ./samples { extreme_plant, plant_with_faults, repeated, short_log, start_
 import ./scores { weighings_of }
 
 test "a fault's sound neighbors are ruled out, though they disagree" {
-  screen = Screen(start_of(repeated(["100 +- 1", "150 +- 1", "101 +- 1"])), 3.0)
-  expect screen.accused.size == 3
-  expect weighings_of(screen.might_clear_all()) == [1]
+  quick_test = QuickTest(start_of(repeated(["100 +- 1", "150 +- 1", "101 +- 1"])), 3.0)
+  expect quick_test.accused.size == 3
+  expect weighings_of(quick_test.might_clear_all()) == [1]
 }
 
 // Fine scales that are checked by rough ones are all but twins, and a huge fault magnifies
@@ -24,11 +24,11 @@ test "a rival that clears a weighing is never ruled out" (seed: Int) {
   threshold = each(1e-6, 3.0)
   for plant in [plant_with_faults(seed), nearly_twins(seed), extreme_plant(seed)] {
     start = start_of(plant)
-    screen = Screen(start, threshold)
-    for rival in screen.accused {
+    quick_test = QuickTest(start, threshold)
+    for rival in quick_test.accused {
       rest = start.without([rival.score.weighing])
-      for accused in screen.accused {
-        if screen.might_clear(rival, accused) { continue }
+      for accused in quick_test.accused {
+        if quick_test.might_clear(rival, accused) { continue }
         expect rest.disagreement(accused.score.weighing) is some(left) and exceeds(left, threshold)
       }
     }
@@ -39,7 +39,7 @@ test "a series is never ruled out if it disagrees, and leaves few enough that do
   threshold = each(1e-6, 3.0)
   for plant in [short_log(seed), plant_with_faults(seed), nearly_twins(seed), extreme_plant(seed)] {
     start = start_of(plant)
-    screen = Screen(start, threshold)
+    quick_test = QuickTest(start, threshold)
     for series in start.kept_by_series() {
       // The last of them is only checked without the others if another series checks them all.
       is_checked = start.without(series[1..]).disagreement(series[0]) is not none
@@ -48,7 +48,7 @@ test "a series is never ruled out if it disagrees, and leaves few enough that do
       rest = start.without(series)
       left = rest.kept.count(score => exceeds(score.disagreement, threshold))
       if rest.faults.any(score => exceeds(score.disagreement, threshold)) {
-        expect screen.might_leave_fewer(start, series, than: left + 1)
+        expect quick_test.might_leave_fewer(start, series, than: left + 1)
       }
     }
   }
@@ -57,8 +57,9 @@ test "a series is never ruled out if it disagrees, and leaves few enough that do
 test "a sound series is ruled out, though it disagrees" {
   start =
     start_of(repeated(["100 +- 1 scale a", "100 +- 1 scale a", "150 +- 1", "101 +- 1 scale b"]))
-  screen = Screen(start, 3.0)
-  expect screen.accused.size == 4
-  expect start.kept_by_series().filter(series => screen.might_leave_fewer(start, series, than: 1))
+  quick_test = QuickTest(start, 3.0)
+  expect quick_test.accused.size == 4
+  expect start.kept_by_series()
+      .filter(series => quick_test.might_leave_fewer(start, series, than: 1))
     == [[2]]
 }
