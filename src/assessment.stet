@@ -4,7 +4,7 @@ import ./plant { Figure, FigureKind, Plant, Side }
 import ./possible { is_sum_determined }
 import ./ratio { Ratio }
 import ./structure { Formula, Structure }
-import ./trial { exceeds }
+import ./threshold { exceeds }
 
 // These are in standard deviations, and don't depend on the user's threshold.
 const clearly_positive = 3.0

@@ -4,14 +4,16 @@ import ./fit { Fit, RoundingTrouble }
 import ./plant { Part, Plant }
 import ./possible
 import ./structure { Structure }
-import ./trial { exceeds }
+import ./threshold { exceeds }
 
 // An undetermined flow holds no number, so there's none to print by mistake.
 pub type Flow = undetermined | known(amount: F64, uncertainty: F64)
 
-// More than three standard deviations below 0 is hard to put down to noise.
+// More standard deviations below 0 than this are hard to put down to noise.
+const clearly_negative = 3.0
+
 pub fn is_clearly_below_zero(amount: F64, uncertainty: F64) -> Bool {
-  exceeds(-amount / uncertainty, 3.0)
+  exceeds(-amount / uncertainty, clearly_negative)
 }
 
 pub fn Flow.is_clearly_negative(self) -> Bool {

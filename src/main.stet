@@ -9,7 +9,7 @@ import ./plant { Plant }
 import ./plant_file
 import ./reconciliation { Reconciliation }
 import ./report
-import ./trial { Threshold }
+import ./threshold { Threshold }
 
 // Reconciles the weighings of a sorting plant by weighted least squares.
 data Options {

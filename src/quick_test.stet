@@ -3,7 +3,8 @@
 // decides on the others.
 import ./fit { Direction }
 import ./scores { Score, are_over }
-import ./trial { Threshold, Trial, exceeds }
+import ./threshold { Threshold, exceeds }
+import ./trial { Trial }
 
 // A fit keeps about six digits at worst, so it's off by less than this fraction of √chi-square.
 const rounding = 1e-5

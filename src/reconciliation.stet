@@ -6,7 +6,7 @@ import ./negative_sums
 import ./plant { FlowId, Plant }
 import ./structure { Structure }
 import ./suspects { Diagnosis }
-import ./trial { Threshold }
+import ./threshold { Threshold }
 
 pub data Reconciliation {
   diagnosis: Diagnosis,

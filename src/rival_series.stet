@@ -3,7 +3,8 @@
 import ./scores { Score, are_over, weighings_of }
 import ./quick_test { QuickTest }
 import ./search { Search, all_are_over, is_found }
-import ./trial { Threshold, Trial, exceeds }
+import ./threshold { Threshold, exceeds }
+import ./trial { Trial }
 
 // Each group has one series' faults in some explanation, and the readings of their rival series
 // that are over the threshold and aren't in that explanation.

@@ -2,7 +2,8 @@
 // set aside in its place.
 import ./scores { Score, are_over, has_score, weighings_of }
 import ./quick_test { QuickTest }
-import ./trial { Threshold, Trial, exceeds }
+import ./threshold { Threshold, exceeds }
+import ./trial { Trial }
 
 // Returns some faults that the trial has put back, and the rivals of any of them.
 pub fn with_rivals(restored: Trial, faults: [Score], threshold: Threshold) -> List<Score> {

@@ -3,7 +3,8 @@
 import ./rivals { with_rivals }
 import ./scores { Score, are_over, weighings_of }
 import ./quick_test { QuickTest }
-import ./trial { Threshold, Trial }
+import ./threshold { Threshold }
+import ./trial { Trial }
 
 // The chi-square is that of the weighings that it keeps.
 pub data Explanation { faults: List<Score>, chi_square: F64 }

@@ -6,7 +6,8 @@ import ./rivals { with_rivals }
 import ./scores { Score, are_over, has_score, weighings_of }
 import ./search { Search, all_are_over, is_found }
 import ./structure { Check }
-import ./trial { Threshold, Trial }
+import ./threshold { Threshold }
+import ./trial { Trial }
 
 // Suspects that the data can't tell apart, and how many of them have to be set aside. Each one's
 // disagreement is measured with the other faults set aside.

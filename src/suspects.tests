@@ -5,7 +5,7 @@ import ./samples {
   start_of,
 }
 import ./structure { Structure }
-import ./trial { exceeds }
+import ./threshold { exceeds }
 import ./diagnosis_model as model
 
 fn diagnose(plant: Plant, threshold: Threshold = 3.0) -> Diagnosis {

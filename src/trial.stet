@@ -5,14 +5,7 @@ import ./plant { Weighing }
 import ./scores { Score, are_over, weighings_of }
 import ./series { SeriesList }
 import ./structure { Check }
-
-// A number of standard deviations.
-pub type Threshold = F64 where it > 0.0, "must be above 0"
-
-// Rounding mustn't accuse a scale whose disagreement equals the threshold.
-pub fn exceeds(disagreement: F64, threshold: Threshold) -> Bool {
-  disagreement > threshold and not disagreement.is_near(threshold, 1e-9 * max(threshold, 1.0))
-}
+import ./threshold { Threshold, exceeds }
 
 // A series with more faults than this is handled in bulk. No full search has so many.
 const many_faults = 16

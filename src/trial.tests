@@ -18,11 +18,6 @@ test "a disagreement that equals the threshold isn't a fault" {
   expect faults_of(repeated([])) == []
 }
 
-test "a disagreement has to pass the threshold by a billionth of it, and by at least 1e-9" {
-  expect not exceeds(1000.000_000_9, 1000.0) and exceeds(1000.000_001_1, 1000.0)
-  expect not exceeds(0.001_000_000_9, 0.001) and exceeds(0.001_000_001_1, 0.001)
-}
-
 test "a fault's sound neighbors are kept, though they disagree at first" {
   expect faults_of(repeated(["100 +- 1", "150 +- 1", "101 +- 1"])) == [1]
   expect faults_of(repeated(["100 +- 1", "150 +- 1", "100 +- 1", "80 +- 1", "101 +- 1"])) == [1, 3]
