@@ -1,7 +1,6 @@
 // The one line that --brief prints in place of the report.
 import ./plant { Plant }
 import ./reconciliation { Reconciliation }
-import ./report { part_name }
 import ./scores { Score }
 import ./suspects { Diagnosis, Finding }
 
@@ -38,7 +37,7 @@ fn suspect_part(plant: Plant, diagnosis: Diagnosis) -> Text {
   claim if has_one_line_names(plant) { not result.has('\n') }
 
   if diagnosis.findings.is_empty() {
-    unchecked = plant.weighings.size - diagnosis.kept.size
+    unchecked = diagnosis.unchecked_count
     return if unchecked == 0 { "No suspects" } else { "No suspects, {unchecked} unchecked" }
   }
 
@@ -72,8 +71,7 @@ fn suspect_name(plant: Plant, suspect: Score) -> Text {
   claim if has_one_line_names(plant) { not result.has('\n') }
 
   weighing = plant.weighings[suspect.weighing]
-  name =
-    weighing.scale else "{plant.streams[weighing.stream].name} {part_name(plant, weighing.part)}"
+  name = weighing.scale else plant.flow_name(weighing.flow())
   "{name} (line {weighing.line_number})"
 }
 

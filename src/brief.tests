@@ -1,3 +1,4 @@
+import ./report
 import ./samples {
   crowded_feed, extreme_plant, line_with_no_sure_fault, loop_plant, repeated, small_plants,
   with_figures,

@@ -25,6 +25,8 @@ pub data Weighing {
   line_number: Int = 0,
 }
 
+pub fn Weighing.flow(self) -> FlowId { FlowId { stream: @stream, part: @part } }
+
 pub type FigureKind = purity | recovery
 pub type Side = at_least | at_most
 
@@ -67,6 +69,18 @@ pub fn Plant.parts(self) -> List<Part> {
   var parts: List<Part> = [:total]
   for material in 0..@materials.size { parts.push(:material(material)) }
   parts
+}
+
+pub fn Plant.part_name(self, part: Part) -> Text {
+  match part {
+    :total => "total"
+    :material(material) => @materials[material]
+  }
+}
+
+// Returns a name such as "feed total".
+pub fn Plant.flow_name(self, flow: FlowId) -> Text {
+  "{@streams[flow.stream].name} {@part_name(flow.part)}"
 }
 
 // Returns a stream that no steady flow can use, because what enters it could never leave the plant

@@ -61,7 +61,7 @@ fn read_line(edit plant: Plant, line: Str, line_number: Int) {
     reject("lines have to end with LF or CR LF")
   }
 
-  words = words_before_comment(line)
+  (words, joined_to_comment) = words_before_comment(line)
   for word in words {
     for char in word.chars {
       if char.is_unsafe_to_print() { reject("the line has a control character") }
@@ -79,7 +79,7 @@ fn read_line(edit plant: Plant, line: Str, line_number: Int) {
     }
     ["materials", _, ..] => {
       // The materials after it would be lost, and the rest of a total put down to those before.
-      if line.words().get(words.size - 1) is some(word) and word.ends_with("#") {
+      if joined_to_comment is some(word) {
         reject(
           "'{word}' ends with #, which would start a comment. Remove it, or put a space before it"
         )
@@ -115,16 +115,17 @@ fn is_line_break(char: Char) -> Bool {
   char is '\r' | '\u{b}' | '\u{c}' | '\u{85}' | '\u{2028}' | '\u{2029}'
 }
 
-// A # starts a comment, unless it's inside a word, as in belt#2.
-fn words_before_comment(line: Str) -> List<Str> {
+// A # starts a comment, unless it's inside a word, as in belt#2. If the comment starts at the end
+// of the last word, this also returns that word as it was written, with its #.
+fn words_before_comment(line: Str) -> (List<Str>, Str?) {
   var words = List<Str>()
   for word in line.words() {
     if word.starts_with("#") { break }
     words.push(word.trim_chars("#"))
-    if word.ends_with("#") { break }
+    if word.ends_with("#") { return (words, word) }
   }
 
-  words
+  (words, none)
 }
 
 fn declare(edit declared: List<Text>, names: [Str], kind: Str, reserved: Str) {

@@ -1,6 +1,6 @@
 // Pools the repeated weighings of each flow. The rest of the plant only bears on a pool's weighted
 // mean, so a fit can treat that as one reading, however many weighings there are.
-import ./plant { Part, Weighing }
+import ./plant { FlowId, Weighing }
 import ./structure { Check }
 
 // A weighing and its pool. One that isn't repeated, or has been set aside, has a pool to itself.
@@ -63,21 +63,15 @@ pub fn members_of(weighings: [Weighing], checks: [Check]) -> List<Member> {
 // that. If it has none, they all have the same check, and the most precise comes first.
 fn leaders_of(weighings: [Weighing], checks: [Check]) -> List<Size> {
   var leaders: List<Size> = List.filled_by(weighings.size, index => index)
-  var by_flow = Map<Weighed, Size>()
+  var by_flow = Map<FlowId, Size>()
   for check in checks {
-    flow = weighed_by(weighings[check.weighing])
+    flow = weighings[check.weighing].flow()
     leaders[check.weighing] = by_flow.get_or_insert_by(flow, () => {
       check.equation.unknowns()
-          .first_where(other => other != check.weighing and weighed_by(weighings[other]) == flow)
+          .first_where(other => other != check.weighing and weighings[other].flow() == flow)
         else check.weighing
     })
   }
 
   leaders
-}
-
-type Weighed { stream: Size, part: Part }
-
-fn weighed_by(weighing: Weighing) -> Weighed {
-  Weighed { stream: weighing.stream, part: weighing.part }
 }

@@ -71,7 +71,7 @@ fn flow_row(
   (amount, uncertainty) = numbers.flow(flow, decimals)
   [
     plant.streams[stream].name,
-    part_name(plant, part),
+    plant.part_name(part),
     amount,
     uncertainty,
     sign_note(flow, outcome.in_negative_sums.has(FlowId { stream, part }), decimals),
@@ -173,7 +173,7 @@ fn weighing_row(
     "{weighing.line_number}",
     weighing.scale else "-",
     plant.streams[weighing.stream].name,
-    part_name(plant, weighing.part),
+    plant.part_name(weighing.part),
     numbers.amount(weighing.reading, decimals),
     numbers.uncertainty(weighing.uncertainty, decimals),
     if outcome.dropped.has(index) { "dropped" } else { adjustment },
@@ -195,11 +195,11 @@ fn suspect_section(plant: Plant, outcome: Reconciliation) -> Text {
   claim result.bytes
     == title(outcome.diagnosis.threshold).bytes
       + list_findings(plant, outcome.diagnosis.findings).bytes
-      + closing_notes(plant, outcome).bytes
+      + closing_notes(outcome).bytes
 
   title(outcome.diagnosis.threshold)
     + list_findings(plant, outcome.diagnosis.findings)
-    + closing_notes(plant, outcome)
+    + closing_notes(outcome)
 }
 
 fn title(threshold: F64) -> Text {
@@ -246,14 +246,14 @@ fn suspect_line(plant: Plant, suspect: Score) -> Text {
 
 const not_all_tried = "Not every set of scales was tried, so others may explain the data as well.\n"
 
-fn closing_notes(plant: Plant, outcome: Reconciliation) -> Text {
+fn closing_notes(outcome: Reconciliation) -> Text {
   claim if not outcome.diagnosis.is_complete { result.bytes.starts_with(not_all_tried.bytes) }
 
   diagnosis = outcome.diagnosis
   var text = ""
   if not diagnosis.is_complete { text.add(not_all_tried) }
   if diagnosis.findings.is_empty() {
-    unchecked = plant.weighings.size - diagnosis.kept.size
+    unchecked = diagnosis.unchecked_count
     if unchecked == 0 { return text + "None.\n" }
     return text + "None, but nothing checks {unchecked.with_noun("weighing", "weighings")}.\n"
   }
@@ -267,16 +267,9 @@ fn closing_notes(plant: Plant, outcome: Reconciliation) -> Text {
 }
 
 fn weighing_name(plant: Plant, weighing: Weighing) -> Text {
-  weighed = "{plant.streams[weighing.stream].name} {part_name(plant, weighing.part)}"
+  weighed = plant.flow_name(weighing.flow())
   match weighing.scale {
     some(scale) => "{scale} ({weighed}, line {weighing.line_number})"
     none => "{weighed} (line {weighing.line_number})"
-  }
-}
-
-pub fn part_name(plant: Plant, part: Part) -> Text {
-  match part {
-    :total => "total"
-    :material(material) => plant.materials[material]
   }
 }

@@ -11,7 +11,7 @@ pub type SeriesList {
 pub fn SeriesList.new(weighings: [Weighing]) -> SeriesList {
   var series = SeriesList {}, by_name = Map<(FlowId, Text?), Size>()
   for index, weighing in weighings {
-    position = by_name.get_or_insert((flow_of(weighing), weighing.scale), series.all.size)
+    position = by_name.get_or_insert((weighing.flow(), weighing.scale), series.all.size)
     if position == series.all.size { series.all.push([]) }
     series.all[position].push(index)
     series.positions.push(position)
@@ -32,13 +32,13 @@ pub fn SeriesList.are_few(self) -> Bool { @all.size <= 100 }
 // one vote, since a wild one can claim any precision, as a percentage of almost nothing does. A
 // series that's too short for a majority goes by all the weighings of its flow.
 pub fn SeriesList.outvoted(self, weighings: [Weighing], threshold: F64) -> List<Size> {
-  by_flow = weighings.group_by(weighing => flow_of(weighing))
+  by_flow = weighings.group_by(weighing => weighing.flow())
   flow_middles = Map.of_pairs(by_flow.map((flow, of_flow) => (flow, middle(of_flow))))
   @all.flat_map(series => {
     (low, high) = if series.size >= 3 {
       middle(series.map(index => weighings[index]))
     } else {
-      flow_middles[flow_of(weighings[series[0]])]
+      flow_middles[weighings[series[0]].flow()]
     }
 
     series.filter(index => {
@@ -53,5 +53,3 @@ fn middle(weighings: [Weighing]) -> (F64, F64) {
   readings = weighings.map(weighing => F64(weighing.reading)).sorted_by(reading => reading)
   (readings[(readings.size - 1) / 2], readings[readings.size / 2])
 }
-
-fn flow_of(weighing: Weighing) -> FlowId { FlowId { stream: weighing.stream, part: weighing.part } }

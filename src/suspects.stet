@@ -20,6 +20,9 @@ pub type Diagnosis {
   // The weighings that are still checked once the best-fitting explanation is set aside.
   pub readonly kept: List<Score>,
 
+  // How many weighings nothing checks, even with none set aside.
+  pub readonly unchecked_count: Size,
+
   // False if there may be explanations that weren't found.
   pub readonly is_complete: Bool,
 }
@@ -115,6 +118,7 @@ fn Diagnosis.of(start: Trial, found: Search, threshold: Threshold) -> Diagnosis 
     threshold,
     findings,
     kept: start.without(faults).kept,
+    unchecked_count: start.weighings.size - start.kept.size,
     is_complete: found.is_complete,
   }
 }

@@ -12,7 +12,7 @@ const many_faults = 16
 
 pub type Trial {
   // Trials are copied often, and all share these.
-  weighings: Frozen<List<Weighing>>,
+  pub readonly weighings: Frozen<List<Weighing>>,
   all_checks: Frozen<List<Check>>,
   pub readonly series: Frozen<SeriesList>,
 
