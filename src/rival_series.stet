@@ -1,5 +1,6 @@
 // Put back one series' K faults, and set aside all of another series. If fewer than K/2 of the kept
 // readings are then over the threshold, the other is a *rival series*.
+import ./partial_search
 import ./scores { Score, are_over, weighings_of }
 import ./quick_test { QuickTest }
 import ./search { Search, all_are_over, is_found }
@@ -46,7 +47,7 @@ fn series_faults_by_others(start: Trial, found: Search) -> Map<List<Size>, List<
     }
   }
 
-  rechecks = found.is_complete or start.series.are_few()
+  rechecks = found.is_complete or partial_search.budget_for(start.series).retries_lone_faults
   var by_others = Map<List<Size>, List<List<Score>>>(), seen_alone = Set<Size>()
   for explanation in found.explanations {
     for series in Set.of(explanation.faults.map(fault => start.series.of(fault.weighing))) {

@@ -1,6 +1,9 @@
 // Finds the smallest explanations of the data. An *explanation* is a set of faults without which
 // the other weighings agree, and each of which disagrees with those by more than the threshold.
-import ./rivals { with_rivals }
+//
+// This is the full search, which tries every set up to a size. partial_search.stet goes on from
+// where it stops short.
+import ./partial_search
 import ./scores { Score, are_over, weighings_of }
 import ./quick_test { QuickTest }
 import ./threshold { Threshold }
@@ -54,10 +57,10 @@ pub fn Search.new(start: Trial, threshold: Threshold, max_faults: Size) -> Searc
     if not explanations.is_empty() { return Search { explanations, is_complete: true } }
   }
 
-  Search { explanations: likely_explanations(start, threshold), is_complete: false }
+  Search { explanations: partial_search.likely_explanations(start, threshold), is_complete: false }
 }
 
-fn Explanation.of(trial: Trial) -> Explanation {
+pub fn Explanation.of(trial: Trial) -> Explanation {
   Explanation { faults: trial.faults, chi_square: trial.fit.chi_square() }
 }
 
@@ -162,135 +165,4 @@ fn AgreeingSets.add_last_members(edit self, trial: Trial, twins: [Score], rest: 
 
 fn faults_with(trial: Trial, added: Score) -> List<Size> {
   (weighings_of(trial.faults) + [added.weighing]).sorted()
-}
-
-// Settles on one explanation, and replaces it for as long as a smaller one turns up. Returns it
-// first, and then the others of its size that were found by doing without some of its faults.
-fn likely_explanations(start: Trial, threshold: Threshold) -> List<Explanation> {
-  claim if succeeds { not result.is_empty() and all_are_over(result, threshold) }
-
-  var best = copy start
-  best.settle(threshold)
-
-  var explanations: List<Explanation> = [Explanation.of(best)], untried = doubts_about(best)
-  if start.series.has_repeats() { untried.push(:everything) }
-  while untried.pop() is some(doubt) {
-    others = match doubt {
-      :everything => start_afresh(start, threshold)
-      :series(faults) => blame_another_series(best, faults, threshold)
-      :fault(fault) => explain_otherwise(best, fault, threshold)
-    }
-
-    for other in take others {
-      if other.faults.size < best.faults.size {
-        best = other
-        explanations = [Explanation.of(best)]
-        untried = doubts_about(best)
-      } else if other.faults.size == best.faults.size {
-        explanations.push(Explanation.of(other))
-      }
-    }
-  }
-
-  explanations
-}
-
-// What an explanation might do without: all its faults, those of one series, or just one.
-type Doubt = everything | series(List<Score>) | fault(Score)
-
-// They're tried from the end. The series go first, since they can gain the most.
-fn doubts_about(trial: Trial) -> List<Doubt> {
-  var doubts = List<Doubt>()
-  if trial.series.has_repeats() {
-    for _, faults in trial.faults.group_by(fault => trial.series.of(fault.weighing)) {
-      doubts.push(:series(faults))
-    }
-  }
-
-  mildest = trial.mildest_in_each_series(trial.faults)
-  for fault in trial.faults {
-    if mildest.has(fault.weighing) { doubts.push(:fault(fault)) }
-  }
-
-  doubts.reversed()
-}
-
-// Bad readings that agree with each other can make the sound ones look worse. So this starts
-// without those that are outvoted, and then also without each of the series that disagree most as a
-// whole.
-fn start_afresh(start: Trial, threshold: Threshold) -> List<Trial> {
-  claim if succeeds {
-    every other in result { are_over(other.faults, threshold) }
-  }
-
-  // Each start costs as much as the first explanation did. With no other faults, a bad scale's
-  // series is the worst, or ties with it.
-  (start_count, min_readings) = if start.series.are_few() { (6, 2) } else { (3, 3) }
-  outvoted = start.outvoted(threshold)
-  voted = start.without(outvoted)
-  var accused = List<(F64, List<Size>)>()
-  for series in voted.kept_by_series().filter(series => series.size >= min_readings) {
-    joint = voted.fit.joint(series) else continue
-    if joint.disagreement > threshold { accused.push((joint.disagreement, series)) }
-  }
-
-  accused.sort_by(each => -each.0)
-  var choices = accused.first_items(start_count).map(each => each.1)
-  if not outvoted.is_empty() { choices.push([]) }
-  settle_without_each(voted, choices, threshold)
-}
-
-fn settle_without_each(trial: Trial, choices: [List<Size>], threshold: Threshold) -> List<Trial> {
-  claim if succeeds {
-    every other in result { are_over(other.faults, threshold) }
-  }
-
-  var explanations = List<Trial>()
-  for blamed in choices {
-    var other = trial.without(blamed)
-    other.settle(threshold)
-    if other.agrees(threshold) { explanations.push(other) }
-  }
-
-  explanations
-}
-
-// Puts back one series' faults, and starts again from each series that might leave fewer readings
-// over the threshold in their place. That can be the rest of their own.
-fn blame_another_series(trial: Trial, faults: [Score], threshold: Threshold) -> List<Trial> {
-  claim if succeeds {
-    every other in result { are_over(other.faults, threshold) }
-  }
-
-  var restored = copy trial
-  restored.put_back(weighings_of(faults))
-  trusted = Set.of(weighings_of(faults))
-  quick_test = QuickTest(restored, threshold)
-  choices = restored.kept_by_series()
-    .map(series => series.filter(weighing => not trusted.has(weighing)))
-    .filter(blamed => blamed.size > 1 or (blamed.size == 1 and faults.size > 1))
-    .filter(blamed => quick_test.might_leave_fewer(restored, blamed, than: faults.size))
-  settle_without_each(restored, choices, threshold)
-}
-
-// Returns explanations that do without one of a trial's faults. Trusting just that weighing tends
-// to pass the blame to a rival, so this also tries trusting them all.
-fn explain_otherwise(trial: Trial, fault: Score, threshold: Threshold) -> List<Trial> {
-  claim if succeeds {
-    every other in result { are_over(other.faults, threshold) }
-  }
-
-  var restored = copy trial
-  restored.put_back([fault.weighing])
-  var choices: List<List<Size>> = [[fault.weighing]]
-  choices.push_unique(weighings_of(with_rivals(restored, [fault], threshold)))
-
-  var explanations = List<Trial>()
-  for trusted in choices {
-    var other = copy restored
-    other.settle(threshold, trusted)
-    if other.agrees(threshold) { explanations.push(other) }
-  }
-
-  explanations
 }

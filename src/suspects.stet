@@ -1,5 +1,6 @@
 // Decides which scales to name: the faults of the smallest explanations, and their rivals.
 import ./headings { are_apart, are_together }
+import ./partial_search
 import ./plant { Weighing }
 import ./rival_series
 import ./rivals { with_rivals }
@@ -269,7 +270,7 @@ fn faults_by_others(start: Trial, found: Search) -> Map<List<Size>, List<Score>>
       }
     }
 
-    mildest = start.mildest_in_each_series(explanation.faults)
+    mildest = partial_search.mildest_in_each_series(start.series, explanation.faults)
     for at, fault in explanation.faults {
       invariant if found.is_complete {
         every done in explanation.faults[..at] { is_listed(by_others, done.weighing) }

@@ -1,14 +1,10 @@
-// A fit with some weighings set aside as faults, and the search for a set of them that explains the
-// data.
+// A fit with some weighings set aside as faults.
 import ./fit { Fit }
 import ./plant { Weighing }
-import ./scores { Score, are_over, weighings_of }
+import ./scores { Score, weighings_of }
 import ./series { SeriesList }
 import ./structure { Check }
 import ./threshold { Threshold, exceeds }
-
-// A series with more faults than this is handled in bulk. No full search has so many.
-const many_faults = 16
 
 pub type Trial {
   // Trials are copied often, and all share these.
@@ -50,7 +46,7 @@ pub fn Trial.new(weighings: [Weighing], checks: [Check]) -> Trial {
 }
 
 // Sets aside some of the weighings in `kept`.
-fn Trial.set_aside(edit self, weighings: [Size]) {
+pub fn Trial.set_aside(edit self, weighings: [Size]) {
   @set_aside_in_checks(weighings)
   @refit()
 }
@@ -103,74 +99,11 @@ pub fn Trial.disagreement(self, weighing: Size) -> F64? {
 
 // Returns the weighings in `kept`, for each series that has any.
 pub fn Trial.kept_by_series(self) -> List<List<Size>> {
-  weighings_of(@kept).group_by(weighing => @series.of(weighing)).values()
-}
-
-pub fn Trial.outvoted(self, threshold: Threshold) -> List<Size> {
-  @series.outvoted(@weighings, threshold)
+  @series.group(@kept).map((_, scores) => weighings_of(scores))
 }
 
 pub fn Trial.agrees(self, threshold: Threshold) -> Bool {
   not @kept.any(score => exceeds(score.disagreement, threshold))
-}
-
-// One bad reading also makes its sound neighbors disagree. So this sets aside only the worst, and
-// tests the rest again, until they agree. A sound scale among several faulty ones can look worst
-// at first, so a fault that has come to agree is put back. A trusted weighing is never set aside,
-// and may be left disagreeing.
-pub fn Trial.settle(edit self, threshold: Threshold, trusted: [Size] = []) {
-  claim if succeeds { are_over(@faults, threshold) }
-
-  var tried = Set<List<Size>>(), spared = copy trusted, in_bulk = true
-  loop {
-    accused = @kept.filter(score => {
-      exceeds(score.disagreement, threshold) and not spared.has(score.weighing)
-    })
-
-    if accused.max_by(score => score.disagreement) is some(worst) {
-      // Taking only the worse half leaves a reading to check them against.
-      batch = @batch_for(worst, accused, in_bulk).sorted_by(score => -score.disagreement)
-      @set_aside(weighings_of(batch.first_items(batch.size.ceil_div(2))))
-      continue
-    }
-
-    cleared = @faults.filter(score => not exceeds(score.disagreement, threshold))
-    mildest = cleared.min_by(score => score.disagreement) else return
-
-    // Each single step lowers chi-square plus the threshold squared for each fault. So without
-    // batches, the search can only come back to the same faults through rounding at the threshold.
-    // The weighing then gets the benefit of the doubt, and is kept for good.
-    faults = weighings_of(@faults).sorted()
-    if tried.has(faults) and in_bulk {
-      in_bulk = false
-      tried.clear()
-    }
-
-    if tried.has(faults) { spared.push(mildest.weighing) }
-    tried.add(faults)
-    @put_back(weighings_of(@batch_for(mildest, cleared, in_bulk)))
-  }
-}
-
-// A fit for each of a bad scale's readings would take minutes in a long log. So once a series has
-// many faults, the next weighing brings the others of its series that are in the same position.
-fn Trial.batch_for(self, next: Score, alike: [Score], in_bulk: Bool) -> List<Score> {
-  series = @series.of(next.weighing)
-  fault_count = @faults.count(fault => @series.of(fault.weighing) == series)
-  if not in_bulk or fault_count <= many_faults { return [next] }
-  alike.filter(score => @series.of(score.weighing) == series)
-}
-
-// Returns the faults that are worth trying to clear one at a time. One reading hardly moves a
-// series that's long enough to have many, so it could only clear the mildest.
-pub fn Trial.mildest_in_each_series(self, faults: [Score]) -> Set<Size> {
-  var mildest = Set<Size>()
-  for _, of_series in faults.group_by(fault => @series.of(fault.weighing)) {
-    in_order = of_series.sorted_by(fault => fault.disagreement)
-    mildest.extend(weighings_of(in_order.first_items(many_faults)))
-  }
-
-  mildest
 }
 
 // This leaves the fit and the scores out of date.
