@@ -62,7 +62,7 @@ pub fn likely_explanations(start: Trial, threshold: Threshold) -> List<Explanati
     others = match doubt {
       :everything => start_afresh(start, threshold)
       :series(faults) => blame_another_series(best, faults, threshold)
-      :fault(fault) => explain_otherwise(best, fault, threshold)
+      :fault(fault) => trust_fault(best, fault, threshold)
     }
 
     for other in take others {
@@ -126,111 +126,9 @@ fn start_afresh(start: Trial, threshold: Threshold) -> List<Trial> {
   }
 
   accused.sort_by(each => -each.0)
-  var choices = accused.first_items(budget.fresh_starts).map(each => each.1)
-  if not outvoted.is_empty() { choices.push([]) }
-  settle_without_each(voted, choices, threshold)
-}
-
-fn settle_without_each(trial: Trial, choices: [List<Size>], threshold: Threshold) -> List<Trial> {
-  claim if succeeds {
-    every other in result { are_over(other.faults, threshold) }
-  }
-
-  var explanations = List<Trial>()
-  for blamed in choices {
-    var other = trial.without(blamed)
-    settle(edit other, threshold)
-    if other.agrees(threshold) { explanations.push(other) }
-  }
-
-  explanations
-}
-
-// Puts back one series' faults, and starts again from each series that might leave fewer readings
-// over the threshold in their place. That can be the rest of their own.
-fn blame_another_series(trial: Trial, faults: [Score], threshold: Threshold) -> List<Trial> {
-  claim if succeeds {
-    every other in result { are_over(other.faults, threshold) }
-  }
-
-  var restored = copy trial
-  restored.put_back(weighings_of(faults))
-  trusted = Set.of(weighings_of(faults))
-  quick_test = QuickTest(restored, threshold)
-  choices = restored.kept_by_series()
-    .map(series => series.filter(weighing => not trusted.has(weighing)))
-    .filter(blamed => blamed.size > 1 or (blamed.size == 1 and faults.size > 1))
-    .filter(blamed => quick_test.might_leave_fewer(restored, blamed, than: faults.size))
-  settle_without_each(restored, choices, threshold)
-}
-
-// Returns explanations that do without one of a trial's faults. Trusting just that weighing tends
-// to pass the blame to a rival, so this also tries trusting them all.
-fn explain_otherwise(trial: Trial, fault: Score, threshold: Threshold) -> List<Trial> {
-  claim if succeeds {
-    every other in result { are_over(other.faults, threshold) }
-  }
-
-  var restored = copy trial
-  restored.put_back([fault.weighing])
-  var choices: List<List<Size>> = [[fault.weighing]]
-  choices.push_unique(weighings_of(with_rivals(restored, [fault], threshold)))
-
-  var explanations = List<Trial>()
-  for trusted in choices {
-    var other = copy restored
-    settle(edit other, threshold, trusted)
-    if other.agrees(threshold) { explanations.push(other) }
-  }
-
-  explanations
-}
-
-// One bad reading also makes its sound neighbors disagree. So this sets aside only the worst, and
-// tests the rest again, until they agree. A sound scale among several faulty ones can look worst
-// at first, so a fault that has come to agree is put back. A trusted weighing is never set aside,
-// and may be left disagreeing.
-fn settle(edit trial: Trial, threshold: Threshold, trusted: [Size] = []) {
-  claim if succeeds { are_over(trial.faults, threshold) }
-
-  var tried = Set<List<Size>>(), spared = copy trusted, in_bulk = true
-  loop {
-    accused = trial.kept.filter(score => {
-      exceeds(score.disagreement, threshold) and not spared.has(score.weighing)
-    })
-
-    if accused.max_by(score => score.disagreement) is some(worst) {
-      // Taking only the worse half leaves a reading to check them against.
-      batch = batch_for(trial, worst, accused, in_bulk).sorted_by(score => -score.disagreement)
-      trial.set_aside(weighings_of(batch.first_items(batch.size.ceil_div(2))))
-      continue
-    }
-
-    cleared = trial.faults.filter(score => not exceeds(score.disagreement, threshold))
-    mildest = cleared.min_by(score => score.disagreement) else return
-
-    // Each single step lowers chi-square plus the threshold squared for each fault. So without
-    // batches, the search can only come back to the same faults through rounding at the threshold.
-    // The weighing then gets the benefit of the doubt, and is kept for good.
-    faults = weighings_of(trial.faults).sorted()
-    if tried.has(faults) and in_bulk {
-      in_bulk = false
-      tried.clear()
-    }
-
-    if tried.has(faults) { spared.push(mildest.weighing) }
-    tried.add(faults)
-    trial.put_back(weighings_of(batch_for(trial, mildest, cleared, in_bulk)))
-  }
-}
-
-// Once a series has many faults, the next weighing brings the others of its series that are in the
-// same position.
-fn batch_for(trial: Trial, next: Score, alike: [Score], in_bulk: Bool) -> List<Score> {
-  series = trial.series.of(next.weighing)
-  fault_count = trial.faults.count(fault => trial.series.of(fault.weighing) == series)
-  if not in_bulk or fault_count <= max_faults_without_batches { return [next] }
-  alike.filter(score => trial.series.of(score.weighing) == series)
+  var guesses = accused.first_items(budget.fresh_starts).map(each => Guess { blamed: each.1 })
+  if not outvoted.is_empty() { guesses.push(Guess {}) }
+  settle_each(voted, guesses, threshold)
 }
 
 // Returns the readings that most of their series is well above, or well below. Each reading gets
@@ -258,4 +156,135 @@ fn outvoted_readings(start: Trial, threshold: Threshold) -> List<Size> {
 fn middle(weighings: [Weighing]) -> (F64, F64) {
   readings = weighings.map(weighing => F64(weighing.reading)).sorted_by(reading => reading)
   (readings[(readings.size - 1) / 2], readings[readings.size / 2])
+}
+
+// Puts back one series' faults, and starts again from each series that might leave fewer readings
+// over the threshold in their place. That can be the rest of their own.
+fn blame_another_series(trial: Trial, faults: [Score], threshold: Threshold) -> List<Trial> {
+  claim if succeeds {
+    every other in result { are_over(other.faults, threshold) }
+  }
+
+  var restored = copy trial
+  restored.put_back(weighings_of(faults))
+  trusted = Set.of(weighings_of(faults))
+  quick_test = QuickTest(restored, threshold)
+  guesses = restored.kept_by_series()
+    .map(series => series.filter(weighing => not trusted.has(weighing)))
+    .filter(blamed => blamed.size > 1 or (blamed.size == 1 and faults.size > 1))
+    .filter(blamed => quick_test.might_leave_fewer(restored, blamed, than: faults.size))
+    .map(blamed => Guess { blamed })
+  settle_each(restored, guesses, threshold)
+}
+
+// Puts back one fault, and trusts it. That tends to pass the blame to a rival, so this also tries
+// trusting them all.
+fn trust_fault(trial: Trial, fault: Score, threshold: Threshold) -> List<Trial> {
+  claim if succeeds {
+    every other in result { are_over(other.faults, threshold) }
+  }
+
+  var restored = copy trial
+  restored.put_back([fault.weighing])
+  var guesses: List<Guess> = [Guess { trusted: [fault.weighing] }]
+  guesses.push_unique(Guess { trusted: weighings_of(with_rivals(restored, [fault], threshold)) })
+  settle_each(restored, guesses, threshold)
+}
+
+// Some weighings to set aside before settling, and some that mustn't be set aside at all.
+type Guess { blamed: List<Size> = [], trusted: List<Size> = [] }
+
+// Returns the explanations that the guesses lead to.
+fn settle_each(trial: Trial, guesses: [Guess], threshold: Threshold) -> List<Trial> {
+  claim if succeeds {
+    every other in result { are_over(other.faults, threshold) }
+  }
+
+  var explanations = List<Trial>()
+  for guess in guesses {
+    var other = trial.without(guess.blamed)
+    settle(edit other, threshold, guess.trusted)
+    if other.agrees(threshold) { explanations.push(other) }
+  }
+
+  explanations
+}
+
+// Takes steps until the kept weighings agree and each fault disagrees. A trusted weighing is never
+// set aside, and may be left disagreeing.
+fn settle(edit trial: Trial, threshold: Threshold, trusted: [Size] = []) {
+  claim if succeeds { are_over(trial.faults, threshold) }
+
+  settle_in_batches(edit trial, threshold, trusted)
+  settle_singly(edit trial, threshold, trusted)
+}
+
+// Batches can overshoot, so this stops early if it comes back to the same faults.
+fn settle_in_batches(edit trial: Trial, threshold: Threshold, trusted: [Size]) {
+  var seen = Set<List<Size>>()
+  while next_step(trial, threshold, trusted) is some(step) {
+    match step {
+      :set_aside(worst, accused) => {
+        // Taking only the worse half leaves a reading to check them against.
+        batch = batch_for(trial, worst, accused).sorted_by(score => -score.disagreement)
+        trial.set_aside(weighings_of(batch.first_items(batch.size.ceil_div(2))))
+      }
+      :put_back(mildest, cleared) => {
+        is_new = seen.add(weighings_of(trial.faults).sorted())
+        if not is_new { return }
+        trial.put_back(weighings_of(batch_for(trial, mildest, cleared)))
+      }
+    }
+  }
+}
+
+// Each single step lowers chi-square plus the threshold squared for each fault. So this can only
+// come back to the same faults through rounding at the threshold. The weighing then gets the
+// benefit of the doubt, and is trusted from there on.
+fn settle_singly(edit trial: Trial, threshold: Threshold, take trusted: List<Size>) {
+  claim if succeeds { are_over(trial.faults, threshold) }
+
+  var seen = Set<List<Size>>()
+  while next_step(trial, threshold, trusted) is some(step) {
+    match step {
+      :set_aside(worst, _) => trial.set_aside([worst.weighing])
+      :put_back(mildest, _) => {
+        is_new = seen.add(weighings_of(trial.faults).sorted())
+        if not is_new { trusted.push(mildest.weighing) }
+        trial.put_back([mildest.weighing])
+      }
+    }
+  }
+}
+
+// The next weighing to move, and all of those that are in the same position.
+type Step =
+  | set_aside(worst: Score, accused: List<Score>)
+  | put_back(mildest: Score, cleared: List<Score>)
+
+// One bad reading also makes its sound neighbors disagree, so only the worst is set aside before
+// the rest are tested again. A sound scale among several faulty ones can look worst at first, so a
+// fault that has come to agree is put back.
+fn next_step(trial: Trial, threshold: Threshold, trusted: [Size]) -> Step? {
+  claim if result is none { are_over(trial.faults, threshold) }
+
+  accused = trial.kept.filter(score => {
+    exceeds(score.disagreement, threshold) and not trusted.has(score.weighing)
+  })
+
+  if accused.max_by(score => score.disagreement) is some(worst) {
+    return :set_aside(worst, accused)
+  }
+
+  cleared = trial.faults.filter(score => not exceeds(score.disagreement, threshold))
+  :put_back(try cleared.min_by(score => score.disagreement), cleared)
+}
+
+// Once a series has many faults, the next weighing brings the others of its series that are in the
+// same position.
+fn batch_for(trial: Trial, next: Score, alike: [Score]) -> List<Score> {
+  series = trial.series.of(next.weighing)
+  fault_count = trial.faults.count(fault => trial.series.of(fault.weighing) == series)
+  if fault_count <= max_faults_without_batches { return [next] }
+  alike.filter(score => trial.series.of(score.weighing) == series)
 }
