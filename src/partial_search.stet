@@ -37,9 +37,9 @@ const max_series_for_quick_fits = 100
 
 // `fresh_starts` is how many series it starts afresh without, and `min_readings` is how long those
 // have to be. Each start costs as much as the first explanation did. With no other faults, a bad
-// scale's series is the worst, or ties with it. `retries_lone_faults` is whether a fault that's
+// scale's series is the worst, or ties with it. `retries_single_faults` is whether a fault that's
 // alone in its series has rival series sought in every explanation, or only the first that has it.
-pub table Budget | fresh_starts: Size | min_readings: Size | retries_lone_faults: Bool {
+pub table Budget | fresh_starts: Size | min_readings: Size | retries_single_faults: Bool {
   quick_fits     | 6                  | 2                  | true
   slow_fits      | 3                  | 3                  | false
 }

@@ -66,3 +66,19 @@ pub spec fn has_score(scores: [Score], weighing: Size) -> Bool {
 }
 
 pub fn weighings_of(scores: [Score]) -> List<Size> { scores.map(score => score.weighing) }
+
+// Returns each weighing's largest score.
+pub fn largest(scores: [Score]) -> Map<Size, Score> {
+  claim every score in scores { result.has(score.weighing) }
+  claim every weighing, shown in result {
+    shown.weighing == weighing and any score in scores { identical(score, shown) }
+  }
+
+  var by_weighing = Map<Size, Score>()
+  for score in scores {
+    edit so_far = by_weighing.get_or_insert(score.weighing, score)
+    if score.disagreement > so_far.disagreement { so_far = score }
+  }
+
+  by_weighing
+}

@@ -1,10 +1,8 @@
 // Decides which scales to name: the faults of the smallest explanations, and their rivals.
 import ./headings { are_apart, are_together }
-import ./partial_search
 import ./plant { Weighing }
-import ./rival_series
-import ./rivals { with_rivals }
-import ./scores { Score, are_over, has_score, weighings_of }
+import ./rivals { group_rivals }
+import ./scores { Score, are_over, has_score, largest, weighings_of }
 import ./search { Search, all_are_over, is_found }
 import ./structure { Check }
 import ./threshold { Threshold }
@@ -129,49 +127,6 @@ fn is_surer_than_the_data(finding: Finding, found: Search) -> Bool {
   not found.explanations.all(each => weighings_of(each.faults).has(alone.weighing))
 }
 
-// Each group has some faults, which can stand in for each other or are of one series, and their
-// rivals.
-fn group_rivals(start: Trial, found: Search, threshold: Threshold) -> List<List<Score>> {
-  proved require all_are_over(found.explanations, threshold)
-  claim if succeeds {
-    every group in result { are_over(group, threshold) }
-  }
-
-  claim if succeeds {
-    every explanation in found.explanations {
-      every fault in explanation.faults {
-        any group in result { has_score(group, fault.weighing) }
-      }
-    }
-  }
-
-  // Every rival that's found is passed on.
-  claim if succeeds {
-    every with_rivals(_, _, _) returned rivals {
-      any group in result { identical(group, rivals) }
-    }
-  }
-
-  claim if succeeds {
-    every rival_series.find(_, _, _) returned of_series {
-      every rivals in of_series {
-        any group in result { identical(group, rivals) }
-      }
-    }
-  }
-
-  var groups = each_alone(found)
-  for others, faults in faults_by_others(start, found) {
-    groups.push(with_rivals(start.without(others), faults, threshold))
-  }
-
-  groups + rival_series.find(start, found, threshold)
-}
-
-fn each_alone(found: Search) -> List<List<Score>> {
-  largest(found.explanations.flat_map(each => each.faults)).values().map(fault => [fault])
-}
-
 // The faults are those of the explanation that fits best.
 fn findings_of(
   found: Search,
@@ -246,50 +201,6 @@ pub fn Diagnosis.standing(self, weighing: Size) -> Standing {
   :agrees(score.disagreement)
 }
 
-// Lists each fault under the other faults of its explanation, which are set aside to find its
-// rivals. An incomplete search can have hundreds of faults, and each entry costs a large fit. So
-// there, only the mildest of a series are listed, and a fault of the first explanation is only
-// listed for that one.
-fn faults_by_others(start: Trial, found: Search) -> Map<List<Size>, List<Score>> {
-  claim every _, faults in result {
-    every fault in faults { is_found(found, fault) }
-  }
-
-  claim if found.is_complete {
-    every explanation in found.explanations {
-      every fault in explanation.faults { is_listed(result, fault.weighing) }
-    }
-  }
-
-  first = weighings_of(found.explanations[0].faults)
-  var by_others = Map<List<Size>, List<Score>>()
-  for index, explanation in found.explanations {
-    invariant if found.is_complete {
-      every done in found.explanations[..index] {
-        every fault in done.faults { is_listed(by_others, fault.weighing) }
-      }
-    }
-
-    mildest = partial_search.mildest_in_each_series(start.series, explanation.faults)
-    for at, fault in explanation.faults {
-      invariant if found.is_complete {
-        every done in explanation.faults[..at] { is_listed(by_others, done.weighing) }
-      }
-
-      is_needless = not mildest.has(fault.weighing) or (index > 0 and first.has(fault.weighing))
-      if is_needless and not found.is_complete { continue }
-      others = weighings_of(explanation.faults).filter(other => other != fault.weighing).sorted()
-      by_others.get_or_insert(others, []).push(fault)
-    }
-  }
-
-  by_others
-}
-
-spec fn is_listed(by_others: Map<List<Size>, List<Score>>, weighing: Size) -> Bool {
-  any _, faults in by_others { has_score(faults, weighing) }
-}
-
 // Returns the suspects in line order. Each has the largest disagreement that it has in an
 // explanation or, if it's in none, as a rival.
 fn scores_to_show(found: Search, rival_groups: [List<Score>]) -> List<Score> {
@@ -334,19 +245,4 @@ fn in_line_order(by_weighing: Map<Size, Score>) -> List<Score> {
   prove every weighing: Size { scores.count(score => score.weighing == weighing) <= 1 }
 
   scores.sorted_by(score => score.weighing)
-}
-
-fn largest(scores: [Score]) -> Map<Size, Score> {
-  claim every score in scores { result.has(score.weighing) }
-  claim every weighing, shown in result {
-    shown.weighing == weighing and any score in scores { identical(score, shown) }
-  }
-
-  var by_weighing = Map<Size, Score>()
-  for score in scores {
-    edit so_far = by_weighing.get_or_insert(score.weighing, score)
-    if score.disagreement > so_far.disagreement { so_far = score }
-  }
-
-  by_weighing
 }
