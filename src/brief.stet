@@ -1,8 +1,9 @@
 // The one line that --brief prints in place of the report.
+import ./findings { Finding }
 import ./plant { Plant }
 import ./reconciliation { Reconciliation }
 import ./scores { Score }
-import ./suspects { Diagnosis, Finding }
+import ./suspects { Diagnosis }
 
 const not_all_tried = "; not every set of scales was tried"
 const check_the_layout = "; check the layout and the scales"

@@ -1,9 +1,9 @@
+import ./diagnosis_model as model
 import ./report
 import ./samples {
   crowded_feed, extreme_plant, line_with_no_sure_fault, loop_plant, repeated, small_plants,
   with_figures,
 }
-import ./diagnosis_model as model
 
 const advice = "check the layout and the scales"
 

@@ -3,8 +3,8 @@ import cli
 import io
 import system
 import ./brief
-import ./numbers
 import ./fit
+import ./numbers
 import ./plant { Plant }
 import ./plant_file
 import ./reconciliation { Reconciliation }

@@ -1,12 +1,13 @@
 // Lays out the report.
 import unicode
 import ./assessment { Assessment, Verdict }
-import ./numbers { Decimals }
+import ./findings { Finding }
 import ./flows { Flow }
+import ./numbers { Decimals }
 import ./plant { Figure, FlowId, Part, Plant, Weighing }
 import ./reconciliation { Reconciliation }
 import ./scores { Score }
-import ./suspects { Finding, Standing }
+import ./suspects { Standing }
 
 const negative_in_sum = "negative in sum: check the layout and the scales"
 const percent_decimals = 2

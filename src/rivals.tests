@@ -1,5 +1,5 @@
-import ./samples { small_plants, start_of }
 import ./diagnosis_model as model
+import ./samples { small_plants, start_of }
 
 test "a fault's rivals are those that the model finds" (seed: Int) {
   for plant in small_plants(seed) {

@@ -4,8 +4,8 @@
 // This is the full search, which tries every set up to a size. partial_search.stet goes on from
 // where it stops short.
 import ./partial_search
-import ./scores { Score, are_over, weighings_of }
 import ./quick_test { QuickTest }
+import ./scores { Score, are_over, weighings_of }
 import ./threshold { Threshold }
 import ./trial { Trial }
 

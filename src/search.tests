@@ -1,5 +1,5 @@
-import ./samples { repeated, small_plants, start_of }
 import ./diagnosis_model as model
+import ./samples { repeated, small_plants, start_of }
 
 fn sets(explanations: [Explanation]) -> List<List<Size>> {
   explanations.map(explanation => weighings_of(explanation.faults).sorted()).sorted()

@@ -1,4 +1,5 @@
 import random
+import ./diagnosis_model as model
 import ./plant { Plant, Stream }
 import ./samples {
   fit_of, long_log, loop_plant, plant_with_faults, random_sample, repeated, short_log, small_plants,
@@ -6,7 +7,6 @@ import ./samples {
 }
 import ./structure { Structure }
 import ./threshold { exceeds }
-import ./diagnosis_model as model
 
 fn diagnose(plant: Plant, threshold: Threshold = 3.0) -> Diagnosis {
   Diagnosis(plant.weighings, Structure(plant).checks, threshold)
