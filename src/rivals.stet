@@ -174,6 +174,8 @@ fn series_groups(start: Trial, found: Search, threshold: Threshold) -> List<List
   if not start.series.has_repeats() { return groups }
 
   for others, choices in faults_by_others(found, pick_series(start, found)) {
+    invariant every group in groups { are_over(group, threshold) }
+
     restored = start.without(others)
     fault_count = choices[0].size  // The explanations are all of one size.
 
@@ -182,6 +184,9 @@ fn series_groups(start: Trial, found: Search, threshold: Threshold) -> List<List
       .filter(series => not found.is_complete or fault_count > 1 or series.size > 1)
     rivals = rival_readings(restored, candidates, fault_count, threshold)
     for faults in choices {
+      invariant every group in groups { are_over(group, threshold) }
+
+      prove are_found(found, faults) and are_over(faults, threshold)
       own = start.series.of(faults[0].weighing)
       named = rivals.filter(rival => start.series.of(rival.weighing) != own)
       if not named.is_empty() { groups.push(faults + named) }
@@ -196,25 +201,17 @@ fn series_groups(start: Trial, found: Search, threshold: Threshold) -> List<List
 fn pick_series(start: Trial, found: Search) -> List<Pick> {
   claim every pick in result { are_found(found, pick.faults) }
 
-  var picks = List<Pick>()
+  retries = found.is_complete or budget_for(start.series).retries_single_faults
+  var picks = List<Pick>(), picked_singly = Set<Size>()
   for index, explanation in found.explanations {
     for _, faults in start.series.group(explanation.faults) {
-      picks.push(Pick { explanation: index, faults })
+      if retries or faults.size > 1 or picked_singly.add(faults[0].weighing) {
+        picks.push(Pick { explanation: index, faults })
+      }
     }
   }
 
-  if found.is_complete or budget_for(start.series).retries_single_faults { return picks }
-  without_repeated_singles(picks)
-}
-
-// Of the picks that have just the same one fault, this keeps the first.
-fn without_repeated_singles(picks: [Pick]) -> List<Pick> {
-  var kept = List<Pick>(), seen = Set<Size>()
-  for pick in picks {
-    if pick.faults.size > 1 or seen.add(pick.faults[0].weighing) { kept.push(pick) }
-  }
-
-  kept
+  picks
 }
 
 fn rival_readings(

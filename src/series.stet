@@ -28,5 +28,11 @@ pub fn SeriesList.has_repeats(self) -> Bool { @all.size < @positions.size }
 
 // Returns the scores of each series that has any, in the order that they came.
 pub fn SeriesList.group(self, scores: [Score]) -> Map<Size, List<Score>> {
+  claim every _, of_series in result {
+    every score in of_series {
+      any each in scores { identical(each, score) }
+    }
+  }
+
   scores.group_by(score => @of(score.weighing))
 }
