@@ -19,6 +19,8 @@ import ./series { SeriesList }
 import ./threshold { Threshold, exceeds }
 import ./trial { Trial }
 
+part proofs/partial_search
+
 // These are all of its limits. The search for its faults' rivals keeps to them too.
 
 // A fit for each of a bad scale's readings would take minutes in a long log. So once a series has
@@ -99,13 +101,57 @@ fn doubts_about(trial: Trial) -> List<Doubt> {
 
 // Returns the faults that are worth trying to clear one at a time.
 pub fn mildest_in_each_series(series: SeriesList, faults: [Score]) -> Set<Size> {
+  claim every _, of_series in series.group(faults) { has_mildest(result, of_series) }
+
+  groups = series.group(faults)
   var mildest = Set<Size>()
-  for _, of_series in series.group(faults) {
-    in_order = of_series.sorted_by(fault => fault.disagreement)
-    mildest.extend(weighings_of(in_order.first_items(max_faults_tried_singly)))
+  for _, of_series in groups {
+    invariant every key, done in groups {
+      if not _rest.has(key) { has_mildest(mildest, done) }
+    }
+
+    spec before = mildest
+    add_mildest(edit mildest, of_series)
+    prove every _, done in groups {
+      if has_mildest(before, done) { has_mildest(mildest, done) }
+    } by {
+      still_has_mildest(before, mildest, done)
+    }
   }
 
   mildest
+}
+
+fn add_mildest(edit chosen: Set<Size>, faults: [Score]) {
+  claim has_mildest(chosen, faults) and chosen.has_all(old chosen)
+
+  in_order = faults.sorted_by(fault => fault.disagreement)
+  chosen.extend(weighings_of(in_order.first_items(max_faults_tried_singly)))
+  prove every fault in faults {
+    if not chosen.has(fault.weighing) { count_no_worse(chosen, faults, fault) >= 16 }
+  } by {
+    prove count_no_worse(chosen, in_order, fault) == count_no_worse(chosen, faults, fault)
+    prove in_order.size > 16
+    prove every other in in_order[..16] {
+      chosen.has(other.weighing) and not (fault.disagreement < other.disagreement)
+    }
+
+    prove count_no_worse(chosen, in_order[..16], fault) == 16
+    prove count_no_worse(chosen, in_order, fault) >= 16
+  }
+}
+
+// A fault is only left out in favor of 16 that are no worse.
+spec fn has_mildest(chosen: Set<Size>, faults: [Score]) -> Bool {
+  every fault in faults {
+    chosen.has(fault.weighing) or count_no_worse(chosen, faults, fault) >= 16
+  }
+}
+
+spec fn count_no_worse(chosen: Set<Size>, faults: [Score], fault: Score) -> Int {
+  faults.count(
+    other => chosen.has(other.weighing) and not (fault.disagreement < other.disagreement)
+  )
 }
 
 // Bad readings that agree with each other can make the sound ones look worse. So this starts

@@ -27,6 +27,15 @@ pub fn group_rivals(start: Trial, found: Search, threshold: Threshold) -> List<L
     }
   }
 
+  // Lone rivals are sought for every fault that's due.
+  claim if succeeds {
+    every index, explanation in found.explanations {
+      every fault in explanation.faults {
+        if is_due(start, found, index, fault) { was_tried(fault) }
+      }
+    }
+  }
+
   // Every rival that's found is passed on.
   claim if succeeds {
     every with_rivals(_, _, _) returned rivals {
@@ -96,23 +105,55 @@ fn lone_groups(start: Trial, found: Search, threshold: Threshold) -> List<List<S
     }
   }
 
+  claim if succeeds {
+    every index, explanation in found.explanations {
+      every fault in explanation.faults {
+        if is_due(start, found, index, fault) { was_tried(fault) }
+      }
+    }
+  }
+
   var groups = List<List<Score>>()
-  for others, choices in faults_by_others(found, pick_single_faults(start, found)) {
+  by_others = faults_by_others(found, pick_single_faults(start, found))
+  for others, choices in by_others {
+    invariant every key, listed in by_others {
+      if not _rest.has(key) {
+        every faults in listed {
+          every fault in faults { was_tried(fault) }
+        }
+      }
+    }
+
     groups.push(with_rivals(start.without(others), choices.flat_map(faults => faults), threshold))
   }
 
   groups
 }
 
-// A search that stops short can have hundreds of faults, and each pick costs a large fit. So there,
-// only the mildest of a series are picked, and a fault of the first explanation only for that one.
+// Is this fault of this explanation one whose lone rivals have to be sought? A search that stops
+// short can have hundreds of faults, and each costs a large fit. So there, it's only the mildest of
+// each series, and a fault of the first explanation only in that one.
+spec fn is_due(start: Trial, found: Search, index: Int, fault: Score) -> Bool {
+  first = found.explanations.first() else return false
+  explanation = found.explanations.get(index) else return false
+  found.is_complete
+    or ((index == 0 or not has_score(first.faults, fault.weighing))
+      and mildest_in_each_series(start.series, explanation.faults).has(fault.weighing))
+}
+
+spec fn was_tried(fault: Score) -> Bool {
+  any with_rivals(_, faults, _) returned _ { has_score(faults, fault.weighing) }
+}
+
+spec fn is_picked(picks: [Pick], fault: Score) -> Bool {
+  any pick in picks { has_score(pick.faults, fault.weighing) }
+}
+
 fn pick_single_faults(start: Trial, found: Search) -> List<Pick> {
   claim every pick in result { are_found(found, pick.faults) }
-  claim if found.is_complete {
-    every explanation in found.explanations {
-      every fault in explanation.faults {
-        any pick in result { has_score(pick.faults, fault.weighing) }
-      }
+  claim every index, explanation in found.explanations {
+    every fault in explanation.faults {
+      if is_due(start, found, index, fault) { is_picked(result, fault) }
     }
   }
 

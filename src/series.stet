@@ -34,5 +34,10 @@ pub fn SeriesList.group(self, scores: [Score]) -> Map<Size, List<Score>> {
     }
   }
 
+  claim every score in scores { result.has(@of(score.weighing)) }
+  claim every position, of_series in result {
+    identical(of_series, scores.filter(score => @of(score.weighing) == position))
+  }
+
   scores.group_by(score => @of(score.weighing))
 }
