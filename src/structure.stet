@@ -83,8 +83,17 @@ spec fn any_mentions(solved_flows: Map<Int, Equation>, unknown: Int) -> Bool {
   any _, equation in solved_flows { equation.mentions(unknown) }
 }
 
-spec fn any_checks(checks: [Check], unknown: Int) -> Bool {
+pub spec fn any_checks(checks: [Check], unknown: Int) -> Bool {
   any check in checks { check.equation.mentions(unknown) }
+}
+
+// A redundant weighing is in no check but its own.
+pub spec fn are_separate(checks: [Check]) -> Bool {
+  every at, check in checks {
+    every other_at, other in checks {
+      if other.equation.mentions(check.weighing) { other_at == at }
+    }
+  }
 }
 
 // A flow as a sum of basic weighings. If it isn't determined, that's just one of the values that it
@@ -93,6 +102,7 @@ pub data Formula { shares: List<Share>, is_determined: Bool }
 
 pub fn Structure.new(plant: Plant, dropped: [Size] = []) -> Structure {
   claim result.describes(plant, dropped)
+  claim are_separate(result.checks)
 
   var structure = Structure.of_layout(plant)
   indexes =
@@ -102,7 +112,18 @@ pub fn Structure.new(plant: Plant, dropped: [Size] = []) -> Structure {
     order.has(index) == (0 <= index < plant.weighings.size and not dropped.has(index))
   }
 
+  prove every i, index in order { not order[..i].has(index) }
+
   for at, index in order {
+    invariant are_separate(structure.checks)
+    invariant every check in structure.checks {
+      order[..at].has(check.weighing) and not any_mentions(structure.solved_flows, check.weighing)
+    }
+
+    invariant every later in order[at..] {
+      not any_mentions(structure.solved_flows, later) and not any_checks(structure.checks, later)
+    }
+
     invariant are_flows(plant, structure.solved_flows)
     invariant every check in structure.checks { has_no_flow(plant, check.equation) }
     invariant every values: Values {
@@ -123,6 +144,10 @@ pub fn Structure.new(plant: Plant, dropped: [Size] = []) -> Structure {
 
 fn Structure.of_layout(plant: Plant) -> Structure {
   claim are_flows(plant, result.solved_flows) and result.checks.is_empty()
+  claim every unknown: Int {
+    if any_mentions(result.solved_flows, unknown) { unknown >= plant.weighings.size }
+  }
+
   claim every values: Values {
     all_hold(result.solved_flows, values)
       == every machine in 0..plant.machines.size { balances_at(plant, values, machine) }
@@ -252,6 +277,7 @@ fn formula_for(plant: Plant, reduced: Equation) -> Formula {
 // that ties it to the basic weighings, or none if nothing checked it.
 pub fn set_aside(edit checks: List<Check>, weighing: Size) -> Equation? {
   claim every check in checks { not check.equation.mentions(weighing) }
+  claim if are_separate(old checks) { are_separate(checks) }
   claim checks.size == (old checks).size - if result is none { 0 } else { 1 }
   claim if result is some(tie) { tie.mentions(weighing) }
   claim every unknown: Int {
@@ -274,6 +300,13 @@ pub fn set_aside(edit checks: List<Check>, weighing: Size) -> Equation? {
 // A redundant weighing is only in its own check, so any number of them can be set aside in one
 // pass. Removes and returns the checks of those that are among these weighings.
 pub fn set_aside_redundant(edit checks: List<Check>, weighings: [Size]) -> List<Check> {
+  proved require are_separate(checks)
+  claim are_separate(checks)
+  claim every check in result { not any_checks(checks, check.weighing) }
+  claim every unknown: Int {
+    if any_checks(checks, unknown) { any_checks(old checks, unknown) }
+  }
+
   claim every values: Values {
     (all_pass(checks, values) and all_pass(result, values)) == all_pass(old checks, values)
   }
@@ -288,7 +321,9 @@ pub fn set_aside_redundant(edit checks: List<Check>, weighings: [Size]) -> List<
 fn Structure.learn(edit self, plant: Plant, equation: Equation) -> Equation? {
   proved require are_flows(plant, @solved_flows)
   claim are_flows(plant, @solved_flows) and identical(@checks, old @checks)
-  claim if result is some(left) { has_no_flow(plant, left) }
+  claim if result is some(left) {
+    has_no_flow(plant, left) and identical(@solved_flows, old @solved_flows)
+  }
 
   // It keeps all that's said, and adds nothing.
   claim every values: Values {
@@ -297,7 +332,7 @@ fn Structure.learn(edit self, plant: Plant, equation: Equation) -> Equation? {
   }
 
   claim every unknown: Int {
-    if any_mentions(@solved_flows, unknown) {
+    if any_mentions(@solved_flows, unknown) or (result is some(left) and left.mentions(unknown)) {
       any_mentions(old @solved_flows, unknown) or equation.mentions(unknown)
     }
   }
@@ -406,6 +441,10 @@ fn balance(plant: Plant, machine: Size, material: Size) -> Equation {
 fn define(plant: Plant, unknown: Int, stream: Size, part: Part) -> Equation {
   claim every values: Values {
     result.sum(values) == flow_in(plant, values, stream, part) - values.of(unknown)
+  }
+
+  claim every other: Int {
+    if result.mentions(other) { other == unknown or other >= plant.weighings.size }
   }
 
   var terms = terms_of(plant, stream, part)

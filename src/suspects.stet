@@ -4,7 +4,7 @@ import ./plant { Weighing }
 import ./rivals { group_rivals }
 import ./scores { Score, are_over, has_score, weighings_of }
 import ./search { Search, all_are_over, is_found }
-import ./structure { Check }
+import ./structure { Check, are_separate }
 import ./threshold { Threshold }
 import ./trial { Trial }
 
@@ -51,6 +51,7 @@ spec fn is_fair(finding: Finding, found: Search) -> Bool {
 }
 
 pub fn Diagnosis.new(weighings: [Weighing], checks: [Check], threshold: Threshold) -> Diagnosis {
+  proved require are_separate(checks)
   claim if succeeds { result.threshold == threshold }
   claim if succeeds {
     any Search.new(start, limit, max_faults) returned found {

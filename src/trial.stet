@@ -3,7 +3,7 @@ import ./fit { Fit }
 import ./plant { Weighing }
 import ./scores { Score, weighings_of }
 import ./series { SeriesList }
-import ./structure { Check }
+import ./structure { Check, any_checks, are_separate }
 import ./threshold { Threshold, exceeds }
 
 pub type Trial {
@@ -24,6 +24,9 @@ pub type Trial {
   // The fit of the weighings that are kept.
   pub readonly fit: Frozen<Fit>,
 }
+  // A weighing that's set aside is in none of the checks that are left.
+  claim every tie in @ties { not any_checks(@checks, tie.weighing) }
+  claim are_separate(@all_checks) and are_separate(@checks)
 
 // There's a score for each weighing that's been set aside.
 pub spec fn Trial.is_scored(self) -> Bool { weighings_of(@faults) == @set_aside_weighings() }
@@ -31,6 +34,7 @@ pub spec fn Trial.is_scored(self) -> Bool { weighings_of(@faults) == @set_aside_
 spec fn Trial.set_aside_weighings(self) -> [Size] { @ties.map(tie => tie.weighing) }
 
 pub fn Trial.new(weighings: [Weighing], checks: [Check]) -> Trial {
+  proved require are_separate(checks)
   claim if succeeds { result.faults.is_empty() and result.is_scored() }
 
   var trial = Trial {
