@@ -130,14 +130,7 @@ fn add_mildest(edit chosen: Set<Size>, faults: [Score]) {
   prove every fault in faults {
     if not chosen.has(fault.weighing) { count_no_worse(chosen, faults, fault) >= 16 }
   } by {
-    prove count_no_worse(chosen, in_order, fault) == count_no_worse(chosen, faults, fault)
-    prove in_order.size > 16
-    prove every other in in_order[..16] {
-      chosen.has(other.weighing) and not (fault.disagreement < other.disagreement)
-    }
-
     prove count_no_worse(chosen, in_order[..16], fault) == 16
-    prove count_no_worse(chosen, in_order, fault) >= 16
   }
 }
 

@@ -115,6 +115,8 @@ pub fn Structure.new(plant: Plant, dropped: [Size] = []) -> Structure {
   prove every i, index in order { not order[..i].has(index) }
 
   for at, index in order {
+    // The checks stay separate, since a redundant weighing never gets into a flow's equation, and
+    // so can't reach a later check.
     invariant are_separate(structure.checks)
     invariant every check in structure.checks {
       order[..at].has(check.weighing) and not any_mentions(structure.solved_flows, check.weighing)
