@@ -12,6 +12,9 @@ pub const belt = """
 
   """
 
+const readme: Str = embed "../README.md"
+const small_example: Str = embed "../examples/small.plant"
+
 pub const spoiled = CommandResult {
   exit_code: 4,
   stderr: "reconcile: rounding would spoil the answer for this plant, so there's no report\n",
@@ -56,6 +59,16 @@ test "the report has the flows and the weighings" with scenarios {
     expect run_command("belt") == CommandResult { stdout: expected }
     expect run_command("belt --decimals 3").stdout.contains(" 98.200  2.400\n")
     expect run_command("belt --decimals -1").exit_code == 2
+  })
+}
+
+test "README.md's first run is as it shows" with scenarios {
+  [_, plant, _, commands, _, report, ..] =
+    readme.split_text("```\n").list() else panic("it has one")
+  expect plant == small_example and commands.ends_with("\ntmp/main examples/small.plant\n")
+  with_tool(() => {
+    expect run_command("", input: plant) == CommandResult { exit_code: 1, stdout: report }
+    expect run_command("--drop-suspects", input: plant).stdout.contains("fiber    total     15.05")
   })
 }
 
