@@ -127,7 +127,8 @@ def main():
     rng = random.Random(1)
     plant = random_plant(rng, *map(int, sys.argv[1:] or [60, 8, 5]))
     report = Report(plant.lines, *WITHOUT_SUSPECTS)
-    print(f"{len(plant.streams)} streams, {len(report.weighings)} weighings: {report.seconds:.1f} s")
+    size = f"{len(plant.streams)} streams, {len(report.weighings)} weighings"
+    print(f"{size}: {report.seconds:.1f} s")
     check_faults_are_named(plant, report)
     check_brief_line(plant, report)
     check_flows(plant, report)
