@@ -31,7 +31,7 @@ pub fn group_rivals(start: Trial, found: Search, threshold: Threshold) -> List<L
   claim if succeeds {
     every index, explanation in found.explanations {
       every fault in explanation.faults {
-        if is_due(start, found, index, fault) { was_tried(fault) }
+        if is_due(start, found, index, fault) { had_rivals_sought(fault) }
       }
     }
   }
@@ -108,7 +108,7 @@ fn lone_groups(start: Trial, found: Search, threshold: Threshold) -> List<List<S
   claim if succeeds {
     every index, explanation in found.explanations {
       every fault in explanation.faults {
-        if is_due(start, found, index, fault) { was_tried(fault) }
+        if is_due(start, found, index, fault) { had_rivals_sought(fault) }
       }
     }
   }
@@ -119,7 +119,7 @@ fn lone_groups(start: Trial, found: Search, threshold: Threshold) -> List<List<S
     invariant every key, listed in by_others {
       if not _rest.has(key) {
         every faults in listed {
-          every fault in faults { was_tried(fault) }
+          every fault in faults { had_rivals_sought(fault) }
         }
       }
     }
@@ -141,7 +141,7 @@ spec fn is_due(start: Trial, found: Search, index: Int, fault: Score) -> Bool {
       and mildest_in_each_series(start.series, explanation.faults).has(fault.weighing))
 }
 
-spec fn was_tried(fault: Score) -> Bool {
+spec fn had_rivals_sought(fault: Score) -> Bool {
   any with_rivals(_, faults, _) returned _ { has_score(faults, fault.weighing) }
 }
 
